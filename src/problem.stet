@@ -1,0 +1,35 @@
+// The reasons why an expansion stops.
+
+import json
+
+pub type Problem =
+  | unsafe_path(FileOrigin, PathFault)
+  | same_path(FileOrigin, FileOrigin)
+  // The first file is where the second needs a folder.
+  | file_is_folder(FileOrigin, FileOrigin)
+
+// An expanded path, and the feature that asked for it.
+pub data FileOrigin { path: Text, feature: Text }
+
+pub table PathFault | explanation: Str {
+  absolute          | "starts with a slash"
+  bad_character     | "has a backslash, a colon or a control character"
+  empty_name        | "has an empty name in it"
+  dot_name          | "has . or .. in it"
+  bad_ending        | "has a name that ends with a dot or a space"
+  device_name       | "has a name that Windows keeps for a device"
+}
+
+pub FileOrigin is Shown {
+  fn text(self) -> Text { "{json.quote(@path)} of feature {@feature}" }
+}
+
+pub Problem is Shown {
+  fn text(self) -> Text {
+    match self {
+      :unsafe_path(file, fault) => "the path {file} {fault.explanation}"
+      :same_path(first, second) => "{first} and {second} would be the same file"
+      :file_is_folder(file, inner) => "{file} is a file, but {inner} needs it as a folder"
+    }
+  }
+}
