@@ -3,6 +3,10 @@
 import json
 
 pub type Problem =
+  // An answer is named by its place, such as services[1].port.
+  | missing_answer(Text)
+  | unknown_answer(Text)
+  | wrong_answer(Text, expected: Text)
   | unsafe_path(FileOrigin, PathFault)
   | same_path(FileOrigin, FileOrigin)
   // The first file is where the second needs a folder.
@@ -27,6 +31,9 @@ pub FileOrigin is Shown {
 pub Problem is Shown {
   fn text(self) -> Text {
     match self {
+      :missing_answer(place) => "{place} needs an answer"
+      :unknown_answer(place) => "{json.quote(place)} isn't one of the questions"
+      :wrong_answer(place, expected) => "{place} has to be {expected}"
       :unsafe_path(file, fault) => "the path {file} {fault.explanation}"
       :same_path(first, second) => "{first} and {second} would be the same file"
       :file_is_folder(file, inner) => "{file} is a file, but {inner} needs it as a folder"
