@@ -1,0 +1,20 @@
+test "a name is respelled the same way, however it was typed" {
+  name = each("my http server2", "MyHTTPServer2", "myHttpServer2", "__MY_HTTP--SERVER2!")
+  expect Spelling.snake.apply(name) == "my_http_server2"
+  expect Spelling.kebab.apply(name) == "my-http-server2"
+  expect Spelling.camel.apply(name) == "myHttpServer2"
+  expect Spelling.pascal.apply(name) == "MyHttpServer2"
+}
+
+test "letters and accents of any script stay in their words" {
+  expect Spelling.pascal.apply("école d'e\u{301}te\u{301}") == "ÉcoleDE\u{301}te\u{301}"
+  expect Spelling.snake.apply("МойПроект हिन्दी") == "мой_проект_हिन्दी"
+  expect Spelling.upper.apply("straße") == "STRASSE"
+  expect Spelling.lower.apply("É-A") == "é-a"
+}
+
+test "a text with no words has an empty name" {
+  expect each(Spelling.snake, :kebab, :camel, :pascal).apply(each("", "../")) == ""
+}
+
+expect Spelling.quote.apply("say \"hi\"\n") == `"say \"hi\"\n"`
