@@ -1,0 +1,94 @@
+// The expressions inside a template's tags, and their values. Their names and kinds are checked as
+// they're parsed, so evaluating one can't fail.
+
+import ./answers { Value }
+import ./spellings { Spelling }
+
+pub type Expression =
+  | literal(Value)
+  | variable(Variable)
+  | filtered(Expression, List<Filter>)
+  | equal(Expression, Expression)
+  | member(item: Expression, list: Variable)
+  | negated(Expression)
+  | all_of(List<Expression>)
+  | any_of(List<Expression>)
+
+// A position in the Bindings, and the fields to follow from there.
+pub data Variable { position: Size, fields: List<Text> }
+
+pub type Filter = spell(Spelling) | replace(Text, Text) | join(Text)
+
+// The values of the names that are in scope, in the order that the parser was given those names.
+pub type Bindings = List<Value>
+
+pub fn Expression.evaluate(self, bindings: Bindings) -> Value {
+  match self {
+    :literal(value) => value
+    :variable(variable) => variable.value(bindings)
+    :filtered(input, filters) => {
+      var value = input.evaluate(bindings)
+      for filter in filters { value = :text(filter.apply(value)) }
+      value
+    }
+    :equal(left, right) => :flag(left.evaluate(bindings) == right.evaluate(bindings))
+    :member(item, list) => :flag(list.items(bindings).has(item.evaluate(bindings)))
+    :negated(inner) => :flag(not inner.holds(bindings))
+    :all_of(terms) => :flag(terms.all(term => term.holds(bindings)))
+    :any_of(terms) => :flag(terms.any(term => term.holds(bindings)))
+  }
+}
+
+pub fn Expression.holds(self, bindings: Bindings) -> Bool {
+  // Evaluating a variable would copy it, and it may be a long list.
+  if self is :variable(variable) { return is_true(variable.value(bindings)) }
+  is_true(@evaluate(bindings))
+}
+
+pub fn Expression.print(self, bindings: Bindings) -> Text { printed(@evaluate(bindings)) }
+
+pub fn Variable.items(self, bindings: Bindings) -> [Value] {
+  from bindings
+
+  :list(items) = @value(bindings) else panic("the parser saw that this is a list")
+  items
+}
+
+fn Variable.value(self, bindings: Bindings) -> read Value {
+  from bindings
+
+  var value: read Value = bindings[@position]
+  for field in @fields {
+    :record(fields) = value else panic("the parser saw that this is a record")
+    value = fields[field]
+  }
+
+  value
+}
+
+fn Filter.apply(self, value: Value) -> Text {
+  match (self, value) {
+    (:spell(spelling), :text(text)) => spelling.apply(text)
+    (:replace(part, replacement), :text(text)) => text.replace(part, replacement)
+    (:join(separator), :list(items)) => items.map(item => printed(item)).join(separator)
+    else => panic("the parser saw that the filter suits its input")
+  }
+}
+
+fn is_true(value: Value) -> Bool {
+  match value {
+    :flag(flag) => flag
+    :text(text) => not text.is_empty()
+    :list(items) => not items.is_empty()
+    :number(_) | :record(_) => panic("the parser saw that this is a condition")
+  }
+}
+
+fn printed(value: Value) -> Text {
+  match value {
+    :text(text) => text
+    :flag(flag) => "{flag}"
+    :number(number) => "{number}"
+    :list(_) | :record(_) => panic("the parser saw that this can be printed")
+  }
+}

@@ -1,0 +1,262 @@
+// Parses an expression and checks its kinds, so that an author's mistake is found whatever the
+// answers are. From the loosest to the tightest, the operators are: or, and, not, the comparisons,
+// and the filter's bar.
+
+import json
+import scan { Scanner }
+import ./answers { Kind }
+import ./expression { Expression, Filter, Variable }
+import ./spellings { Spelling }
+
+// A name that an expression can use.
+pub data Declared { name: Text, kind: Kind }
+
+// The names in scope. A later one hides an earlier one.
+pub type Scope = List<Declared>
+
+data Typed { expression: Expression, kind: Kind, offset: Size }
+
+pub const name_chars = ascii_set_where(c => c is 'a'..='z' | 'A'..='Z' | '0'..='9' | '_')
+
+// Parsing recurses, so unlimited nesting would overflow the stack.
+pub const max_nesting = 200
+
+pub fn parse_condition(edit input: Scanner, scope: Scope) -> Expression {
+  as_condition(parse_or(edit input, scope), input)
+}
+
+pub fn parse_printable(edit input: Scanner, scope: Scope) -> Expression {
+  typed = parse_or(edit input, scope)
+  if not is_scalar(typed.kind) {
+    fail input.error_at(typed.offset, "can't print {typed.kind}")
+  }
+
+  typed.expression
+}
+
+// Parses "NAME in LIST", adds the name to the scope, and returns the list.
+pub fn parse_loop(edit input: Scanner, edit scope: Scope) -> Variable {
+  start = token_offset(edit input)
+  name = input.eat_word(name_chars)
+  if not is_free_name(name) { fail input.error_at(start, "expected a name for each item") }
+  if not input.eat_keyword("in", name_chars) { fail input.error("expected in") }
+  (list, kind) = parse_list(edit input, scope)
+  scope.push(Declared { name, kind })
+  list
+}
+
+// Whether an author can give this name to something that an expression refers to.
+pub fn is_free_name(name: Str) -> Bool {
+  name.get(0) is some(first)
+    and not first.is_digit()
+    and name.bytes.all(byte => name_chars.has(byte))
+    and name is not "and" | "or" | "not" | "in" | "true" | "false" | "loop" | "features"
+}
+
+// Skips whitespace, and returns where the next token starts.
+pub fn token_offset(edit input: Scanner) -> Size {
+  _ = input.skip_to_token()
+  input.offset()
+}
+
+// Parses a string in JSON's syntax.
+pub fn parse_string(edit input: Scanner) -> Text {
+  start = token_offset(edit input)
+  input.expect_token("\"")
+  while input.next() is some(char) and char != '"' {
+    if char == '\\' { _ = input.next() }
+  }
+
+  json.unquote(input.text_since(start)) else fail input.error_at(start, "malformed string")
+}
+
+fn parse_or(edit input: Scanner, scope: Scope) -> Typed {
+  first = parse_and(edit input, scope)
+  if not input.eat_keyword("or", name_chars) { return first }
+
+  var terms: List<Expression> = [as_condition(first, input)]
+  loop {
+    terms.push(as_condition(parse_and(edit input, scope), input))
+    if not input.eat_keyword("or", name_chars) { return flag(:any_of(terms), first.offset) }
+  }
+}
+
+fn parse_and(edit input: Scanner, scope: Scope) -> Typed {
+  first = parse_not(edit input, scope)
+  if not input.eat_keyword("and", name_chars) { return first }
+
+  var terms: List<Expression> = [as_condition(first, input)]
+  loop {
+    terms.push(as_condition(parse_not(edit input, scope), input))
+    if not input.eat_keyword("and", name_chars) { return flag(:all_of(terms), first.offset) }
+  }
+}
+
+fn parse_not(edit input: Scanner, scope: Scope) -> Typed {
+  max_depth max_nesting
+
+  start = token_offset(edit input)
+  if not input.eat_keyword("not", name_chars) { return parse_comparison(edit input, scope) }
+  flag(:negated(as_condition(parse_not(edit input, scope), input)), start)
+}
+
+fn parse_comparison(edit input: Scanner, scope: Scope) -> Typed {
+  left = parse_filtered(edit input, scope)
+  if input.eat_keyword("in", name_chars) {
+    (list, item_kind) = parse_list(edit input, scope)
+    check_comparable(left, item_kind, input)
+    return flag(:member(left.expression, list), left.offset)
+  }
+
+  is_negated = input.eat_token("!=")
+  if not is_negated and not input.eat_token("==") { return left }
+  right = parse_filtered(edit input, scope)
+  check_comparable(left, right.kind, input)
+  check_comparable(right, left.kind, input)
+  equal: Expression = :equal(left.expression, right.expression)
+  flag(if is_negated { :negated(equal) } else { equal }, left.offset)
+}
+
+fn parse_filtered(edit input: Scanner, scope: Scope) -> Typed {
+  operand = parse_operand(edit input, scope)
+  if not input.eat_token("|") { return operand }
+
+  var filters: List<Filter> = [parse_filter(edit input, operand.kind)]
+  while input.eat_token("|") { filters.push(parse_filter(edit input, :text)) }
+  Typed { expression: :filtered(operand.expression, filters), kind: :text, offset: operand.offset }
+}
+
+fn parse_filter(edit input: Scanner, kind: Kind) -> Filter {
+  start = token_offset(edit input)
+  name = input.eat_word(name_chars)
+  arguments = parse_arguments(edit input)
+  filter = filter_named(name, arguments)
+    else fail input.error_at(start, "unknown filter, or wrong arguments for it")
+
+  is_suitable = match filter {
+    :spell(_) | :replace(_, _) => is_text(kind)
+    :join(_) => kind is :list(item_kind) and is_scalar(item_kind)
+  }
+
+  if not is_suitable { fail input.error_at(start, "can't apply {name} to {kind}") }
+  filter
+}
+
+fn filter_named(name: Str, arguments: [Text]) -> Filter? {
+  match (name, arguments) {
+    ("replace", [part, replacement]) if not part.is_empty() => :replace(part, replacement)
+    ("join", [separator]) => :join(separator)
+    (_, []) => :spell(try Spelling.from_name(name))
+    else => none
+  }
+}
+
+fn parse_arguments(edit input: Scanner) -> List<Text> {
+  if not input.eat_token("(") { return [] }
+  var arguments: List<Text> = [parse_string(edit input)]
+  while input.eat_token(",") { arguments.push(parse_string(edit input)) }
+  input.expect_token(")")
+  arguments
+}
+
+fn parse_operand(edit input: Scanner, scope: Scope) -> Typed {
+  offset = token_offset(edit input)
+  if input.eat("(") {
+    inner = parse_or(edit input, scope)
+    input.expect_token(")")
+    return inner
+  }
+
+  if input.eat_keyword("true", name_chars) { return flag(:literal(:flag(true)), offset) }
+  if input.eat_keyword("false", name_chars) { return flag(:literal(:flag(false)), offset) }
+  match input.peek() {
+    some('"') => Typed {
+      expression: :literal(:text(parse_string(edit input))),
+      kind: :text,
+      offset,
+    }
+    some('-' | '0'..='9') => Typed {
+      expression: :literal(:number(parse_number(edit input))),
+      kind: :number,
+      offset,
+    }
+    else => {
+      (variable, kind) = parse_variable(edit input, scope)
+      Typed { expression: :variable(variable), kind, offset }
+    }
+  }
+}
+
+fn parse_number(edit input: Scanner) -> Int {
+  start = input.offset()
+  _ = input.eat("-")
+  input.skip_while(name_chars)
+  input.text_since(start).to_int() else fail input.error_at(start, "malformed number")
+}
+
+// Returns a variable that holds a list, and the kind of its items.
+fn parse_list(edit input: Scanner, scope: Scope) -> (Variable, Kind) {
+  start = token_offset(edit input)
+  (variable, kind) = parse_variable(edit input, scope)
+  :list(item_kind) = kind else fail input.error_at(start, "expected a list, not {kind}")
+  (variable, item_kind)
+}
+
+fn parse_variable(edit input: Scanner, scope: Scope) -> (Variable, Kind) {
+  start = token_offset(edit input)
+  name = input.eat_while(name_chars)
+  if name.is_empty() { fail input.error("expected a value") }
+  position =
+    scope.find_last_where(declared => declared.name == name) else fail unknown_name(input, start)
+
+  var kind: read Kind = scope[position].kind, fields = List<Text>()
+  while input.eat(".") {
+    field = input.eat_while(name_chars)
+    :record(questions) = kind else fail unknown_name(input, start)
+    at = questions.find_where(question => question.name == field)
+      else fail unknown_name(input, start)
+    kind = questions[at].kind
+    fields.push(field)
+  }
+
+  (Variable { position, fields }, kind)
+}
+
+fn unknown_name(input: Scanner, start: Size) -> scan.ParseError {
+  input.error_at(start, "unknown name {input.text_since(start)}")
+}
+
+fn flag(take expression: Expression, offset: Size) -> Typed {
+  Typed { expression, kind: :flag, offset }
+}
+
+// A choice is refused, because "if database" would be true even when the choice is "none".
+fn as_condition(take typed: Typed, input: Scanner) -> Expression {
+  if typed.kind is not :flag | :text | :list(_) {
+    fail input.error_at(typed.offset, "expected a condition, not {typed.kind}")
+  }
+
+  typed.expression
+}
+
+fn check_comparable(typed: Typed, other: Kind, input: Scanner) {
+  if typed.expression is :literal(:text(text))
+      and other is :choice(options)
+      and not options.has(text) {
+    fail input.error_at(typed.offset, "{json.quote(text)} isn't {other}")
+  }
+
+  is_comparable = if is_text(other) {
+    is_text(typed.kind)
+  } else {
+    is_scalar(other) and typed.kind == other
+  }
+
+  if not is_comparable {
+    fail input.error_at(typed.offset, "can't compare {typed.kind} with {other}")
+  }
+}
+
+fn is_text(kind: Kind) -> Bool { kind is :text | :choice(_) }
+
+fn is_scalar(kind: Kind) -> Bool { kind is not :list(_) | :record(_) }
