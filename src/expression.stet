@@ -1,7 +1,7 @@
 // The expressions inside a template's tags, and their values. Their names and kinds are checked as
 // they're parsed, so evaluating one can't fail.
 
-import ./answers { Value }
+import ./answers { Kind, Question, Value }
 import ./spellings { Spelling }
 
 pub type Expression =
@@ -47,7 +47,34 @@ pub fn Expression.holds(self, bindings: Bindings) -> Bool {
 
 pub fn Expression.print(self, bindings: Bindings) -> Text { printed(@evaluate(bindings)) }
 
-pub fn Variable.items(self, bindings: Bindings) -> [Value] {
+// Calls visit for each item of this list, with the two names that parse_loop declared.
+pub fn Variable.bind_each<E>(self, edit bindings: Bindings, visit: fn(edit Bindings) fails E)
+    fails E {
+  outer_size = bindings.size
+  items = copy @items(bindings)
+  for at, item in items {
+    bindings.push(item)
+    bindings.push(loop_value(at, items.size))
+    visit(edit bindings)
+    bindings.truncate(outer_size)
+  }
+}
+
+pub const loop_kind: Kind = :record([
+  Question { name: "index", kind: :number },
+  Question { name: "first", kind: :flag },
+  Question { name: "last", kind: :flag },
+])
+
+fn loop_value(at: Int, count: Int) -> Value {
+  :record(Map.of_pairs([
+    ("index", :number(at + 1)),
+    ("first", :flag(at == 0)),
+    ("last", :flag(at == count - 1)),
+  ]))
+}
+
+fn Variable.items(self, bindings: Bindings) -> [Value] {
   from bindings
 
   :list(items) = @value(bindings) else panic("the parser saw that this is a list")

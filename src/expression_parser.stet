@@ -5,7 +5,7 @@
 import json
 import scan { Scanner }
 import ./answers { Kind }
-import ./expression { Expression, Filter, Variable }
+import ./expression { Expression, Filter, Variable, loop_kind }
 import ./spellings { Spelling }
 
 // A name that an expression can use.
@@ -34,7 +34,7 @@ pub fn parse_printable(edit input: Scanner, scope: Scope) -> Expression {
   typed.expression
 }
 
-// Parses "NAME in LIST", adds the name to the scope, and returns the list.
+// Parses "NAME in LIST", adds the name and `loop` to the scope, and returns the list.
 pub fn parse_loop(edit input: Scanner, edit scope: Scope) -> Variable {
   start = token_offset(edit input)
   name = input.eat_word(name_chars)
@@ -42,6 +42,7 @@ pub fn parse_loop(edit input: Scanner, edit scope: Scope) -> Variable {
   if not input.eat_keyword("in", name_chars) { fail input.error("expected in") }
   (list, kind) = parse_list(edit input, scope)
   scope.push(Declared { name, kind })
+  scope.push(Declared { name: "loop", kind: loop_kind })
   list
 }
 
