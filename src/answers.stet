@@ -25,6 +25,7 @@ pub type Answers = Map<Text, Value>
 // A question with no default has to be answered.
 pub data Question { name: Text, kind: Kind = :text, default: Value? = none }
 
+pub Kind is Json
 pub Value is Json { tag = :untagged }
 pub Question is Json
 

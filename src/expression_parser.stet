@@ -46,12 +46,15 @@ pub fn parse_loop(edit input: Scanner, edit scope: Scope) -> Variable {
   list
 }
 
-// Whether an author can give this name to something that an expression refers to.
-pub fn is_free_name(name: Str) -> Bool {
+pub fn is_name(name: Str) -> Bool {
   name.get(0) is some(first)
     and not first.is_digit()
     and name.bytes.all(byte => name_chars.has(byte))
-    and name is not "and" | "or" | "not" | "in" | "true" | "false" | "loop" | "features"
+}
+
+// Whether a variable can have this name. A field comes after a dot, so it can have any.
+pub fn is_free_name(name: Str) -> Bool {
+  is_name(name) and name is not "and" | "or" | "not" | "in" | "true" | "false" | "loop"
 }
 
 // Skips whitespace, and returns where the next token starts.

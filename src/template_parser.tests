@@ -104,8 +104,19 @@ const fragments: List<Text> = [
 
 test "any source is refused, or else rendered in whole lines" (picks: List<u8>) {
   source = picks.map(pick => fragments[Int(pick) % fragments.size]).join("")
-  pieces = pieces_of(source) catch scan.ParseError(_) { return }
+  pieces = pieces_of(source) catch failure {
+    block_count = source.count(`{% if`) + source.count(`{% for`)
+    expect failure is scan.ParseError(_) or block_count >= max_nesting
+    return
+  }
+
   for at, piece in pieces {
     if piece is :text(text) { expect text.ends_with("\n") or at == pieces.size - 1 }
   }
+}
+
+test "blocks nest until they reach the limit" {
+  depth = max_nesting - 1
+  expect text_of(`{% if yes %}`.repeat(depth) + "a" + `{% endif %}`.repeat(depth)) == "a"
+  expect text_of(`{% if yes %}`.repeat(max_nesting)) fails TooDeep {}
 }

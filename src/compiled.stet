@@ -1,0 +1,26 @@
+// A feature whose templates have been parsed and checked.
+
+import ./expression { Bindings, Expression, Variable }
+import ./template { Template }
+
+pub data CompiledFeature { name: Text, files: List<CompiledFile> }
+
+pub data CompiledFile { repetition: Repetition, path: Template, contents: Template }
+
+// An `each` and a `when`.
+pub data Repetition { loops: List<Variable>, condition: Expression }
+
+// Calls visit for each combination of the loops' items that meets the condition.
+pub fn Repetition.bind_each<E>(
+  self,
+  edit bindings: Bindings,
+  visit: fn(edit Bindings) fails E,
+  depth: Size = 0,
+) fails E {
+  if @loops.get(depth) is some(list) {
+    // allow(may-not-terminate): each call is one loop deeper, and the loops run out
+    list.bind_each(edit bindings, (edit inner) => @bind_each(edit inner, visit, depth + 1))
+  } else if @condition.holds(bindings) {
+    visit(edit bindings)
+  }
+}

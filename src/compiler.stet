@@ -1,0 +1,131 @@
+// Checks an author's definition, and parses its templates.
+
+import json
+import scan { Scanner }
+import ./answers { Kind, Question, conform }
+import ./compiled { CompiledFeature, CompiledFile, Repetition }
+import ./definition { Definition, DefinitionError, Feature, FileTemplate }
+import ./expression { Expression, Variable }
+import ./expression_parser {
+  Declared, Scope, is_free_name, is_name, max_nesting, parse_condition, parse_loop,
+}
+import ./template { Template }
+import ./template_parser { parse_template }
+
+pub fn compile(definition: Definition) -> List<CompiledFeature> {
+  check_questions(definition.questions, "questions")
+  check_names(definition.features.map(feature => feature.name), "features")
+
+  scope = definition.questions.map(question => declare(question))
+  definition.features.map(feature => compile_feature(feature, scope))
+}
+
+fn declare(question: Question) -> Declared {
+  if not is_free_name(question.name) {
+    fail DefinitionError { place: "questions", reason: "{question.name} is a reserved word" }
+  }
+
+  Declared { name: question.name, kind: question.kind }
+}
+
+fn check_questions(questions: [Question], place: Str) {
+  check_names(questions.map(question => question.name), place)
+  for question in questions {
+    own_place = "{place}.{question.name}"
+    check_kind(question.kind, own_place)
+    if question.default is some(value) {
+      _ = conform(value, question.kind, "default") catch problem {
+        fail DefinitionError { place: own_place, reason: "{problem}" }
+      }
+    }
+  }
+}
+
+fn check_kind(kind: Kind, place: Str) {
+  match kind {
+    :text | :flag | :number => {}
+    :choice(options) => if options.is_empty() {
+      fail DefinitionError { place, reason: "a choice needs an option" }
+    }
+    :list(item_kind) => check_kind(item_kind, place)
+    :record(questions) => check_questions(questions, place)
+  }
+}
+
+fn check_names(names: [Text], place: Str) {
+  var seen = Set<Text>()
+  for name in names {
+    if not is_name(name) {
+      fail DefinitionError { place, reason: "{json.quote(name)} isn't a name like web_api2" }
+    }
+
+    if not seen.add(name) {
+      fail DefinitionError { place, reason: "{name} is defined twice" }
+    }
+  }
+}
+
+fn compile_feature(feature: Feature, scope: Scope) -> CompiledFeature {
+  name = feature.name
+  CompiledFeature {
+    name,
+    files: List.filled_by(
+      feature.files.size,
+      at => compile_file(feature.files[at], scope, "{name}.files[{at}]"),
+    ),
+  }
+}
+
+fn compile_file(file: FileTemplate, take scope: Scope, place: Str) -> CompiledFile {
+  repetition = compile_repetition(file.each, file.when, edit scope, place)
+  CompiledFile {
+    repetition,
+    path: compile_template(file.path, scope, "{place}.path"),
+    contents: compile_template(file.contents, scope, "{place}.contents", allows_slots: true),
+  }
+}
+
+// Adds the loops' names to the scope.
+fn compile_repetition(sources: [Text], when: Str, edit scope: Scope, place: Str) -> Repetition {
+  var loops = List<Variable>()
+  for at, source in sources {
+    loops.push(
+      parse_whole(source, "{place}.each[{at}]", (edit input) => parse_loop(edit input, edit scope))
+    )
+  }
+
+  Repetition { loops, condition: compile_condition(when, scope, "{place}.when") }
+}
+
+fn compile_condition(source: Str, scope: Scope, place: Str) -> Expression {
+  parse_whole(source, place, (edit input) => parse_condition(edit input, scope))
+}
+
+fn compile_template(source: Str, scope: Scope, place: Str, allows_slots: Bool = false) -> Template {
+  locate_failure(place, () => parse_template(source, scope, allows_slots))
+}
+
+fn parse_whole<T: Owned>(
+  source: Str,
+  place: Str,
+  parse: fn(edit Scanner) -> T fails scan.ParseError | TooDeep,
+) -> T {
+  locate_failure(place, () => {
+    var input = scan.new(source)
+    parsed = parse(edit input)
+    input.expect_end()
+    parsed
+  })
+}
+
+// Runs a parser, and adds the place of its source to any failure.
+fn locate_failure<T: Owned>(place: Str, parse: fn() -> T fails scan.ParseError | TooDeep) -> T {
+  parse() catch failure {
+    reason = match failure {
+      scan.ParseError(error) => "line {error.line}, column {error.column}: {error.message}"
+      TooDeep(_) => "the nesting has reached the limit of {max_nesting}"
+    }
+
+    fail DefinitionError { place, reason }
+  }
+}

@@ -1,0 +1,81 @@
+import skeleton { Feature, File, FileOrigin, FileTemplate, Line, Question }
+import ./helpers { expand, mistake_in, paths_of, with_file }
+
+test "paths and contents are expanded, and each line names its feature" {
+  files = expand([
+    with_file("base", `{{ name | snake }}.md`, "# \{\{ name }}\r\n\nEnd"),
+    with_file("git", ".keep"),
+  ])
+  lines = ["# My App\r\n", "\n", "End"].map(text => Line { text, feature: "base" })
+  expect files == [
+    File { path: "my_app.md", feature: "base", lines },
+    File { path: ".keep", feature: "git", lines: [] },
+  ]
+  expect files[0].contents() == "# My App\r\n\nEnd"
+}
+
+test "a file is repeated over nested lists, where its condition holds" {
+  file = FileTemplate {
+    path: `{{ service.name }}/{{ loop.index }}-{{ route }}`,
+    each: ["service in services", "route in service.routes"],
+    when: `route != "skip"`,
+  }
+
+  features = [Feature { name: "base", files: [file] }]
+  answers = `{"services":[{"name":"a","routes":["x","skip","y"]},{"name":"b","routes":["x"]}]}`
+  expect paths_of(expand(features, answers)) == ["a/1-x", "a/3-y", "b/1-x"]
+  expect expand(features) == []
+}
+
+test "an answer can add folders, but can't lead out of the root" {
+  features = [with_file("base", `{{ name }}/main.c`)]
+  expect paths_of(expand(features, `{"name":"org/example"}`)) == ["org/example/main.c"]
+  answers = each(`{"name":".."}`, `{"name":""}`, `{"name":"a/../.."}`, `{"name":"C:"}`)
+  expect expand(features, answers) fails :unsafe_path(FileOrigin { feature: "base", .. }, _)
+}
+
+test "two features or two repetitions can't share a path" {
+  expect expand([with_file("a", "README"), with_file("b", "readme")]) fails :same_path(
+    FileOrigin { feature: "a", .. },
+    FileOrigin { feature: "b", .. },
+  )
+
+  file = FileTemplate { path: `{{ extra }}`, each: ["extra in extras"] }
+  expect expand(
+    [Feature { name: "a", files: [file] }],
+    `{"extras":["User","user"]}`,
+  ) fails :same_path(_, _)
+}
+
+test "an answer is never read as a template" {
+  files = expand([with_file("base", "a", `{{ name }}`)], `{"name":"{{ name }}{% if"}`)
+  expect files[0].contents() == `{{ name }}{% if`
+}
+
+test "a wrong answer stops the expansion, even if nothing uses it" {
+  expect expand([], `{"name":1}`) fails :wrong_answer("name", _)
+}
+
+test "a mistake in a file is found before there are any answers" {
+  expect mistake_in([with_file("web", "a", "\n\{\{ nmae }}")])
+    == "web.files[0].contents: line 2, column 4: unknown name nmae"
+  expect mistake_in([
+    Feature { name: "web", files: [FileTemplate { path: "a", each: ["x in name"] }] },
+  ]) == "web.files[0].each[0]: line 1, column 6: expected a list, not a text"
+  expect mistake_in([with_file("web", `{% if true %}`.repeat(5000))])
+    == "web.files[0].path: the nesting has reached the limit of 200"
+  expect mistake_in([Feature { name: "a" }, Feature { name: "a" }])
+    == "features: a is defined twice"
+}
+
+test "a mistake in a question is found" {
+  expect mistake_in([], [Question { name: "my-name" }])
+    == `questions: "my-name" isn't a name like web_api2`
+  expect mistake_in([], [Question { name: "loop" }]) == "questions: loop is a reserved word"
+  expect mistake_in([], [Question { name: "a", kind: :record([Question { name: "loop" }]) }])
+    is none
+  expect mistake_in([], [Question { name: "a", kind: :list(:choice([])) }])
+    == "questions.a: a choice needs an option"
+  expect mistake_in([], [Question { name: "a", default: :flag(true) }])
+    == "questions.a: default has to be a text"
+}

@@ -1,0 +1,31 @@
+import json
+import skeleton { Answers, Definition, Feature, File, FileTemplate, Question, Skeleton }
+
+pub const questions: List<Question> = [
+  Question { name: "name", default: :text("My App") },
+  Question { name: "extras", kind: :list(:text), default: :list([]) },
+  Question {
+    name: "services",
+    kind: :list(:record([
+      Question { name: "name" },
+      Question { name: "routes", kind: :list(:text), default: :list([]) },
+    ])),
+    default: :list([]),
+  },
+]
+
+pub fn expand(features: [Feature], answers: Str = `{}`) -> List<File> {
+  Skeleton.new(Definition { questions, features }).expand(json.decode<Answers>(answers))
+}
+
+pub fn with_file(name: Str, path: Str, contents: Str = "") -> Feature {
+  Feature { name, files: [FileTemplate { path, contents }] }
+}
+
+pub fn paths_of(files: [File]) -> List<Text> { files.map(file => file.path) }
+
+// Returns the message of the author's mistake, if there is one.
+pub fn mistake_in(features: [Feature], asked: [Question] = questions) -> Text? {
+  _ = Skeleton.new(Definition { questions: asked, features }) catch error { return "{error}" }
+  none
+}
