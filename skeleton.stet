@@ -54,5 +54,5 @@ pub fn Skeleton.expand(self, given: Answers) -> List<File> fails Problem {
     }
   }
 
-  expand_features(@features, answers.complete(@questions, given).values())
+  expand_features(@features, answers.complete(@questions, given))
 }

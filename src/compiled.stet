@@ -3,7 +3,14 @@
 import ./expression { Bindings, Expression, Variable }
 import ./template { Template }
 
-pub data CompiledFeature { name: Text, files: List<CompiledFile> }
+// It refers to other features by their positions in the definition.
+pub data CompiledFeature {
+  name: Text,
+  condition: Expression,
+  requires: List<Int>,
+  conflicts: List<Int>,
+  files: List<CompiledFile>,
+}
 
 pub data CompiledFile { repetition: Repetition, path: Template, contents: Template }
 

@@ -16,9 +16,20 @@ pub fn compile(definition: Definition) -> List<CompiledFeature> {
   check_questions(definition.questions, "questions")
   check_names(definition.features.map(feature => feature.name), "features")
 
-  scope = definition.questions.map(question => declare(question))
-  definition.features.map(feature => compile_feature(feature, scope))
+  answers = definition.questions.map(question => declare(question))
+  flags = definition.features.map(feature => Question { name: feature.name, kind: :flag })
+  names = Names {
+    answers,
+    scope: answers + [Declared { name: "selected", kind: :record(flags) }],
+    features: Set.of(definition.features.map(feature => feature.name)),
+  }
+
+  definition.features.map(feature => compile_feature(feature, names))
 }
+
+// What a feature can refer to. Its own condition sees only the answers, since it decides the
+// selection, and its templates see the whole scope.
+data Names { answers: Scope, scope: Scope, features: Set<Text> }
 
 fn declare(question: Question) -> Declared {
   if not is_free_name(question.name) {
@@ -65,15 +76,23 @@ fn check_names(names: [Text], place: Str) {
   }
 }
 
-fn compile_feature(feature: Feature, scope: Scope) -> CompiledFeature {
+fn compile_feature(feature: Feature, names: Names) -> CompiledFeature {
   name = feature.name
   CompiledFeature {
     name,
+    condition: compile_condition(feature.when, names.answers, "{name}.when"),
+    requires: find_features(feature.requires, names, "{name}.requires"),
+    conflicts: find_features(feature.conflicts, names, "{name}.conflicts"),
     files: List.filled_by(
       feature.files.size,
-      at => compile_file(feature.files[at], scope, "{name}.files[{at}]"),
+      at => compile_file(feature.files[at], names.scope, "{name}.files[{at}]"),
     ),
   }
+}
+
+fn find_features(wanted: [Text], names: Names, place: Str) -> List<Int> {
+  wanted.map(name => names.features.position(name)
+    else fail DefinitionError { place, reason: "unknown feature {name}" })
 }
 
 fn compile_file(file: FileTemplate, take scope: Scope, place: Str) -> CompiledFile {

@@ -6,7 +6,16 @@ import ./answers { Question }
 // Files come out in the order of their features.
 pub data Definition { questions: List<Question> = [], features: List<Feature> }
 
-pub data Feature { name: Text, files: List<FileTemplate> = [] }
+pub data Feature {
+  name: Text,
+  // A condition on the answers. With "false", only another feature's `requires` selects this one.
+  when: Text = "true",
+  // The features that are selected along with this one, whatever their own conditions say.
+  requires: List<Text> = [],
+  // The features that can't be selected along with this one.
+  conflicts: List<Text> = [],
+  files: List<FileTemplate> = [],
+}
 
 pub data FileTemplate {
   path: Text,

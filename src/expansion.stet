@@ -1,19 +1,37 @@
 // Turns features into files, for one set of answers.
 
+import ./answers { Answers, Value }
 import ./compiled { CompiledFeature }
 import ./expression { Bindings }
 import ./layout { check_paths }
 import ./output { File, Line }
 import ./problem { FileOrigin }
+import ./selection { select }
 import ./template { Piece }
 
 // A file whose slots haven't been filled yet.
 data Draft { origin: FileOrigin, pieces: List<Piece> }
 
-pub fn expand_features(features: [CompiledFeature], take bindings: Bindings) -> List<File> {
-  drafts = features.flat_map(feature => render_files(feature, edit bindings))
+// The answers have to be complete, and in the order of their questions.
+pub fn expand_features(features: [CompiledFeature], answers: Answers) -> List<File> {
+  var bindings = answers.values()
+  is_selected = select(features, bindings)
+  bindings.push(selection_value(features, is_selected))
+
+  var drafts = List<Draft>()
+  for at, feature in features {
+    if is_selected[at] { drafts.append(render_files(feature, edit bindings)) }
+  }
+
   check_paths(drafts.map(draft => draft.origin))
   drafts.map(draft => draft.finish())
+}
+
+// The record that templates know as `selected`.
+fn selection_value(features: [CompiledFeature], is_selected: [Bool]) -> Value {
+  var flags = Answers()
+  for at, feature in features { flags[feature.name] = :flag(is_selected[at]) }
+  :record(flags)
 }
 
 fn render_files(feature: CompiledFeature, edit bindings: Bindings) -> List<Draft> {

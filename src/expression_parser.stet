@@ -54,7 +54,7 @@ pub fn is_name(name: Str) -> Bool {
 
 // Whether a variable can have this name. A field comes after a dot, so it can have any.
 pub fn is_free_name(name: Str) -> Bool {
-  is_name(name) and name is not "and" | "or" | "not" | "in" | "true" | "false" | "loop"
+  is_name(name) and name is not "and" | "or" | "not" | "in" | "true" | "false" | "loop" | "selected"
 }
 
 // Skips whitespace, and returns where the next token starts.

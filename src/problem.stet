@@ -7,6 +7,8 @@ pub type Problem =
   | missing_answer(Text)
   | unknown_answer(Text)
   | wrong_answer(Text, expected: Text)
+  // Both of these features were selected, and the first rules out the second.
+  | conflict(Text, Text)
   | unsafe_path(FileOrigin, PathFault)
   | same_path(FileOrigin, FileOrigin)
   // The first file is where the second needs a folder.
@@ -34,6 +36,7 @@ pub Problem is Shown {
       :missing_answer(place) => "{place} needs an answer"
       :unknown_answer(place) => "{json.quote(place)} isn't one of the questions"
       :wrong_answer(place, expected) => "{place} has to be {expected}"
+      :conflict(first, second) => "the features {first} and {second} can't be used together"
       :unsafe_path(file, fault) => "the path {file} {fault.explanation}"
       :same_path(first, second) => "{first} and {second} would be the same file"
       :file_is_folder(file, inner) => "{file} is a file, but {inner} needs it as a folder"
