@@ -15,6 +15,10 @@ import ./src/layout { path_key, stays_inside }
 import ./src/output
 import ./src/problem
 
+pub type SnippetOrigin = problem.SnippetOrigin
+
+pub type SlotAddress = problem.SlotAddress
+
 // What an author writes.
 pub type Definition = definition.Definition
 pub type Question = answers.Question

@@ -13,9 +13,18 @@ pub type Problem =
   | same_path(FileOrigin, FileOrigin)
   // The first file is where the second needs a folder.
   | file_is_folder(FileOrigin, FileOrigin)
+  // The feature contributes to a slot that the project doesn't have.
+  | missing_slot(SlotAddress, feature: Text)
+  // Each of these has to follow the next, and the last has to follow the first.
+  | contradictory_order(SlotAddress, List<SnippetOrigin>)
 
 // An expanded path, and the feature that asked for it.
 pub data FileOrigin { path: Text, feature: Text }
+
+// An expanded snippet, and the features that contributed it.
+pub data SnippetOrigin { text: Text, features: List<Text> }
+
+pub data SlotAddress { path: Text, name: Text }
 
 pub table PathFault | explanation: Str {
   absolute          | "starts with a slash"
@@ -30,6 +39,14 @@ pub FileOrigin is Shown {
   fn text(self) -> Text { "{json.quote(@path)} of feature {@feature}" }
 }
 
+pub SnippetOrigin is Shown {
+  fn text(self) -> Text { "{json.quote(@text)} (from {@features.join(", ")})" }
+}
+
+pub SlotAddress is Shown {
+  fn text(self) -> Text { "slot {@name} of {json.quote(@path)}" }
+}
+
 pub Problem is Shown {
   fn text(self) -> Text {
     match self {
@@ -40,6 +57,17 @@ pub Problem is Shown {
       :unsafe_path(file, fault) => "the path {file} {fault.explanation}"
       :same_path(first, second) => "{first} and {second} would be the same file"
       :file_is_folder(file, inner) => "{file} is a file, but {inner} needs it as a folder"
+      :missing_slot(slot, feature) => "feature {feature} contributes to {slot}, which isn't there"
+      :contradictory_order(slot, cycle) => "in {slot}, {describe_cycle(cycle)}"
     }
   }
+}
+
+fn describe_cycle(cycle: [SnippetOrigin]) -> Text {
+  var text = ""
+  for at, snippet in cycle {
+    text.add(if at == 0 { "{snippet} has to follow " } else { "{snippet}, which has to follow " })
+  }
+
+  text + "the first"
 }

@@ -1,0 +1,173 @@
+// Decides what goes in each slot: it gathers the contributions, merges the identical ones and puts
+// them in order.
+
+import ./ordering { Constraints, must_follow, order }
+import ./problem { Problem, SlotAddress, SnippetOrigin }
+
+// A rendered snippet. Its lines have no endings, so those can't make two contributions differ.
+pub data Contribution {
+  slot: SlotAddress,
+  feature: Text,
+  lines: List<Text>,
+  constraints: Constraints,
+}
+
+// All of a slot's contributions that have the same lines.
+pub data Entry {
+  lines: List<Text>,
+  features: List<Text> = [],
+  constraints: Constraints = Constraints {},
+}
+
+// Returns the contributions to each of the slots.
+pub fn gather(
+  slots: Set<SlotAddress>,
+  take contributions: List<Contribution>,
+) -> Map<SlotAddress, List<Contribution>> {
+  claim succeeds == every contribution in old contributions { slots.has(contribution.slot) }
+  claim if succeeds {
+    every slot in slots {
+      result.get(slot) == (old contributions).filter(contribution => contribution.slot == slot)
+    }
+  }
+
+  var gathered = Map<SlotAddress, List<Contribution>>()
+  for slot in slots { gathered[slot] = [] }
+  for at, contribution in take contributions {
+    invariant every slot: SlotAddress { gathered.has(slot) == slots.has(slot) }
+    invariant every slot in slots {
+      gathered.get(slot) == (old contributions)[..at].filter(earlier => earlier.slot == slot)
+    }
+
+    edit same_slot = gathered.get(contribution.slot)
+      else fail Problem.missing_slot(contribution.slot, contribution.feature)
+    same_slot.push(contribution)
+  }
+
+  gathered
+}
+
+// Returns what one slot holds, in order.
+pub fn arrange(slot: SlotAddress, contributions: [Contribution]) -> List<Entry> {
+  claim if succeeds { has_each_once(result, contributions) }
+  claim if succeeds {
+    every entry in result { is_credited(entry, contributions) }
+  }
+
+  claim if succeeds { meets_constraints(result, contributions) }
+
+  entries = merge(contributions)
+  positions = order(entries.map(entry => entry.constraints)) catch cycle {
+    fail Problem.contradictory_order(slot, cycle.items.map(at => entries[at].origin()))
+  }
+
+  arranged = positions.map(at => entries[at])
+  proof order_covers_copies(arranged, contributions)
+  arranged
+}
+
+fn merge(contributions: [Contribution]) -> List<Entry> {
+  claim has_each_once(result, contributions)
+  claim every entry in result { is_credited(entry, contributions) }
+
+  var entries = Map<List<Text>, Entry>()
+  for at, contribution in contributions {
+    invariant every lines, entry in entries {
+      entry.lines == lines and is_credited(entry, contributions)
+    }
+
+    invariant every earlier in contributions[..at] {
+      earlier.lines.is_empty()
+        or (entries.get(earlier.lines) is some(entry) and entry.includes(earlier))
+    }
+
+    // Merging the empty ones would pool unrelated constraints, which could then contradict.
+    if contribution.lines.is_empty() { continue }
+    entries.get_or_insert(contribution.lines, Entry { lines: contribution.lines })
+      .absorb(contribution)
+  }
+
+  entries.values()
+}
+
+fn Entry.absorb(edit self, contribution: Contribution) {
+  claim @lines == old @lines
+  claim is_union(@features, old @features, [contribution.feature])
+  claim is_union(@constraints.marks, old @constraints.marks, contribution.constraints.marks)
+  claim is_union(@constraints.awaited, old @constraints.awaited, contribution.constraints.awaited)
+
+  @features.push_unique(contribution.feature)
+  for mark in contribution.constraints.marks { @constraints.marks.push_unique(mark) }
+  for mark in contribution.constraints.awaited { @constraints.awaited.push_unique(mark) }
+}
+
+fn Entry.origin(self) -> SnippetOrigin {
+  SnippetOrigin { text: @lines.join("\n"), features: @features }
+}
+
+spec fn has_each_once(entries: [Entry], contributions: [Contribution]) -> Bool {
+  (every contribution in contributions {
+    contribution.lines.is_empty() or any entry in entries { entry.includes(contribution) }
+  })
+    and every i in 0..entries.size {
+      every j in 0..i { entries[i].lines != entries[j].lines }
+    }
+}
+
+// The entry has lines and names some features, each of which did contribute those lines.
+spec fn is_credited(entry: Entry, contributions: [Contribution]) -> Bool {
+  entry.lines.size > 0 and entry.features.size > 0 and every feature in entry.features {
+    any contribution in contributions {
+      contribution.feature == feature and contribution.lines == entry.lines
+    }
+  }
+}
+
+// No contribution's lines come ahead of those of one that it has to follow.
+spec fn meets_constraints(entries: [Entry], contributions: [Contribution]) -> Bool {
+  every first in contributions {
+    every second in contributions {
+      if must_follow(first.constraints, second.constraints) {
+        not comes_ahead(entries, first.lines, second.lines)
+      }
+    }
+  }
+}
+
+spec fn comes_ahead(entries: [Entry], first: [Text], second: [Text]) -> Bool {
+  any i in 0..entries.size {
+    any j in 0..i { entries[j].lines == first and entries[i].lines == second }
+  }
+}
+
+spec fn Entry.includes(self, contribution: Contribution) -> Bool {
+  @lines == contribution.lines
+    and @features.has(contribution.feature)
+    and (every mark in contribution.constraints.marks { @constraints.marks.has(mark) })
+    and every mark in contribution.constraints.awaited { @constraints.awaited.has(mark) }
+}
+
+spec fn is_union<T: Exact + Equal>(whole: [T], first: [T], second: [T]) -> Bool {
+  (every item in whole { first.has(item) or second.has(item) })
+    and (every item in first { whole.has(item) })
+    and every item in second { whole.has(item) }
+}
+
+// An order that suits the merged entries suits each of the contributions that went into them.
+proof fn order_covers_copies(entries: [Entry], contributions: [Contribution]) {
+  require has_each_once(entries, contributions)
+  require every entry in entries { not entry.lines.is_empty() }
+  require every i in 0..entries.size {
+    every j in 0..i {
+      not must_follow(entries[j].constraints, entries[i].constraints)
+    }
+  }
+
+  claim meets_constraints(entries, contributions)
+
+  prove every contribution in contributions {
+    every entry in entries {
+      if entry.lines == contribution.lines { entry.includes(contribution) }
+    }
+  }
+}
