@@ -15,16 +15,13 @@ import ./src/layout { path_key, stays_inside }
 import ./src/output
 import ./src/problem
 
-pub type SnippetOrigin = problem.SnippetOrigin
-
-pub type SlotAddress = problem.SlotAddress
-
 // What an author writes.
 pub type Definition = definition.Definition
 pub type Question = answers.Question
 pub type Kind = answers.Kind
 pub type Feature = definition.Feature
 pub type FileTemplate = definition.FileTemplate
+pub type Snippet = definition.Snippet
 pub type DefinitionError = definition.DefinitionError
 
 // What a user answers.
@@ -34,9 +31,13 @@ pub type Value = answers.Value
 // What comes of it.
 pub type File = output.File
 pub type Line = output.Line
+
+// Why nothing came of it.
 pub type Problem = problem.Problem
-pub type FileOrigin = problem.FileOrigin
 pub type PathFault = problem.PathFault
+pub type FileOrigin = problem.FileOrigin
+pub type SnippetOrigin = problem.SnippetOrigin
+pub type SlotAddress = problem.SlotAddress
 
 // A definition that has been checked, and can be expanded any number of times.
 pub type Skeleton { pub readonly questions: List<Question>, features: List<CompiledFeature> }

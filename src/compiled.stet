@@ -1,6 +1,7 @@
 // A feature whose templates have been parsed and checked.
 
 import ./expression { Bindings, Expression, Variable }
+import ./ordering { Constraints }
 import ./template { Template }
 
 // It refers to other features by their positions in the definition.
@@ -10,9 +11,18 @@ pub data CompiledFeature {
   requires: List<Int>,
   conflicts: List<Int>,
   files: List<CompiledFile>,
+  snippets: List<CompiledSnippet>,
 }
 
 pub data CompiledFile { repetition: Repetition, path: Template, contents: Template }
+
+pub data CompiledSnippet {
+  repetition: Repetition,
+  file: Template,
+  slot: Text,
+  text: Template,
+  constraints: Constraints,
+}
 
 // An `each` and a `when`.
 pub data Repetition { loops: List<Variable>, condition: Expression }

@@ -3,12 +3,13 @@
 import json
 import scan { Scanner }
 import ./answers { Kind, Question, conform }
-import ./compiled { CompiledFeature, CompiledFile, Repetition }
-import ./definition { Definition, DefinitionError, Feature, FileTemplate }
+import ./compiled { CompiledFeature, CompiledFile, CompiledSnippet, Repetition }
+import ./definition { Definition, DefinitionError, Feature, FileTemplate, Snippet }
 import ./expression { Expression, Variable }
 import ./expression_parser {
   Declared, Scope, is_free_name, is_name, max_nesting, parse_condition, parse_loop,
 }
+import ./ordering { Constraints }
 import ./template { Template }
 import ./template_parser { parse_template }
 
@@ -22,6 +23,7 @@ pub fn compile(definition: Definition) -> List<CompiledFeature> {
     answers,
     scope: answers + [Declared { name: "selected", kind: :record(flags) }],
     features: Set.of(definition.features.map(feature => feature.name)),
+    snippets: Set.of(definition.features.flat_map(feature => snippet_labels(feature))),
   }
 
   definition.features.map(feature => compile_feature(feature, names))
@@ -29,7 +31,7 @@ pub fn compile(definition: Definition) -> List<CompiledFeature> {
 
 // What a feature can refer to. Its own condition sees only the answers, since it decides the
 // selection, and its templates see the whole scope.
-data Names { answers: Scope, scope: Scope, features: Set<Text> }
+data Names { answers: Scope, scope: Scope, features: Set<Text>, snippets: Set<Text> }
 
 fn declare(question: Question) -> Declared {
   if not is_free_name(question.name) {
@@ -78,6 +80,7 @@ fn check_names(names: [Text], place: Str) {
 
 fn compile_feature(feature: Feature, names: Names) -> CompiledFeature {
   name = feature.name
+  check_names(feature.snippets.filter_map(snippet => snippet.name), "{name}.snippets")
   CompiledFeature {
     name,
     condition: compile_condition(feature.when, names.answers, "{name}.when"),
@@ -86,6 +89,10 @@ fn compile_feature(feature: Feature, names: Names) -> CompiledFeature {
     files: List.filled_by(
       feature.files.size,
       at => compile_file(feature.files[at], names.scope, "{name}.files[{at}]"),
+    ),
+    snippets: List.filled_by(
+      feature.snippets.size,
+      at => compile_snippet(feature.snippets[at], name, names, "{name}.snippets[{at}]"),
     ),
   }
 }
@@ -103,6 +110,50 @@ fn compile_file(file: FileTemplate, take scope: Scope, place: Str) -> CompiledFi
     contents: compile_template(file.contents, scope, "{place}.contents", allows_slots: true),
   }
 }
+
+fn compile_snippet(snippet: Snippet, feature: Str, names: Names, place: Str) -> CompiledSnippet {
+  var scope = copy names.scope
+  repetition = compile_repetition(snippet.each, snippet.when, edit scope, place)
+  CompiledSnippet {
+    repetition,
+    file: compile_template(snippet.file, scope, "{place}.file"),
+    slot: snippet.slot,
+    text: compile_template(snippet.text, scope, "{place}.text"),
+    constraints: compile_constraints(snippet, feature, names, place),
+  }
+}
+
+fn compile_constraints(snippet: Snippet, feature: Str, names: Names, place: Str) -> Constraints {
+  check_labels(snippet.before, names, "{place}.before")
+  check_labels(snippet.after, names, "{place}.after")
+
+  var labels: List<Text> = [feature]
+  if snippet_label(snippet, feature) is some(label) {
+    if snippet.before.has(label) or snippet.after.has(label) {
+      fail DefinitionError { place, reason: "{label} is ordered against itself" }
+    }
+
+    labels.push(label)
+  }
+
+  Constraints.new(labels, snippet.before, snippet.after)
+}
+
+// A constraint on something that isn't in the slot has no effect, so this is the only chance to
+// notice one that's misspelled.
+fn check_labels(labels: [Text], names: Names, place: Str) {
+  for label in labels {
+    if not names.features.has(label) and not names.snippets.has(label) {
+      fail DefinitionError { place, reason: "unknown feature or snippet {label}" }
+    }
+  }
+}
+
+fn snippet_labels(feature: Feature) -> List<Text> {
+  feature.snippets.filter_map(snippet => snippet_label(snippet, feature.name))
+}
+
+fn snippet_label(snippet: Snippet, feature: Str) -> Text? { "{feature}.{try snippet.name}" }
 
 // Adds the loops' names to the scope.
 fn compile_repetition(sources: [Text], when: Str, edit scope: Scope, place: Str) -> Repetition {

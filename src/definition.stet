@@ -15,6 +15,7 @@ pub data Feature {
   // The features that can't be selected along with this one.
   conflicts: List<Text> = [],
   files: List<FileTemplate> = [],
+  snippets: List<Snippet> = [],
 }
 
 pub data FileTemplate {
@@ -23,6 +24,21 @@ pub data FileTemplate {
   // Loops such as "service in services", outermost first. The file is repeated for each item.
   each: List<Text> = [],
   // A condition, which is tested for each repetition.
+  when: Text = "true",
+}
+
+// Lines for a slot in any feature's file. `file` and `text` are templates.
+pub data Snippet {
+  file: Text,
+  slot: Text,
+  text: Text,
+  // With a name, other snippets can refer to this one as FEATURE.NAME.
+  name: Text? = none,
+  // Each of these is a FEATURE, which means all of its snippets in this slot, or a FEATURE.NAME.
+  before: List<Text> = [],
+  after: List<Text> = [],
+  // These work as a file's do.
+  each: List<Text> = [],
   when: Text = "true",
 }
 

@@ -2,29 +2,32 @@
 
 import ./answers { Answers, Value }
 import ./compiled { CompiledFeature }
+import ./draft { Draft }
 import ./expression { Bindings }
-import ./layout { check_paths }
-import ./output { File, Line }
-import ./problem { FileOrigin }
+import ./layout { are_safe, check_paths }
+import ./output { File }
+import ./problem { FileOrigin, Problem, SlotAddress }
 import ./selection { select }
-import ./template { Piece }
-
-// A file whose slots haven't been filled yet.
-data Draft { origin: FileOrigin, pieces: List<Piece> }
+import ./slots { Contribution, gather }
 
 // The answers have to be complete, and in the order of their questions.
 pub fn expand_features(features: [CompiledFeature], answers: Answers) -> List<File> {
+  claim if succeeds { are_safe(result.map(file => file.path)) }
+
   var bindings = answers.values()
   is_selected = select(features, bindings)
   bindings.push(selection_value(features, is_selected))
 
-  var drafts = List<Draft>()
+  var drafts = List<Draft>(), contributions = List<Contribution>()
   for at, feature in features {
-    if is_selected[at] { drafts.append(render_files(feature, edit bindings)) }
+    if not is_selected[at] { continue }
+    drafts.append(render_files(feature, edit bindings))
+    contributions.append(render_snippets(feature, edit bindings))
   }
 
   check_paths(drafts.map(draft => draft.origin))
-  drafts.map(draft => draft.finish())
+  gathered = gather(all_slots(drafts), contributions)
+  drafts.map(draft => draft.fill(gathered))
 }
 
 // The record that templates know as `selected`.
@@ -46,12 +49,31 @@ fn render_files(feature: CompiledFeature, edit bindings: Bindings) -> List<Draft
   drafts
 }
 
-fn Draft.finish(self) -> File {
-  FileOrigin { path, feature } = @origin
-  lines = @pieces.flat_map(piece => match piece {
-    :text(text) => text.split_inclusive('\n').map(line => Line { text: line, feature })
-    :slot(_) => List<Line>()
-  })
+fn render_snippets(feature: CompiledFeature, edit bindings: Bindings) -> List<Contribution> {
+  var contributions = List<Contribution>()
+  for snippet in feature.snippets {
+    snippet.repetition.bind_each(edit bindings, (edit inner) => {
+      slot = SlotAddress { path: snippet.file.render_text(edit inner), name: snippet.slot }
+      text = snippet.text.render_text(edit inner)
+      contributions.push(Contribution {
+        slot,
+        feature: feature.name,
+        lines: text.lines().map(line => copy line),
+        constraints: snippet.constraints,
+      })
+    })
+  }
 
-  File { path, feature, lines }
+  contributions
+}
+
+fn all_slots(drafts: [Draft]) -> Set<SlotAddress> {
+  var slots = Set<SlotAddress>()
+  for draft in drafts {
+    for slot in draft.slots() {
+      if not slots.add(slot) { fail Problem.repeated_slot(slot, draft.origin.feature) }
+    }
+  }
+
+  slots
 }

@@ -6,11 +6,7 @@ import ./problem { FileOrigin, PathFault, Problem }
 
 // Fails unless every file has a place of its own under the root.
 pub fn check_paths(files: [FileOrigin]) {
-  claim if succeeds {
-    every file in files { stays_inside(file.path) }
-  }
-
-  claim if succeeds { are_distinct(files) }
+  claim if succeeds { are_safe(files.map(file => file.path)) }
 
   for file in files {
     if path_fault(file.path) is some(fault) { fail Problem.unsafe_path(file, fault) }
@@ -92,6 +88,12 @@ fn is_device(name: Str) -> Bool {
   stem is "con" | "prn" | "aux" | "nul" | "conin$" | "conout$"
 }
 
+pub spec fn are_safe(paths: [Text]) -> Bool {
+  (every path in paths { stays_inside(path) }) and every i in 0..paths.size {
+    every j in 0..i { path_key(paths[i]) != path_key(paths[j]) }
+  }
+}
+
 // The path doesn't start at a root or a drive, can't be cut short by a NUL, and only goes down.
 pub spec fn stays_inside(path: Str) -> Bool {
   not path.starts_with("/")
@@ -99,7 +101,7 @@ pub spec fn stays_inside(path: Str) -> Bool {
     and every name in path.split('/') { name != "" and name != "." and name != ".." }
 }
 
-pub spec fn are_distinct(files: [FileOrigin]) -> Bool {
+spec fn are_distinct(files: [FileOrigin]) -> Bool {
   every i in 0..files.size {
     every j in 0..i { path_key(files[i].path) != path_key(files[j].path) }
   }

@@ -3,8 +3,14 @@
 // The path is relative to the project's root, with / between its names.
 pub data File { path: Text, feature: Text, lines: List<Line> }
 
-// The text includes the line's ending, which only a file's last line may lack.
-pub data Line { text: Text, feature: Text }
+pub data Line {
+  // It includes the line's ending, which only a file's last line may lack.
+  text: Text,
+  // The feature that wrote it. If several gave the same snippet, this is the first to be defined.
+  feature: Text,
+  // The others that gave that snippet.
+  also_from: List<Text> = [],
+}
 
 pub fn File.contents(self) -> Text {
   var contents = ""

@@ -15,6 +15,8 @@ pub type Problem =
   | file_is_folder(FileOrigin, FileOrigin)
   // The feature contributes to a slot that the project doesn't have.
   | missing_slot(SlotAddress, feature: Text)
+  // The feature's file has this slot twice, so a contribution couldn't appear just once.
+  | repeated_slot(SlotAddress, feature: Text)
   // Each of these has to follow the next, and the last has to follow the first.
   | contradictory_order(SlotAddress, List<SnippetOrigin>)
 
@@ -58,6 +60,7 @@ pub Problem is Shown {
       :same_path(first, second) => "{first} and {second} would be the same file"
       :file_is_folder(file, inner) => "{file} is a file, but {inner} needs it as a folder"
       :missing_slot(slot, feature) => "feature {feature} contributes to {slot}, which isn't there"
+      :repeated_slot(slot, feature) => "feature {feature} has {slot} twice"
       :contradictory_order(slot, cycle) => "in {slot}, {describe_cycle(cycle)}"
     }
   }

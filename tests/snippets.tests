@@ -1,0 +1,128 @@
+import skeleton { Feature, FileTemplate, Line, SlotAddress, Snippet }
+import ./helpers { expand, mistake_in, with_file }
+
+const base = with_file("base", "main", "top\n  \{% slot body %}\nend\n")
+
+fn snippet(text: Text, before: List<Text> = [], after: List<Text> = []) -> Snippet {
+  Snippet { file: "main", slot: "body", text, before, after }
+}
+
+fn adding(name: Text, snippets: List<Snippet>) -> Feature { Feature { name, snippets } }
+
+fn main_of(features: [Feature], answers: Str = `{}`) -> Text {
+  expand(features, answers)[0].contents()
+}
+
+test "a slot that gets nothing leaves nothing" {
+  unselected = Feature { ..adding("a", [snippet("x")]), when: "false" }
+  expect main_of([base, unselected, adding("b", [snippet("")])]) == "top\nend\n"
+}
+
+test "a snippet is indented like its slot, and its lines name every feature that gave it" {
+  files = expand([
+    adding("a", [snippet("My App\n\n y")]),
+    base,
+    adding("b", [snippet("\{\{name}}\r\n\r\n y\r\n")]),
+  ])
+  shared = ["  My App\n", "\n", "   y\n"].map(text => Line { text, feature: "a", also_from: ["b"] })
+  expect files[0].lines
+    == [Line { text: "top\n", feature: "base" }]
+      + shared
+      + [Line { text: "end\n", feature: "base" }]
+}
+
+test "snippets that only share some lines are both kept whole" {
+  expect main_of([base, adding("a", [snippet("x\n}"), snippet("X\n}")])])
+    == "top\n  x\n  }\n  X\n  }\nend\n"
+}
+
+test "a separator goes between snippets, and lines end as the slot's does" {
+  list = with_file("base", "main", "[\r\n\{% slot body separator \",\" %}\r\n]")
+  expect main_of([list, adding("a", [snippet("[1,\n2]\n\n"), snippet("3"), snippet("\n")])])
+    == "[\r\n[1,\r\n2],\r\n\r\n3\r\n\r\n]"
+}
+
+test "a constraint names a whole feature, or one of its snippets" {
+  web = adding("web", [snippet("1"), Snippet { ..snippet("2"), name: "listen" }])
+  expect main_of([base, adding("a", [snippet("x", after: ["web"])]), web])
+    == "top\n  1\n  2\n  x\nend\n"
+  expect main_of([base, web, adding("a", [snippet("x", before: ["web.listen"])])])
+    == "top\n  1\n  x\n  2\nend\n"
+}
+
+test "a contradiction stops the expansion, unless one side isn't selected" {
+  features = [
+    base,
+    adding("a", [snippet("x", before: ["b"])]),
+    Feature { ..adding("b", [snippet("y", before: ["a"])]), when: "extras" },
+  ]
+
+  expect main_of(features) == "top\n  x\nend\n"
+  expect main_of(features, `{"extras":["b"]}`) fails :contradictory_order(
+    SlotAddress { path: "main", name: "body" },
+    [_, _],
+  )
+}
+
+test "a contribution to a missing slot stops the expansion, even if it's empty" {
+  owner = each(
+    with_file("base", "main", `{% slot other %}`),
+    with_file("base", "Main", `{% slot body %}`),
+    with_file("base", "main", "\{% if extras %}\n\{% slot body %}\n\{% endif %}"),
+    Feature { ..base, when: "false" },
+  )
+
+  expect expand([owner, adding("a", [snippet(each("x", ""))])]) fails :missing_slot(
+    SlotAddress { path: "main", name: "body" },
+    "a",
+  )
+}
+
+test "a snippet can be left out when its slot's feature is" {
+  optional = Snippet { ..snippet("x"), when: "selected.base" }
+  expect expand([Feature { ..base, when: "false" }, adding("a", [optional])]) == []
+}
+
+test "a repeated snippet can go to repeated files" {
+  file = FileTemplate {
+    path: `{{ service.name }}`,
+    contents: `{% slot routes %}`,
+    each: ["service in services"],
+  }
+
+  route = Snippet {
+    file: `{{ service.name }}`,
+    slot: "routes",
+    text: `{{ route }}`,
+    each: ["service in services", "route in service.routes"],
+  }
+
+  answers = `{"services":[{"name":"a","routes":["y","x","y"]},{"name":"b","routes":["x"]}]}`
+  files = expand([Feature { name: "web", files: [file], snippets: [route] }], answers)
+  expect files.map(found => found.contents()) == ["y\nx\n", "x\n"]
+}
+
+test "a file can't have one slot twice, but each branch of an if may have it" {
+  expect expand([with_file("a", "main", "\{% slot body %}\n".repeat(2))]) fails :repeated_slot(
+    _,
+    "a",
+  )
+  either = "\{% if name %}\n\{% slot body %}\n\{% else %}\n\{% slot body %}\n\{% endif %}"
+  expect main_of([with_file("a", "main", either), adding("b", [snippet("x")])]) == "x\n"
+}
+
+test "an answer can't forge a slot" {
+  features = [with_file("base", "main", `{{ name }}`), adding("a", [snippet("x")])]
+  expect expand(features, `{"name":"{% slot body %}"}`) fails :missing_slot(_, "a")
+}
+
+test "a mistake in a snippet is found before there are any answers" {
+  expect mistake_in([adding("a", [snippet("x", before: ["bsae"])])])
+    == "a.snippets[0].before: unknown feature or snippet bsae"
+  expect mistake_in([base, adding("a", [snippet("x", after: ["base.x"])])])
+    == "a.snippets[0].after: unknown feature or snippet base.x"
+  expect mistake_in([adding("a", [Snippet { ..snippet("x", after: ["a.x"]), name: "x" }])])
+    == "a.snippets[0]: a.x is ordered against itself"
+  expect mistake_in([adding("a", List.filled(2, Snippet { ..snippet("x"), name: "x" }))])
+    == "a.snippets: x is defined twice"
+}
