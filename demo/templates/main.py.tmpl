@@ -1,0 +1,8 @@
+{% slot imports %}
+
+def main():
+    app = {"name": {{ name | quote }}}
+    {% slot setup %}
+    print(*app)
+
+main()
