@@ -1,0 +1,93 @@
+// Expands projects that are far larger than real ones, each in a different direction.
+
+import skeleton {
+  Answers, Definition, Feature, File, FileTemplate, Question, Skeleton, Snippet, Value,
+}
+
+const item_count = 100_000
+const feature_count = 1000
+
+const base = Feature {
+  name: "base",
+  files: [FileTemplate { path: "main", contents: `{% slot body %}` }],
+}
+
+fn expand(title: Str, features: List<Feature>) -> List<File> {
+  items = List.filled_by(item_count, at => Value.text("Item {at}"))
+  start = Clock.monotonic()
+  definition = Definition { questions: [Question { name: "items", kind: :list(:text) }], features }
+  files = Skeleton.new(definition).expand(Answers.of_pairs([("items", :list(items))]))
+  Console.print("{title}: {(Clock.monotonic() - start).ms()} ms")
+  files
+}
+
+fn verify(holds: Bool) {
+  if not holds { panic("the expansion is wrong") }
+}
+
+fn for_each_item(text: Text, after: List<Text> = []) -> Snippet {
+  Snippet { each: ["item in items"], file: "main", slot: "body", text, after }
+}
+
+fn many_files() {
+  file = FileTemplate {
+    each: ["item in items"],
+    path: `src/app/{{ item | snake }}/main.py`,
+    contents: "\{\{ item }}\n".repeat(10),
+  }
+
+  verify(expand("many files", [Feature { name: "a", files: [file] }]).size == item_count)
+}
+
+fn many_snippets() {
+  late = Feature { name: "late", snippets: [for_each_item(`stop {{ item }}`, after: ["early"])] }
+  early = Feature {
+    name: "early",
+    snippets: [for_each_item(`start {{ item }}`), for_each_item("ready")],
+  }
+
+  lines = expand("many snippets", [base, late, early])[0].lines
+  verify(lines.size == 2 * item_count + 1 and lines[item_count].text == "ready\n")
+}
+
+// Each follows the next, and they all share one more snippet in another slot.
+fn many_features() {
+  shared = Feature {
+    name: "shared",
+    files: [FileTemplate { path: "shared", contents: `{% slot body %}` }],
+  }
+
+  chain = List.filled_by(feature_count, at => Feature {
+    name: "f{at}",
+    snippets: [
+      Snippet {
+        file: "main",
+        slot: "body",
+        text: "{at}",
+        before: [if at > 0 { "f{at - 1}" } else { "base" }],
+      },
+      Snippet { file: "shared", slot: "body", text: "same" },
+    ],
+  })
+
+  files = expand("many features", [base, shared] + chain)
+  verify(files[0].lines[feature_count - 1].feature == "f0")
+  verify(files[1].lines is [line] and line.also_from.size == feature_count - 1)
+}
+
+fn long_line() {
+  file = FileTemplate {
+    path: "a",
+    contents: `{ {% if items %}{{ 1 }}{% endif %}`.repeat(item_count),
+  }
+
+  files = expand("a long line", [Feature { name: "a", files: [file] }])
+  verify(files[0].contents() == `{ 1`.repeat(item_count))
+}
+
+fn main() {
+  many_files()
+  many_snippets()
+  many_features()
+  long_line()
+}
