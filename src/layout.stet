@@ -12,14 +12,7 @@ pub fn check_paths(files: [FileOrigin]) {
     if path_fault(file.path) is some(fault) { fail Problem.unsafe_path(file, fault) }
   }
 
-  positions = index_by_key(files)
-  for file in files {
-    for folder in folders_of(file.path) {
-      if positions.get(path_key(folder)) is some(at) {
-        fail Problem.file_is_folder(files[at], file)
-      }
-    }
-  }
+  check_folders(files, index_by_key(files))
 }
 
 // Two paths have the same key if they differ only in case, or in how their accents are encoded.
@@ -45,14 +38,16 @@ fn index_by_key(files: [FileOrigin]) -> Map<Text, Int> {
   positions
 }
 
-// For a/b/c, these are a and a/b.
-fn folders_of(path: Str) -> List<Str> {
-  var folders = List<Str>()
-  for at, byte in path.bytes {
-    if byte == '/' { folders.push(path[..at]) }
+// With a slash after each path, whatever is inside a path sorts directly after it.
+fn check_folders(files: [FileOrigin], positions: Map<Text, Int>) {
+  sorted = positions.map((key, at) => ("{key}/", at)).sorted()
+  for next in 1..sorted.size {
+    (outer, outer_at) = sorted[next - 1]
+    (inner, inner_at) = sorted[next]
+    if inner.starts_with(outer) {
+      fail Problem.file_is_folder(files[outer_at], files[inner_at])
+    }
   }
-
-  folders
 }
 
 fn path_fault(path: Str) -> PathFault? {

@@ -42,7 +42,7 @@ test "paths that differ only in case or encoding are the same" {
 }
 
 test "a file can't also be a folder, whichever comes first" {
-  paths = each(["a/B", "A/b/c/d"], ["A/b/c/d", "a/B"])
+  paths = each(["a/B", "A/b/c/d"], ["A/b/c/d", "a/B"], ["a/B", "a/b.c", "a/b/c"])
   expect check_all(paths) fails :file_is_folder(FileOrigin { path: "a/B", .. }, _)
 }
 

@@ -50,7 +50,7 @@ fn many_snippets() {
   verify(lines.size == 2 * item_count + 1 and lines[item_count].text == "ready\n")
 }
 
-// Each follows the next, and they all share one more snippet in another slot.
+// Each goes before the one above it, and they all share one more snippet in another slot.
 fn many_features() {
   shared = Feature {
     name: "shared",
@@ -85,9 +85,16 @@ fn long_line() {
   verify(files[0].contents() == `{ 1`.repeat(item_count))
 }
 
+fn deep_path() {
+  file = FileTemplate { path: `{{ items | join("/") }}` }
+  files = expand("a deep path", [Feature { name: "a", files: [file] }])
+  verify(files[0].path.count("/") == item_count - 1)
+}
+
 fn main() {
   many_files()
   many_snippets()
   many_features()
   long_line()
+  deep_path()
 }
