@@ -13,6 +13,8 @@ import ./ordering { Constraints }
 import ./template { Template }
 import ./template_parser { parse_template }
 
+const too_deep: Text = "the nesting has reached the limit of {max_nesting}"
+
 pub fn compile(definition: Definition) -> List<CompiledFeature> {
   check_questions(definition.questions, "questions")
   check_names(definition.features.map(feature => feature.name), "features")
@@ -157,6 +159,10 @@ fn snippet_label(snippet: Snippet, feature: Str) -> Text? { "{feature}.{try snip
 
 // Adds the loops' names to the scope.
 fn compile_repetition(sources: [Text], when: Str, edit scope: Scope, place: Str) -> Repetition {
+  if sources.size >= max_nesting {
+    fail DefinitionError { place: "{place}.each", reason: too_deep }
+  }
+
   var loops = List<Variable>()
   for at, source in sources {
     loops.push(
@@ -193,7 +199,7 @@ fn locate_failure<T: Owned>(place: Str, parse: fn() -> T fails scan.ParseError |
   parse() catch failure {
     reason = match failure {
       scan.ParseError(error) => "line {error.line}, column {error.column}: {error.message}"
-      TooDeep(_) => "the nesting has reached the limit of {max_nesting}"
+      TooDeep(_) => too_deep
     }
 
     fail DefinitionError { place, reason }

@@ -74,3 +74,19 @@ test "an expression may be long, but not endlessly deep" {
   expect value_of("no or ".repeat(5000) + "yes") == "true"
   expect value_of(each("(", "not ").repeat(5000)) fails TooDeep {}
 }
+
+test "whatever the parser accepts can be evaluated without a panic" {
+  operands = sample_scope().map(declared => declared.name)
+  filters = ["", "| snake", `| join("")`, `| replace("a", "b")`]
+  terms = operands.flat_map(operand => filters.map(filter => "{operand} {filter}"))
+  operator = each("==", "!=", "in", "and", "or", "and not")
+  var accepted = 0
+  for left in terms {
+    for right in terms {
+      _ = value_of("{left} {operator} {right}") catch scan.ParseError(_) { continue }
+      accepted += 1
+    }
+  }
+
+  expect accepted > 0
+}

@@ -79,3 +79,13 @@ test "a mistake in a question is found" {
   expect mistake_in([], [Question { name: "a", default: :flag(true) }])
     == "questions.a: default has to be a text"
 }
+
+test "a file's loops have the same limit on nesting as a template's" {
+  file = FileTemplate { path: "a", each: List.filled(200, "extra in extras") }
+  expect mistake_in([Feature { name: "web", files: [file] }])
+    == "web.files[0].each: the nesting has reached the limit of 200"
+}
+
+test "a byte order mark is kept" {
+  expect expand([with_file("base", "a", "\u{feff}a\n")])[0].contents() == "\u{feff}a\n"
+}
