@@ -18,3 +18,24 @@
 5. A snippet with no slot to go to is never dropped: I get no project.
 6. Each line names the feature that really wrote it.
 7. My answers are only data. One of the wrong type is refused, and none is read as a template.
+
+## Other rules
+- Files come out in the order that they're defined. So do a slot's snippets, except that whatever
+  has to precede one is moved up ahead of it.
+- A constraint on a feature or a snippet that has nothing in the slot has no effect, and orders
+  nothing through it. One on a name that isn't defined, or on the snippet's own name, is refused.
+- A snippet may go before or after its own feature, which means that feature's other snippets.
+- Snippets are identical if their rendered lines are, whatever their line endings. The line's
+  `feature` is the first of their features to be defined, and `also_from` has the others.
+- A snippet that renders to nothing adds no line and no constraint, but its slot has to exist.
+- A snippet names its file by its exact path, including case. It can't hold a slot itself.
+- A rendered file can't have the same slot twice.
+- An answer with a slash in it makes folders. An empty name in a path is refused, and doesn't leave
+  the file out.
+- A path is refused if it has an ASCII control character, or a name that ends with a dot or a space.
+- Two files can't share a path even if their contents are equal, and no file can be another's folder.
+  `Src/a` and `src/b` are allowed, since neither overwrites the other.
+- An answer to no question is refused, and none is converted to another kind.
+- A choice or a number isn't a condition by itself. It has to be compared with something.
+- Blocks, expressions and `each` loops nest fewer than 200 deep, so that they can't overflow the
+  stack.
