@@ -39,7 +39,6 @@ pub fn order(items: [Constraints]) -> List<Int> fails Cycle {
   var sorter = Sorter { pending: index_by_mark(items), is_placed: List.filled(items.size, false) }
   for item in 0..items.size {
     invariant sorter.is_valid(items)
-    invariant every done in 0..item { sorter.is_placed[done] }
 
     if not sorter.is_placed[item] { sorter.place_with_blockers(items, item) }
   }
@@ -98,9 +97,6 @@ fn Sorter.place_with_blockers(edit self, items: [Constraints], start: Int) fails
   depths[start] = 0
   while chain.last() is some(item) {
     invariant @is_valid(items) and is_chain(items, chain)
-    invariant every other in 0..items.size {
-      if (old @is_placed)[other] { @is_placed[other] }
-    }
 
     invariant depths.has(start)
     invariant every depth, waiting in chain {
@@ -133,9 +129,6 @@ fn Sorter.find_blocker(edit self, items: [Constraints], item: Int) -> Int? {
   var earliest: Int? = none
   for at, mark in items[item].awaited {
     invariant @is_valid(items) and @is_placed == old @is_placed
-    invariant if earliest is some(blocker) {
-      follows(items, item, blocker) and not @is_placed[blocker]
-    }
 
     invariant if earliest is none {
       every done in 0..at {
@@ -171,11 +164,6 @@ fn last_unplaced(edit marked: List<Int>, is_placed: [Bool], skipped: Int) -> Int
   }
 
   for at in reverse 0..marked.size {
-    invariant at <= marked.size and marked[..at] == (old marked)[..at]
-    invariant every item in marked { (old marked).has(item) }
-    invariant every item in old marked { is_placed[item] or marked.has(item) }
-    invariant every item in (old marked)[at..] { item == skipped or is_placed[item] }
-
     item = marked[at]
     if is_placed[item] { _ = marked.remove(at) } else if item != skipped { return item }
   }

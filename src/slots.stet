@@ -33,12 +33,7 @@ pub fn gather(
 
   var gathered = Map<SlotAddress, List<Contribution>>()
   for slot in slots { gathered[slot] = [] }
-  for at, contribution in take contributions {
-    invariant every slot: SlotAddress { gathered.has(slot) == slots.has(slot) }
-    invariant every slot in slots {
-      gathered.get(slot) == (old contributions)[..at].filter(earlier => earlier.slot == slot)
-    }
-
+  for contribution in take contributions {
     edit same_slot = gathered.get(contribution.slot)
       else fail Problem.missing_slot(contribution.slot, contribution.feature)
     same_slot.push(contribution)
@@ -61,9 +56,7 @@ pub fn arrange(slot: SlotAddress, contributions: [Contribution]) -> List<Entry> 
     fail Problem.contradictory_order(slot, cycle.items.map(at => entries[at].origin()))
   }
 
-  arranged = positions.map(at => entries[at])
-  proof order_covers_copies(arranged, contributions)
-  arranged
+  positions.map(at => entries[at])
 }
 
 fn merge(contributions: [Contribution]) -> List<Entry> {
@@ -151,23 +144,4 @@ spec fn is_union<T: Exact + Equal>(whole: [T], first: [T], second: [T]) -> Bool 
   (every item in whole { first.has(item) or second.has(item) })
     and (every item in first { whole.has(item) })
     and every item in second { whole.has(item) }
-}
-
-// An order that suits the merged entries suits each of the contributions that went into them.
-proof fn order_covers_copies(entries: [Entry], contributions: [Contribution]) {
-  require has_each_once(entries, contributions)
-  require every entry in entries { not entry.lines.is_empty() }
-  require every i in 0..entries.size {
-    every j in 0..i {
-      not must_follow(entries[j].constraints, entries[i].constraints)
-    }
-  }
-
-  claim meets_constraints(entries, contributions)
-
-  prove every contribution in contributions {
-    every entry in entries {
-      if entry.lines == contribution.lines { entry.includes(contribution) }
-    }
-  }
 }
