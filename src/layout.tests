@@ -23,6 +23,27 @@ test "a path that's another name for something else is refused" {
   expect check_all([device]) fails :unsafe_path(_, :device_name)
 }
 
+test "of the ASCII characters, just the controls, the colon and the backslash are refused" {
+  refused =
+    List.filled_by(128, code => u8(code)).filter(code => path_fault("a{Char(code)}b") is not none)
+  expect refused == List.filled_by(32, code => u8(code)) + [':', '\\', 127]
+}
+
+test "every device's name is refused, in any case, in any folder and with any extension" {
+  ports = "123456789¹²³".char_list().flat_map(digit => ["com{digit}", "lpt{digit}"])
+  for device in ports + ["con", "prn", "aux", "nul", "conin$", "conout$"] {
+    for name in [device, device.upper_ascii()] {
+      for path in [name, "a/{name}", "{name}/a", "{name}.tar.gz", "{name}  .txt"] {
+        expect path_fault(path) == :device_name
+      }
+
+      for path in ["a{name}", "{name}1", ".{name}", " {name}", "{name} a.txt"] {
+        expect path_fault(path) is none
+      }
+    }
+  }
+}
+
 test "paths that differ only in case or encoding are the same" {
   (first, second) = each(
     ("a", "a"),
@@ -33,12 +54,41 @@ test "paths that differ only in case or encoding are the same" {
     ("οδος", "οδοσ"),
     ("ışık", "IŞIK"),
     ("\u{212a}", "k"),
+    // The iota subscript turns into a letter in capitals, so the marks have to be sorted first.
+    ("α\u{345}\u{301}", "α\u{301}\u{345}"),
+    ("ᾳ\u{301}", "ᾴ"),
   )
 
   expect check_all([first, "other", second]) fails Problem.same_path(
     FileOrigin { path: first, feature: "base" },
     FileOrigin { path: second, feature: "base" },
   )
+}
+
+test "every character has the same key as its other cases and encodings" {
+  // No character past the third plane has a case or a decomposition.
+  for code in 0..0x30000 {
+    char = Char.of(u32(code)) else continue
+    text = "{char}"
+    others = [
+      unicode.lower(text),
+      unicode.upper(text),
+      unicode.fold_simple(text),
+      unicode.fold_full(text),
+      "{unicode.upper_char(char)}",
+      "{unicode.title_char(char)}",
+      unicode.nfc(text),
+      unicode.nfd(text),
+    ]
+
+    for other in others {
+      if other != text { expect path_key(other) == path_key(text) }
+    }
+  }
+}
+
+test "paths that differ in more than that are both accepted" {
+  check_all(["e", "é", "è", "2", "²", "a b", "a  b", "a-b", "a_b", "ab", "a/b", "b", "ｂ"])
 }
 
 test "a file can't also be a folder, whichever comes first" {
@@ -60,5 +110,21 @@ test "no accepted path walks above the root" (picks: List<u8>) {
     }
 
     expect depth > 0
+  }
+}
+
+test "any few paths are refused just if one is another, or another's folder" {
+  paths = ["a", "A", "a/b", "A/B/c", "a.b", "a-", "a0", "a/b.c", "ab/c", "b/a"]
+  for first in paths {
+    for second in paths {
+      for third in paths {
+        folders = [first, second, third].map(path => "{path.lower_ascii()}/")
+        if folders.any(outer => folders.count(inner => inner.starts_with(outer)) > 1) {
+          expect check_all([first, second, third]) fails :same_path(_, _) | :file_is_folder(_, _)
+        } else {
+          check_all([first, second, third])
+        }
+      }
+    }
   }
 }
