@@ -11,7 +11,7 @@ import ./src/compiled { CompiledFeature }
 import ./src/compiler { compile }
 import ./src/definition
 import ./src/expansion { expand_features }
-import ./src/layout { path_key, stays_inside }
+import ./src/layout { can_be_saved, caseless, stays_inside }
 import ./src/output
 import ./src/problem
 
@@ -49,13 +49,14 @@ pub fn Skeleton.new(source: Definition) -> Skeleton fails DefinitionError {
 
 // Returns all of the project's files, or fails and returns none of them.
 pub fn Skeleton.expand(self, given: Answers) -> List<File> fails Problem {
+  claim if succeeds { can_be_saved(result.map(file => file.path)) }
   claim if succeeds {
     every file in result { stays_inside(file.path) }
   }
 
   claim if succeeds {
     every i in 0..result.size {
-      every j in 0..i { path_key(result[i].path) != path_key(result[j].path) }
+      every j in 0..i { caseless(result[i].path) != caseless(result[j].path) }
     }
   }
 

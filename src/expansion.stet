@@ -4,7 +4,7 @@ import ./answers { Answers, Value }
 import ./compiled { CompiledFeature }
 import ./draft { Draft }
 import ./expression { Bindings }
-import ./layout { are_safe, check_paths }
+import ./layout { can_be_saved, check_paths }
 import ./output { File }
 import ./problem { FileOrigin, Problem, SlotAddress }
 import ./selection { select }
@@ -12,7 +12,7 @@ import ./slots { Contribution, gather }
 
 // The answers have to be complete, and in the order of their questions.
 pub fn expand_features(features: [CompiledFeature], answers: Answers) -> List<File> {
-  claim if succeeds { are_safe(result.map(file => file.path)) }
+  claim if succeeds { can_be_saved(result.map(file => file.path)) }
 
   var bindings = answers.values()
   is_selected = select(features, bindings)

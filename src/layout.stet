@@ -6,7 +6,7 @@ import ./problem { FileOrigin, PathFault, Problem }
 
 // Fails unless every file has a place of its own under the root.
 pub fn check_paths(files: [FileOrigin]) {
-  claim if succeeds { are_safe(files.map(file => file.path)) }
+  claim succeeds == can_be_saved(files.map(file => file.path))
 
   for file in files {
     if path_fault(file.path) is some(fault) { fail Problem.unsafe_path(file, fault) }
@@ -17,17 +17,31 @@ pub fn check_paths(files: [FileOrigin]) {
 
 // Two paths have the same key if they differ only in case, or in how their accents are encoded.
 // Some systems compare by folding and others by capitals, which disagree on the dotless i.
-pub fn path_key(path: Str) -> Text {
-  unicode.nfd(unicode.fold_full(unicode.upper(unicode.nfd(path))))
+fn path_key(path: Str) -> Text {
+  claim result == caseless(path)
+  claim if path.bytes.is_ascii() { result == path.lower_ascii() }
+
+  decomposed = unicode.nfd(path)
+  capitals = unicode.upper(decomposed)
+  folded = unicode.fold_full(capitals)
+  prove if path.bytes.is_ascii() { folded == capitals.lower_ascii() }
+  unicode.nfd(folded)
 }
 
 fn index_by_key(files: [FileOrigin]) -> Map<Text, Int> {
-  claim succeeds == are_distinct(files)
+  claim succeeds == are_distinct(files.map(file => file.path))
+  claim if succeeds { is_index(result, files) }
 
   var positions = Map<Text, Int>()
   for at, file in files {
     invariant every key, earlier in positions {
-      0 <= earlier < at and path_key(files[earlier].path) == key
+      0 <= earlier < at and caseless(files[earlier].path) == key
+    }
+
+    invariant every earlier in 0..at { positions.get(caseless(files[earlier].path)) == earlier }
+
+    invariant every earlier in files[..at] {
+      if earlier.path.bytes.is_ascii() { caseless(earlier.path) == earlier.path.lower_ascii() }
     }
 
     key = path_key(file.path)
@@ -40,18 +54,36 @@ fn index_by_key(files: [FileOrigin]) -> Map<Text, Int> {
 
 // With a slash after each path, whatever is inside a path sorts directly after it.
 fn check_folders(files: [FileOrigin], positions: Map<Text, Int>) {
+  proved require is_index(positions, files)
+  claim succeeds == has_no_file_as_folder(files.map(file => file.path))
+
   sorted = positions.map((key, at) => ("{key}/", at)).sorted()
   for next in 1..sorted.size {
     (outer, outer_at) = sorted[next - 1]
     (inner, inner_at) = sorted[next]
     if inner.starts_with(outer) {
+      prove outer == caseless(files[outer_at].path) + "/"
+      prove inner == caseless(files[inner_at].path) + "/"
+      prove caseless(files[inner_at].path).starts_with(caseless(files[outer_at].path) + "/")
       fail Problem.file_is_folder(files[outer_at], files[inner_at])
+    }
+  }
+
+  spec folders = sorted.map(entry => entry.0)
+  proof only_neighbors_nest(folders)
+  prove every file in files { folders.has(caseless(file.path) + "/") }
+  prove every outer in files {
+    every inner in files {
+      if caseless(inner.path).starts_with(caseless(outer.path) + "/") {
+        (caseless(inner.path) + "/").starts_with(caseless(outer.path) + "/")
+          and caseless(inner.path) + "/" != caseless(outer.path) + "/"
+      }
     }
   }
 }
 
 fn path_fault(path: Str) -> PathFault? {
-  claim if result is none { stays_inside(path) }
+  claim (result is none) == (stays_inside(path) and is_portable(path))
 
   if path.starts_with("/") { return :absolute }
 
@@ -75,6 +107,8 @@ fn name_fault(name: Str) -> PathFault? {
 
 // On Windows, these names open a device, in any folder and with any extension.
 fn is_device(name: Str) -> Bool {
+  claim result == names_device(name)
+
   stem = name.cut('.').0.trim_end().lower_ascii()
   if (stem.strip_prefix("com") else stem.strip_prefix("lpt")) is some(number) {
     return number.char_list() is ['1'..='9' | '¹' | '²' | '³']
@@ -83,10 +117,10 @@ fn is_device(name: Str) -> Bool {
   stem is "con" | "prn" | "aux" | "nul" | "conin$" | "conout$"
 }
 
-pub spec fn are_safe(paths: [Text]) -> Bool {
-  (every path in paths { stays_inside(path) }) and every i in 0..paths.size {
-    every j in 0..i { path_key(paths[i]) != path_key(paths[j]) }
-  }
+pub spec fn can_be_saved(paths: [Text]) -> Bool {
+  (every path in paths { stays_inside(path) and is_portable(path) })
+    and are_distinct(paths)
+    and has_no_file_as_folder(paths)
 }
 
 // The path doesn't start at a root or a drive, can't be cut short by a NUL, and only goes down.
@@ -96,8 +130,58 @@ pub spec fn stays_inside(path: Str) -> Bool {
     and every name in path.split('/') { name != "" and name != "." and name != ".." }
 }
 
-spec fn are_distinct(files: [FileOrigin]) -> Bool {
-  every i in 0..files.size {
-    every j in 0..i { path_key(files[i].path) != path_key(files[j].path) }
+// It has no control character, and no name that Windows would shorten or take for a device.
+spec fn is_portable(path: Str) -> Bool {
+  (every byte in path.bytes { byte >= 32 and byte != 127 }) and every name in path.split('/') {
+    not name.ends_with(".") and not name.ends_with(" ") and not names_device(name)
+  }
+}
+
+spec fn names_device(name: [u8]) -> Bool {
+  stem = name.cut('.').0.trim_end().lower_ascii()
+  stem is "con" | "prn" | "aux" | "nul" | "conin$" | "conout$"
+    or ((stem.starts_with("com") or stem.starts_with("lpt"))
+      and stem[3..] is "1" | "2" | "3" | "4" | "5" | "6" | "7" | "8" | "9" | "¹" | "²" | "³")
+}
+
+spec fn are_distinct(paths: [Text]) -> Bool {
+  every i in 0..paths.size {
+    every j in 0..i {
+      caseless(paths[i]) != caseless(paths[j]) and not differ_only_in_case(paths[i], paths[j])
+    }
+  }
+}
+
+// The plainest kind of collision, which is stated without any of Unicode's tables.
+spec fn differ_only_in_case(first: Str, second: Str) -> Bool {
+  first.bytes.is_ascii() and second.bytes.is_ascii() and first.lower_ascii() == second.lower_ascii()
+}
+
+spec fn has_no_file_as_folder(paths: [Text]) -> Bool {
+  every outer in paths {
+    every inner in paths { not caseless(inner).starts_with(caseless(outer) + "/") }
+  }
+}
+
+// Unicode's canonical caseless form (its definition D145), with capitals taken before the folding.
+// It's kept apart from path_key, so that a weaker key can't weaken the claims with it.
+pub spec fn caseless(path: Str) -> [u8] {
+  unicode.nfd(unicode.fold_full(unicode.upper(unicode.nfd(path))))
+}
+
+spec fn is_index(positions: Map<Text, Int>, files: [FileOrigin]) -> Bool {
+  (every key, at in positions { 0 <= at < files.size and caseless(files[at].path) == key })
+    and every at in 0..files.size { positions.get(caseless(files[at].path)) == at }
+}
+
+// If no text in a sorted list starts with the one before it, none starts with any other.
+proof fn only_neighbors_nest(texts: [[u8]]) {
+  require every i in 0..texts.size {
+    every j in 0..i { not texts[i].less(texts[j]) }
+  }
+
+  require every i in 1..texts.size { not texts[i].starts_with(texts[i - 1]) }
+  claim every outer in texts {
+    every inner in texts { inner == outer or not inner.starts_with(outer) }
   }
 }
