@@ -49,6 +49,7 @@ pub fn Skeleton.new(source: Definition) -> Skeleton fails DefinitionError {
 
 // Returns all of the project's files, or fails and returns none of them.
 pub fn Skeleton.expand(self, given: Answers) -> List<File> fails Problem {
+  claim if succeeds { answers.is_acceptable(:record(@questions), :record(given)) }
   claim if succeeds { can_be_saved(result.map(file => file.path)) }
   claim if succeeds {
     every file in result { stays_inside(file.path) }

@@ -45,3 +45,30 @@ test "an answer of the wrong kind is refused, and never converted" {
     `{"title":"a","services":[{"name":"a","port":"80"}]}`
   ) fails Problem.wrong_answer("services[0].port", "a number")
 }
+
+test "each kind takes its own values and no others, at any depth" {
+  samples: List<(Kind, Value)> = [
+    (:text, :text("1")),
+    (:flag, :flag(true)),
+    (:number, :number(1)),
+    (:list(:number), :list([:number(1)])),
+    (:record([]), :record(Answers())),
+  ]
+
+  kind_at = each(0..5)
+  value_at = each(0..5)
+  (kind, value) = (samples[kind_at].0, samples[value_at].1)
+  nested: List<(Kind, Value)> = [
+    (kind, value),
+    (:list(kind), :list([value])),
+    (:record([Question { name: "a", kind }]), :record(Answers.of_pairs([("a", value)]))),
+  ]
+
+  for (asked, given) in nested {
+    if kind_at == value_at {
+      expect conform(given, asked, "a") == given
+    } else {
+      expect conform(given, asked, "a") fails :wrong_answer(_, _)
+    }
+  }
+}

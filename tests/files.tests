@@ -71,6 +71,10 @@ test "a mistake in a file is found before there are any answers" {
 test "a mistake in a question is found" {
   expect mistake_in([], [Question { name: "my-name" }])
     == `questions: "my-name" isn't a name like web_api2`
+  twice = List.filled(2, Question { name: "b" })
+  expect mistake_in([], twice) == "questions: b is defined twice"
+  expect mistake_in([], [Question { name: "a", kind: :list(:record(twice)) }])
+    == "questions.a: b is defined twice"
   expect mistake_in([], [Question { name: "loop" }]) == "questions: loop is a reserved word"
   expect mistake_in([], [Question { name: "a", kind: :record([Question { name: "loop" }]) }])
     is none
