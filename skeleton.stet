@@ -7,7 +7,7 @@
 pub module
 
 import ./src/answers
-import ./src/compiled { CompiledFeature }
+import ./src/compiled { CompiledFeature, refer_to_each_other }
 import ./src/compiler { compile }
 import ./src/definition
 import ./src/expansion { expand_features }
@@ -41,6 +41,7 @@ pub type SlotAddress = problem.SlotAddress
 
 // A definition that has been checked, and can be expanded any number of times.
 pub type Skeleton { pub readonly questions: List<Question>, features: List<CompiledFeature> }
+  claim refer_to_each_other(@features)
 
 // Checks the syntax, names and kinds in every template, including those that few answers reach.
 pub fn Skeleton.new(source: Definition) -> Skeleton fails DefinitionError {

@@ -41,3 +41,11 @@ pub fn Repetition.bind_each<E>(
     visit(edit bindings)
   }
 }
+
+// Each feature that's required, or ruled out, is one of these.
+pub spec fn refer_to_each_other(features: [CompiledFeature]) -> Bool {
+  every feature in features {
+    (every at in feature.requires { 0 <= at < features.size })
+      and every at in feature.conflicts { 0 <= at < features.size }
+  }
+}

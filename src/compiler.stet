@@ -3,7 +3,9 @@
 import json
 import scan { Scanner }
 import ./answers { Kind, Question, conform }
-import ./compiled { CompiledFeature, CompiledFile, CompiledSnippet, Repetition }
+import ./compiled {
+  CompiledFeature, CompiledFile, CompiledSnippet, Repetition, refer_to_each_other,
+}
 import ./definition { Definition, DefinitionError, Feature, FileTemplate, Snippet }
 import ./expression { Expression, Variable }
 import ./expression_parser {
@@ -16,6 +18,8 @@ import ./template_parser { parse_template }
 const too_deep: Text = "the nesting has reached the limit of {max_nesting}"
 
 pub fn compile(definition: Definition) -> List<CompiledFeature> {
+  claim if succeeds { refer_to_each_other(result) }
+
   check_questions(definition.questions, "questions")
   check_names(definition.features.map(feature => feature.name), "features")
 
@@ -81,6 +85,14 @@ fn check_names(names: [Text], place: Str) {
 }
 
 fn compile_feature(feature: Feature, names: Names) -> CompiledFeature {
+  claim if succeeds {
+    are_positions(result.requires, feature.requires, names.features.keys())
+  }
+
+  claim if succeeds {
+    are_positions(result.conflicts, feature.conflicts, names.features.keys())
+  }
+
   name = feature.name
   check_names(feature.snippets.filter_map(snippet => snippet.name), "{name}.snippets")
   CompiledFeature {
@@ -100,6 +112,8 @@ fn compile_feature(feature: Feature, names: Names) -> CompiledFeature {
 }
 
 fn find_features(wanted: [Text], names: Names, place: Str) -> List<Int> {
+  claim if succeeds { are_positions(result, wanted, names.features.keys()) }
+
   wanted.map(name => names.features.position(name)
     else fail DefinitionError { place, reason: "unknown feature {name}" })
 }
@@ -204,4 +218,9 @@ fn locate_failure<T: Owned>(place: Str, parse: fn() -> T fails scan.ParseError |
 
     fail DefinitionError { place, reason }
   }
+}
+
+spec fn are_positions(positions: [Int], wanted: [Text], names: [Text]) -> Bool {
+  positions.size == wanted.size
+    and every i, at in positions { 0 <= at < names.size and names[at] == wanted[i] }
 }

@@ -1,7 +1,7 @@
 // Turns features into files, for one set of answers.
 
 import ./answers { Answers, Value }
-import ./compiled { CompiledFeature }
+import ./compiled { CompiledFeature, refer_to_each_other }
 import ./draft { Draft }
 import ./expression { Bindings }
 import ./layout { can_be_saved, check_paths }
@@ -12,6 +12,7 @@ import ./slots { Contribution, gather }
 
 // The answers have to be complete, and in the order of their questions.
 pub fn expand_features(features: [CompiledFeature], answers: Answers) -> List<File> {
+  proved require refer_to_each_other(features)
   claim if succeeds { can_be_saved(result.map(file => file.path)) }
 
   var bindings = answers.values()
