@@ -1,7 +1,7 @@
 // Decides what goes in each slot: it gathers the contributions, merges the identical ones and puts
 // them in order.
 
-import ./ordering { Constraints, must_follow, order }
+import ./ordering { Constraints, is_cycle, must_follow, order }
 import ./problem { Problem, SlotAddress, SnippetOrigin }
 
 // A rendered snippet. Its lines have no endings, so those can't make two contributions differ.
@@ -50,23 +50,33 @@ pub fn arrange(slot: SlotAddress, contributions: [Contribution]) -> List<Entry> 
   }
 
   claim if succeeds { meets_constraints(result, contributions) }
+  claim succeeds == can_be_ordered(contributions)
 
   entries = merge(contributions)
   positions = order(entries.map(entry => entry.constraints)) catch cycle {
+    prove every texts: List<List<Text>> { not is_order(texts, contributions) } by {
+      cycle_rules_out(texts, contributions, entries, cycle.items)
+    }
+
     fail Problem.contradictory_order(slot, cycle.items.map(at => entries[at].origin()))
   }
 
-  positions.map(at => entries[at])
+  arranged = positions.map(at => entries[at])
+  prove is_order(arranged.map(entry => entry.lines), contributions)
+  arranged
 }
 
 fn merge(contributions: [Contribution]) -> List<Entry> {
   claim has_each_once(result, contributions)
   claim every entry in result { is_credited(entry, contributions) }
+  claim every entry in result { adds_no_constraint(entry, contributions) }
 
   var entries = Map<List<Text>, Entry>()
   for at, contribution in contributions {
     invariant every lines, entry in entries {
-      entry.lines == lines and is_credited(entry, contributions)
+      entry.lines == lines
+        and is_credited(entry, contributions)
+        and adds_no_constraint(entry, contributions)
     }
 
     invariant every earlier in contributions[..at] {
@@ -133,6 +143,43 @@ spec fn comes_ahead(entries: [Entry], first: [Text], second: [Text]) -> Bool {
   }
 }
 
+pub spec fn can_be_ordered(contributions: [Contribution]) -> Bool {
+  any texts: List<List<Text>> { is_order(texts, contributions) }
+}
+
+// It has each text that isn't empty, and none comes ahead of another that it has to follow.
+spec fn is_order(texts: [List<Text>], contributions: [Contribution]) -> Bool {
+  (every contribution in contributions {
+    contribution.lines.is_empty() or texts.has(contribution.lines)
+  })
+    and every i in 0..texts.size {
+      every j in 0..i { not has_to_follow(texts[j], texts[i], contributions) }
+    }
+}
+
+spec fn has_to_follow(later: [Text], earlier: [Text], contributions: [Contribution]) -> Bool {
+  later != earlier and any first in contributions {
+    any second in contributions {
+      first.lines == later
+        and second.lines == earlier
+        and must_follow(first.constraints, second.constraints)
+    }
+  }
+}
+
+spec fn adds_no_constraint(entry: Entry, contributions: [Contribution]) -> Bool {
+  (every mark in entry.constraints.marks {
+    any source in contributions {
+      source.lines == entry.lines and source.constraints.marks.has(mark)
+    }
+  })
+    and every mark in entry.constraints.awaited {
+      any source in contributions {
+        source.lines == entry.lines and source.constraints.awaited.has(mark)
+      }
+    }
+}
+
 spec fn Entry.includes(self, contribution: Contribution) -> Bool {
   @lines == contribution.lines
     and @features.has(contribution.feature)
@@ -144,4 +191,40 @@ spec fn is_union<T: Exact + Equal>(whole: [T], first: [T], second: [T]) -> Bool 
   (every item in whole { first.has(item) or second.has(item) })
     and (every item in first { whole.has(item) })
     and every item in second { whole.has(item) }
+}
+
+// In any order, each step around the cycle would lead to an earlier place.
+proof fn cycle_rules_out(
+  texts: [List<Text>],
+  contributions: [Contribution],
+  entries: [Entry],
+  cycle: [Int],
+) {
+  require has_each_once(entries, contributions)
+  require every entry in entries {
+    is_credited(entry, contributions) and adds_no_constraint(entry, contributions)
+  }
+
+  require is_cycle(entries.map(entry => entry.constraints), cycle)
+  claim not is_order(texts, contributions)
+
+  if is_order(texts, contributions) {
+    prove every entry in entries { texts.has(entry.lines) }
+    places = entries.map(entry => texts.find(entry.lines) else 0)
+    prove every i in 0..entries.size {
+      every j in 0..entries.size {
+        if i != j and must_follow(entries[i].constraints, entries[j].constraints) {
+          places[j] < places[i]
+        }
+      }
+    } by {
+      if i != j and must_follow(entries[i].constraints, entries[j].constraints) {
+        prove has_to_follow(entries[i].lines, entries[j].lines, contributions)
+        prove texts[places[i]] == entries[i].lines and texts[places[j]] == entries[j].lines
+      }
+    }
+
+    prove every i in 1..cycle.size { places[cycle[i]] < places[cycle[i - 1]] }
+    prove every i in 0..cycle.size { places[cycle[i]] <= places[cycle[0]] }
+  }
 }
