@@ -27,8 +27,14 @@
 - A snippet may go before or after its own feature, which means that feature's other snippets.
 - Snippets are identical if their rendered lines are, whatever their line endings. The line's
   `feature` is the first of their features to be defined, and `also_from` has the others.
+- A byte order mark at the start of a snippet is dropped, since it would land inside a file. All of
+  its other whitespace is kept, and tells it from another snippet.
+- A separator goes after a snippet's last line that isn't blank, if a later snippet has such a line
+  too. If it has a line break, the lines after that are credited to the slot's feature, and aren't
+  indented.
 - A snippet that renders to nothing adds no line and no constraint, but its slot has to exist.
-- A snippet names its file by its exact path, including case. It can't hold a slot itself.
+- A snippet names its file by its exact path, and its slot by its exact name, including case. It
+  can't hold a slot itself.
 - A rendered file can't have the same slot twice.
 - An answer with a slash in it makes folders. An empty name in a path is refused, and doesn't leave
   the file out.

@@ -19,12 +19,10 @@ pub fn Draft.fill(self, contributions: Map<SlotAddress, List<Contribution>>) -> 
   var lines = List<Line>()
   for piece in @pieces {
     match piece {
-      :text(text) => for line in text.split_inclusive('\n') {
-        lines.push(Line { text: line, feature })
-      }
+      :text(text) => lines.append(own_lines(text, feature))
       :slot(slot) => {
         address = @address_of(slot)
-        lines.append(slot_lines(slot, arrange(address, contributions[address])))
+        lines.append(slot_lines(slot, arrange(address, contributions[address]), feature))
       }
     }
   }
@@ -36,24 +34,39 @@ fn Draft.address_of(self, slot: Slot) -> SlotAddress {
   SlotAddress { path: @origin.path, name: slot.name }
 }
 
+fn own_lines(text: Str, feature: Str) -> List<Line> {
+  text.split_inclusive('\n').map(line => Line { text: line, feature })
+}
+
 // A separator only goes between lines that aren't blank, so a list never gets a stray comma.
-fn slot_lines(slot: Slot, entries: [Entry]) -> List<Line> {
+fn slot_lines(slot: Slot, entries: [Entry], owner: Str) -> List<Line> {
+  // If the separator has a line break, the slot's owner wrote the lines that follow it.
+  separator = slot.separator + slot.line_ending
+  (mark, further_lines) = separator.cut('\n')
+
   last_entry = entries.find_last_where(entry => last_visible_line(entry) is not none)
   var lines = List<Line>()
   for entry_index, entry in entries {
     separated_line = if entry_index == last_entry { none } else { last_visible_line(entry) }
     for line_index, line in entry.lines {
-      indent = if line.is_empty() { "" } else { slot.indent }
-      separator = if line_index == separated_line { slot.separator } else { "" }
-      lines.push(Line {
-        text: "{indent}{line}{separator}{slot.line_ending}",
-        feature: entry.features[0],
-        also_from: entry.features[1..],
-      })
+      if line_index == separated_line {
+        lines.push(entry_line(entry, line, slot.indent, "{mark}\n"))
+        lines.append(own_lines(further_lines else "", owner))
+      } else {
+        lines.push(entry_line(entry, line, slot.indent, slot.line_ending))
+      }
     }
   }
 
   lines
+}
+
+fn entry_line(entry: Entry, line: Str, indent: Str, ending: Str) -> Line {
+  Line {
+    text: if line.is_empty() { ending } else { "{indent}{line}{ending}" },
+    feature: entry.features[0],
+    also_from: entry.features[1..],
+  }
 }
 
 fn last_visible_line(entry: Entry) -> Int? {

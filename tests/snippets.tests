@@ -42,6 +42,34 @@ test "a separator goes between snippets, and lines end as the slot's does" {
     == "[\r\n[1,\r\n2],\r\n\r\n3\r\n\r\n]"
 }
 
+test "a separator's further lines are lines of their own, from the slot's feature" {
+  spaced = with_file("base", "main", `{% slot body separator ";\n\n# --" %}`)
+  lines = expand([spaced, adding("a", [snippet("x"), snippet("y")])])[0].lines
+  expect lines == [
+    Line { text: "x;\n", feature: "a" },
+    Line { text: "\n", feature: "base" },
+    Line { text: "# --\n", feature: "base" },
+    Line { text: "y\n", feature: "a" },
+  ]
+}
+
+test "a snippet's whitespace is kept, and tells it from another" {
+  texts: List<Text> = ["x", "x ", " x", "x\t", " ", "\n", "x\n \nx"]
+  expect main_of([base, adding("a", texts.map(text => snippet(text)))])
+    == "top\n  x\n  x \n   x\n  x\t\n   \n\n  x\n   \n  x\nend\n"
+}
+
+test "a snippet loses its byte order mark, which would land inside the file" {
+  expect main_of([base, adding("a", [snippet("\u{feff}x"), snippet("x")])]) == "top\n  x\nend\n"
+}
+
+test "slots whose names differ in case are different slots" {
+  shouted = adding("a", [Snippet { ..snippet("x"), slot: "Body" }])
+  expect expand([base, shouted]) fails :missing_slot(SlotAddress { name: "Body", .. }, "a")
+  both = with_file("base", "main", "\{% slot body %}\n-\n\{% slot Body %}\n")
+  expect main_of([both, shouted]) == "-\nx\n"
+}
+
 test "a constraint names a whole feature, or one of its snippets" {
   web = adding("web", [snippet("1"), Snippet { ..snippet("2"), name: "listen" }])
   expect main_of([base, adding("a", [snippet("x", after: ["web"])]), web])
