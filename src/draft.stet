@@ -2,29 +2,32 @@
 
 import ./output { File, Line }
 import ./problem { FileOrigin, SlotAddress }
-import ./slots { Contribution, Entry, arrange }
+import ./slots { Entry }
 import ./template { Piece, Slot }
 
 pub data Draft { origin: FileOrigin, pieces: List<Piece> }
+
+// What each of a project's slots holds, in order.
+pub type Fillings = Map<SlotAddress, List<Entry>>
 
 pub fn Draft.slots(self) -> List<SlotAddress> {
   @pieces.filter_map(piece => if piece is :slot(slot) { @address_of(slot) } else { none })
 }
 
 // The map has to have an entry for each of this file's slots.
-pub fn Draft.fill(self, contributions: Map<SlotAddress, List<Contribution>>) -> File {
-  claim if succeeds { result.path == @origin.path }
+pub fn Draft.fill(self, fillings: Fillings) -> File {
+  claim @is_filled_as(result, fillings)
 
   FileOrigin { path, feature } = @origin
   var lines = List<Line>()
-  for piece in @pieces {
-    match piece {
-      :text(text) => lines.append(own_lines(text, feature))
-      :slot(slot) => {
-        address = @address_of(slot)
-        lines.append(slot_lines(slot, arrange(address, contributions[address]), feature))
-      }
-    }
+  for at, piece in @pieces {
+    invariant lines.map(line => credited(line))
+      == @pieces[..at].flat_map(done => @expected_lines(done, fillings))
+
+    lines.append(match piece {
+      :text(text) => own_lines(text, feature)
+      :slot(slot) => slot_lines(slot, fillings[@address_of(slot)], feature)
+    })
   }
 
   File { path, feature, lines }
@@ -35,26 +38,46 @@ fn Draft.address_of(self, slot: Slot) -> SlotAddress {
 }
 
 fn own_lines(text: Str, feature: Str) -> List<Line> {
+  claim result.map(line => credited(line)) == written_by(feature, text)
+
   text.split_inclusive('\n').map(line => Line { text: line, feature })
 }
 
 // A separator only goes between lines that aren't blank, so a list never gets a stray comma.
 fn slot_lines(slot: Slot, entries: [Entry], owner: Str) -> List<Line> {
-  // If the separator has a line break, the slot's owner wrote the lines that follow it.
-  separator = slot.separator + slot.line_ending
-  (mark, further_lines) = separator.cut('\n')
+  claim result.map(line => credited(line)) == filled_slot(slot, entries, owner)
 
   last_entry = entries.find_last_where(entry => last_visible_line(entry) is not none)
   var lines = List<Line>()
-  for entry_index, entry in entries {
-    separated_line = if entry_index == last_entry { none } else { last_visible_line(entry) }
-    for line_index, line in entry.lines {
-      if line_index == separated_line {
-        lines.push(entry_line(entry, line, slot.indent, "{mark}\n"))
-        lines.append(own_lines(further_lines else "", owner))
-      } else {
-        lines.push(entry_line(entry, line, slot.indent, slot.line_ending))
-      }
+  for at, entry in entries {
+    invariant lines.map(line => credited(line)) == range_list(0, at)
+      .flat_map(done => placed_entry(slot, entries[done], shows_any(entries[done + 1..]), owner))
+
+    is_followed = last_entry is some(last) and at < last
+    prove is_followed == shows_any(entries[at + 1..])
+    lines.append(entry_lines(slot, entry, is_followed, owner))
+  }
+
+  lines
+}
+
+fn entry_lines(slot: Slot, entry: Entry, is_followed: Bool, owner: Str) -> List<Line> {
+  claim result.map(line => credited(line)) == placed_entry(slot, entry, is_followed, owner)
+
+  separated_line = if is_followed { last_visible_line(entry) } else { none }
+  var lines = List<Line>()
+  for at, line in entry.lines {
+    invariant lines.map(done => credited(done))
+      == range_list(0, at).flat_map(done => placed_line(slot, entry, done, is_followed, owner))
+
+    if at == separated_line {
+      // If the separator has a line break, the slot's owner wrote the lines that follow it.
+      separator = slot.separator + slot.line_ending
+      (mark, further_lines) = separator.cut('\n')
+      lines.push(entry_line(entry, line, slot.indent, "{mark}\n"))
+      lines.append(own_lines(further_lines else "", owner))
+    } else {
+      lines.push(entry_line(entry, line, slot.indent, slot.line_ending))
     }
   }
 
@@ -71,4 +94,73 @@ fn entry_line(entry: Entry, line: Str, indent: Str, ending: Str) -> Line {
 
 fn last_visible_line(entry: Entry) -> Int? {
   entry.lines.find_last_where(line => not line.is_blank())
+}
+
+// A line, with all of the features that it names.
+pub spec data Credited { text: List<u8>, features: List<List<u8>> }
+
+pub spec fn credited(line: Line) -> Credited {
+  Credited { text: line.text, features: [line.feature] + line.also_from }
+}
+
+// The file has the draft's own lines and its slots' entries, in order, and nothing else.
+pub spec fn Draft.is_filled_as(self, file: File, fillings: Fillings) -> Bool {
+  file.path == @origin.path
+    and file.feature == @origin.feature
+    and file.lines.map(line => credited(line))
+      == @pieces.flat_map(piece => @expected_lines(piece, fillings))
+}
+
+spec fn Draft.expected_lines(self, piece: Piece, fillings: Fillings) -> List<Credited> {
+  match piece {
+    :text(text) => written_by(@origin.feature, text)
+    :slot(slot) => {
+      entries = fillings.get(SlotAddress { path: @origin.path, name: slot.name }) else return []
+      filled_slot(slot, entries, @origin.feature)
+    }
+  }
+}
+
+// The text's lines, each of which names just this feature.
+spec fn written_by(feature: Str, text: Str) -> List<Credited> {
+  // No text that a program can hold is left out by this.
+  if text.size > Size.max_items() or not is_utf8(text) { return [] }
+  text.split_inclusive('\n').map(line => Credited { text: line, features: [feature] })
+}
+
+spec fn filled_slot(slot: Slot, entries: [Entry], owner: Str) -> List<Credited> {
+  range_list(0, entries.size)
+    .flat_map(at => placed_entry(slot, entries[at], shows_any(entries[at + 1..]), owner))
+}
+
+spec fn placed_entry(slot: Slot, entry: Entry, is_followed: Bool, owner: Str) -> List<Credited> {
+  range_list(0, entry.lines.size).flat_map(at => placed_line(slot, entry, at, is_followed, owner))
+}
+
+// A snippet's line gets the slot's indent unless it's empty, and the slot's ending. The separator
+// follows the snippet's last visible line, if a later snippet shows something too.
+spec fn placed_line(
+  slot: Slot,
+  entry: Entry,
+  at: Int,
+  is_followed: Bool,
+  owner: Str,
+) -> List<Credited> {
+  line = entry.lines.get(at) else return []
+  start = if line.is_empty() { line } else { slot.indent + line }
+  if not is_followed or line.is_blank() or shows(entry.lines[at + 1..]) {
+    return [Credited { text: start + slot.line_ending, features: entry.features }]
+  }
+
+  (mark, further_lines) = (slot.separator + slot.line_ending).cut('\n')
+  [Credited { text: start + mark + "\n", features: entry.features }]
+    + written_by(owner, further_lines else "")
+}
+
+spec fn shows_any(entries: [Entry]) -> Bool {
+  any entry in entries { shows(entry.lines) }
+}
+
+spec fn shows(lines: [Text]) -> Bool {
+  any line in lines { not line.is_blank() }
 }

@@ -2,13 +2,13 @@
 
 import ./answers { Answers, Value }
 import ./compiled { CompiledFeature, refer_to_each_other }
-import ./draft { Draft }
+import ./draft { Draft, Fillings }
 import ./expression { Bindings }
 import ./layout { can_be_saved, check_paths }
 import ./output { File }
 import ./problem { FileOrigin, Problem, SlotAddress }
 import ./selection { select }
-import ./slots { Contribution, gather }
+import ./slots { Contribution, arrange, gather }
 
 // The answers have to be complete, and in the order of their questions.
 pub fn expand_features(features: [CompiledFeature], answers: Answers) -> List<File> {
@@ -28,7 +28,9 @@ pub fn expand_features(features: [CompiledFeature], answers: Answers) -> List<Fi
 
   check_paths(drafts.map(draft => draft.origin))
   gathered = gather(all_slots(drafts), contributions)
-  drafts.map(draft => draft.fill(gathered))
+  var fillings = Fillings()
+  for slot, offered in take gathered { fillings[slot] = arrange(slot, offered) }
+  drafts.map(draft => draft.fill(fillings))
 }
 
 // The record that templates know as `selected`.
