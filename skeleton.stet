@@ -7,10 +7,11 @@
 pub module
 
 import ./src/answers
+import ./src/assembly { Rendering, assemble }
 import ./src/compiled { CompiledFeature, refer_to_each_other }
 import ./src/compiler { compile }
 import ./src/definition
-import ./src/expansion { expand_features }
+import ./src/expansion { render_features }
 import ./src/layout { can_be_saved, caseless, stays_inside }
 import ./src/output
 import ./src/problem
@@ -62,5 +63,15 @@ pub fn Skeleton.expand(self, given: Answers) -> List<File> fails Problem {
     }
   }
 
-  expand_features(@features, answers.complete(@questions, given))
+  // If the answers and the selection are good, a project is refused just if its parts don't fit
+  // together, and is otherwise made of exactly those parts.
+  claim if @render(given) returns parts {
+    succeeds == parts.fits_together() and if succeeds { parts.is_assembled_as(result) }
+  }
+
+  assemble(@render(given))
+}
+
+fn Skeleton.render(self, given: Answers) -> Rendering {
+  render_features(@features, answers.complete(@questions, given))
 }

@@ -10,10 +10,6 @@ pub data Draft { origin: FileOrigin, pieces: List<Piece> }
 // What each of a project's slots holds, in order.
 pub type Fillings = Map<SlotAddress, List<Entry>>
 
-pub fn Draft.slots(self) -> List<SlotAddress> {
-  @pieces.filter_map(piece => if piece is :slot(slot) { @address_of(slot) } else { none })
-}
-
 // The map has to have an entry for each of this file's slots.
 pub fn Draft.fill(self, fillings: Fillings) -> File {
   claim @is_filled_as(result, fillings)
@@ -33,7 +29,7 @@ pub fn Draft.fill(self, fillings: Fillings) -> File {
   File { path, feature, lines }
 }
 
-fn Draft.address_of(self, slot: Slot) -> SlotAddress {
+pub fn Draft.address_of(self, slot: Slot) -> SlotAddress {
   SlotAddress { path: @origin.path, name: slot.name }
 }
 
@@ -94,6 +90,19 @@ fn entry_line(entry: Entry, line: Str, indent: Str, ending: Str) -> Line {
 
 fn last_visible_line(entry: Entry) -> Int? {
   entry.lines.find_last_where(line => not line.is_blank())
+}
+
+pub spec fn Draft.has_slot(self, address: SlotAddress) -> Bool {
+  address.path == @origin.path
+    and any piece in @pieces { piece is :slot(slot) and slot.name == address.name }
+}
+
+pub spec fn Draft.repeats_slot(self) -> Bool {
+  any i in 0..@pieces.size {
+    any j in 0..i {
+      @pieces[i] is :slot(later) and @pieces[j] is :slot(earlier) and later.name == earlier.name
+    }
+  }
 }
 
 // A line, with all of the features that it names.

@@ -1,19 +1,17 @@
-// Turns features into files, for one set of answers.
+// Renders the selected features' files and snippets, for one set of answers.
 
 import ./answers { Answers, Value }
+import ./assembly { Rendering }
 import ./compiled { CompiledFeature, refer_to_each_other }
-import ./draft { Draft, Fillings }
+import ./draft { Draft }
 import ./expression { Bindings }
-import ./layout { can_be_saved, check_paths }
-import ./output { File }
-import ./problem { FileOrigin, Problem, SlotAddress }
+import ./problem { FileOrigin, SlotAddress }
 import ./selection { select }
-import ./slots { Contribution, arrange, gather }
+import ./slots { Contribution }
 
 // The answers have to be complete, and in the order of their questions.
-pub fn expand_features(features: [CompiledFeature], answers: Answers) -> List<File> {
+pub fn render_features(features: [CompiledFeature], answers: Answers) -> Rendering {
   proved require refer_to_each_other(features)
-  claim if succeeds { can_be_saved(result.map(file => file.path)) }
 
   var bindings = answers.values()
   is_selected = select(features, bindings)
@@ -26,11 +24,7 @@ pub fn expand_features(features: [CompiledFeature], answers: Answers) -> List<Fi
     contributions.append(render_snippets(feature, edit bindings))
   }
 
-  check_paths(drafts.map(draft => draft.origin))
-  gathered = gather(all_slots(drafts), contributions)
-  var fillings = Fillings()
-  for slot, offered in take gathered { fillings[slot] = arrange(slot, offered) }
-  drafts.map(draft => draft.fill(fillings))
+  Rendering { drafts, contributions }
 }
 
 // The record that templates know as `selected`.
@@ -68,15 +62,4 @@ fn render_snippets(feature: CompiledFeature, edit bindings: Bindings) -> List<Co
   }
 
   contributions
-}
-
-fn all_slots(drafts: [Draft]) -> Set<SlotAddress> {
-  var slots = Set<SlotAddress>()
-  for draft in drafts {
-    for slot in draft.slots() {
-      if not slots.add(slot) { fail Problem.repeated_slot(slot, draft.origin.feature) }
-    }
-  }
-
-  slots
 }

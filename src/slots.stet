@@ -44,12 +44,7 @@ pub fn gather(
 
 // Returns what one slot holds, in order.
 pub fn arrange(slot: SlotAddress, contributions: [Contribution]) -> List<Entry> {
-  claim if succeeds { has_each_once(result, contributions) }
-  claim if succeeds {
-    every entry in result { is_credited(entry, contributions) }
-  }
-
-  claim if succeeds { meets_constraints(result, contributions) }
+  claim if succeeds { is_arrangement(result, contributions) }
   claim succeeds == can_be_ordered(contributions)
 
   entries = merge(contributions)
@@ -106,6 +101,12 @@ fn Entry.absorb(edit self, contribution: Contribution) {
 
 fn Entry.origin(self) -> SnippetOrigin {
   SnippetOrigin { text: @lines.join("\n"), features: @features }
+}
+
+pub spec fn is_arrangement(entries: [Entry], contributions: [Contribution]) -> Bool {
+  has_each_once(entries, contributions)
+    and (every entry in entries { is_credited(entry, contributions) })
+    and meets_constraints(entries, contributions)
 }
 
 spec fn has_each_once(entries: [Entry], contributions: [Contribution]) -> Bool {

@@ -1,0 +1,128 @@
+// Puts a project's rendered files and snippets together, or finds why they don't fit.
+
+import ./draft { Draft, Fillings }
+import ./layout { can_be_saved, check_paths }
+import ./output { File }
+import ./problem { Problem, SlotAddress }
+import ./slots { Contribution, arrange, can_be_ordered, gather, is_arrangement }
+
+// What the selected features' templates came to.
+pub data Rendering { drafts: List<Draft>, contributions: List<Contribution> }
+
+pub fn assemble(take rendering: Rendering) -> List<File> {
+  claim succeeds == (old rendering).fits_together()
+  claim if succeeds { (old rendering).is_assembled_as(result) }
+
+  spec whole = rendering
+  Rendering { drafts, contributions } = take rendering
+  check_paths(drafts.map(draft => draft.origin))
+  fillings = fill_slots(all_slots(drafts), contributions)
+  files = drafts.map(draft => draft.fill(fillings))
+  prove whole.is_filled_from(fillings, files)
+  files
+}
+
+fn all_slots(drafts: [Draft]) -> Set<SlotAddress> {
+  claim if succeeds {
+    every slot: SlotAddress {
+      result.has(slot) == any draft in drafts { draft.has_slot(slot) }
+    }
+  }
+
+  claim if succeeds {
+    every draft in drafts { not draft.repeats_slot() }
+  }
+
+  claim if fails {
+    any i in 0..drafts.size {
+      drafts[i].repeats_slot() or any j in 0..i { drafts[j].origin.path == drafts[i].origin.path }
+    }
+  }
+
+  var slots = Set<SlotAddress>()
+  for at, draft in drafts {
+    invariant every slot: SlotAddress {
+      slots.has(slot) == any done in drafts[..at] { done.has_slot(slot) }
+    }
+
+    invariant every done in drafts[..at] { not done.repeats_slot() }
+
+    add_slots(edit slots, draft)
+  }
+
+  slots
+}
+
+fn add_slots(edit slots: Set<SlotAddress>, draft: Draft) {
+  claim if succeeds {
+    every slot: SlotAddress {
+      slots.has(slot) == ((old slots).has(slot) or draft.has_slot(slot))
+    }
+  }
+
+  claim fails == (draft.repeats_slot() or any slot in old slots { draft.has_slot(slot) })
+
+  for at, piece in draft.pieces {
+    invariant every slot: SlotAddress {
+      slots.has(slot)
+        == ((old slots).has(slot)
+          or (slot.path == draft.origin.path
+            and any done in 0..at { draft.pieces[done] is :slot(own) and own.name == slot.name }))
+    }
+
+    if piece is :slot(slot) and not slots.add(draft.address_of(slot)) {
+      fail Problem.repeated_slot(draft.address_of(slot), draft.origin.feature)
+    }
+  }
+}
+
+fn fill_slots(slots: Set<SlotAddress>, take contributions: List<Contribution>) -> Fillings {
+  claim succeeds
+    == ((every contribution in old contributions { slots.has(contribution.slot) })
+      and every slot in slots { can_be_ordered(offered_to(slot, old contributions)) })
+  claim if succeeds {
+    every slot in slots {
+      result.get(slot) is some(entries)
+        and is_arrangement(entries, offered_to(slot, old contributions))
+    }
+  }
+
+  gathered = gather(slots, contributions)
+  var fillings = Fillings()
+  for slot in slots { fillings[slot] = arrange(slot, gathered[slot]) }
+  fillings
+}
+
+// The paths can be saved, no file has a slot twice, each snippet has its slot, and each slot's
+// snippets have an order.
+pub spec fn Rendering.fits_together(self) -> Bool {
+  can_be_saved(@drafts.map(draft => draft.origin.path))
+    and (every draft in @drafts { not draft.repeats_slot() })
+    and every contribution in @contributions {
+      @has_slot(contribution.slot) and can_be_ordered(offered_to(contribution.slot, @contributions))
+    }
+}
+
+// The files are the drafts, with an arrangement of each slot's own snippets in its place.
+pub spec fn Rendering.is_assembled_as(self, files: [File]) -> Bool {
+  any fillings: Fillings { @is_filled_from(fillings, files) }
+}
+
+spec fn Rendering.is_filled_from(self, fillings: Fillings, files: [File]) -> Bool {
+  files.size == @drafts.size
+    and (every at, draft in @drafts { draft.is_filled_as(files[at], fillings) })
+    and every slot: SlotAddress {
+      if @has_slot(slot) {
+        fillings.get(slot) is some(entries)
+          and is_arrangement(entries, offered_to(slot, @contributions))
+      }
+    }
+}
+
+spec fn Rendering.has_slot(self, slot: SlotAddress) -> Bool {
+  any draft in @drafts { draft.has_slot(slot) }
+}
+
+spec fn offered_to(slot: SlotAddress, contributions: [Contribution]) -> List<Contribution> {
+  contributions.filter(contribution => contribution.slot == slot)
+}
