@@ -69,6 +69,12 @@ pub fn Skeleton.expand(self, given: Answers) -> List<File> fails Problem {
     succeeds == parts.fits_together() and if succeeds { parts.is_assembled_as(result) }
   }
 
+  // Whatever the rules of layout are, no snippet's line is lost, and no line names a feature that
+  // had no hand in it.
+  claim if succeeds and @render(given) returns parts {
+    parts.loses_no_line(result) and parts.credits_no_stranger(result)
+  }
+
   assemble(@render(given))
 }
 

@@ -1,6 +1,6 @@
 // Puts a project's rendered files and snippets together, or finds why they don't fit.
 
-import ./draft { Draft, Fillings }
+import ./draft { Draft, Fillings, credited, entries_reach_file, lines_have_sources }
 import ./layout { can_be_saved, check_paths }
 import ./output { File }
 import ./problem { Problem, SlotAddress }
@@ -12,6 +12,8 @@ pub data Rendering { drafts: List<Draft>, contributions: List<Contribution> }
 pub fn assemble(take rendering: Rendering) -> List<File> {
   claim succeeds == (old rendering).fits_together()
   claim if succeeds { (old rendering).is_assembled_as(result) }
+  claim if succeeds { (old rendering).loses_no_line(result) }
+  claim if succeeds { (old rendering).credits_no_stranger(result) }
 
   spec whole = rendering
   Rendering { drafts, contributions } = take rendering
@@ -19,6 +21,8 @@ pub fn assemble(take rendering: Rendering) -> List<File> {
   fillings = fill_slots(all_slots(drafts), contributions)
   files = drafts.map(draft => draft.fill(fillings))
   prove whole.is_filled_from(fillings, files)
+  proof no_line_is_lost(whole, fillings, files)
+  proof no_stranger_is_credited(whole, fillings, files)
   files
 }
 
@@ -108,6 +112,34 @@ pub spec fn Rendering.is_assembled_as(self, files: [File]) -> Bool {
   any fillings: Fillings { @is_filled_from(fillings, files) }
 }
 
+// Each line of each snippet is in the file that it was meant for, and names the snippet's feature.
+pub spec fn Rendering.loses_no_line(self, files: [File]) -> Bool {
+  every contribution in @contributions {
+    every text in contribution.lines {
+      any file in files {
+        file.path == contribution.slot.path and any line in file.lines {
+          line.text.contains(text) and credited(line).features.has(contribution.feature)
+        }
+      }
+    }
+  }
+}
+
+// A line only names its file's feature, or one that sent that file a snippet with the line's text.
+pub spec fn Rendering.credits_no_stranger(self, files: [File]) -> Bool {
+  every file in files {
+    every line in file.lines {
+      credited(line).features == [file.feature] or every feature in credited(line).features {
+        any contribution in @contributions {
+          contribution.feature == feature
+            and contribution.slot.path == file.path
+            and any text in contribution.lines { line.text.contains(text) }
+        }
+      }
+    }
+  }
+}
+
 spec fn Rendering.is_filled_from(self, fillings: Fillings, files: [File]) -> Bool {
   files.size == @drafts.size
     and (every at, draft in @drafts { draft.is_filled_as(files[at], fillings) })
@@ -125,4 +157,23 @@ spec fn Rendering.has_slot(self, slot: SlotAddress) -> Bool {
 
 spec fn offered_to(slot: SlotAddress, contributions: [Contribution]) -> List<Contribution> {
   contributions.filter(contribution => contribution.slot == slot)
+}
+
+proof fn no_line_is_lost(parts: Rendering, fillings: Fillings, files: [File]) {
+  require parts.is_filled_from(fillings, files)
+  require every contribution in parts.contributions { parts.has_slot(contribution.slot) }
+  claim parts.loses_no_line(files)
+
+  prove every at, draft in parts.drafts { draft.shows_entries(files[at], fillings) } by {
+    entries_reach_file(draft, files[at], fillings)
+  }
+}
+
+proof fn no_stranger_is_credited(parts: Rendering, fillings: Fillings, files: [File]) {
+  require parts.is_filled_from(fillings, files)
+  claim parts.credits_no_stranger(files)
+
+  prove every at, draft in parts.drafts { draft.explains_lines(files[at], fillings) } by {
+    lines_have_sources(draft, files[at], fillings)
+  }
 }

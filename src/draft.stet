@@ -138,11 +138,27 @@ spec fn written_by(feature: Str, text: Str) -> List<Credited> {
 }
 
 spec fn filled_slot(slot: Slot, entries: [Entry], owner: Str) -> List<Credited> {
+  claim every entry in entries {
+    every text in entry.lines {
+      any line in result { line.text.contains(text) and line.features == entry.features }
+    }
+  }
+
+  claim every line in result {
+    line.features == [owner] or any entry in entries { line.is_from(entry) }
+  }
+
   range_list(0, entries.size)
     .flat_map(at => placed_entry(slot, entries[at], shows_any(entries[at + 1..]), owner))
 }
 
 spec fn placed_entry(slot: Slot, entry: Entry, is_followed: Bool, owner: Str) -> List<Credited> {
+  claim every text in entry.lines {
+    any line in result { line.text.contains(text) and line.features == entry.features }
+  }
+
+  claim every line in result { line.features == [owner] or line.is_from(entry) }
+
   range_list(0, entry.lines.size).flat_map(at => placed_line(slot, entry, at, is_followed, owner))
 }
 
@@ -155,6 +171,12 @@ spec fn placed_line(
   is_followed: Bool,
   owner: Str,
 ) -> List<Credited> {
+  claim if entry.lines.get(at) is some(text) {
+    result.size > 0 and result[0].text.contains(text) and result[0].features == entry.features
+  }
+
+  claim every placed in result { placed.features == [owner] or placed.is_from(entry) }
+
   line = entry.lines.get(at) else return []
   start = if line.is_empty() { line } else { slot.indent + line }
   if not is_followed or line.is_blank() or shows(entry.lines[at + 1..]) {
@@ -172,4 +194,40 @@ spec fn shows_any(entries: [Entry]) -> Bool {
 
 spec fn shows(lines: [Text]) -> Bool {
   any line in lines { not line.is_blank() }
+}
+
+pub spec fn Draft.shows_entries(self, file: File, fillings: Fillings) -> Bool {
+  every slot, entries in fillings {
+    if @has_slot(slot) {
+      every entry in entries {
+        every text in entry.lines {
+          any line in file.lines {
+            line.text.contains(text) and credited(line).features == entry.features
+          }
+        }
+      }
+    }
+  }
+}
+
+pub spec fn Draft.explains_lines(self, file: File, fillings: Fillings) -> Bool {
+  every line in file.lines {
+    credited(line).features == [file.feature] or any slot, entries in fillings {
+      @has_slot(slot) and any entry in entries { credited(line).is_from(entry) }
+    }
+  }
+}
+
+spec fn Credited.is_from(self, entry: Entry) -> Bool {
+  @features == entry.features and any text in entry.lines { @text.contains(text) }
+}
+
+pub proof fn entries_reach_file(draft: Draft, file: File, fillings: Fillings) {
+  require draft.is_filled_as(file, fillings)
+  claim draft.shows_entries(file, fillings)
+}
+
+pub proof fn lines_have_sources(draft: Draft, file: File, fillings: Fillings) {
+  require draft.is_filled_as(file, fillings)
+  claim draft.explains_lines(file, fillings)
 }
