@@ -7,7 +7,7 @@
 pub module
 
 import ./src/answers
-import ./src/assembly { Rendering, assemble }
+import ./src/assembly { assemble }
 import ./src/compiled { CompiledFeature, refer_to_each_other }
 import ./src/compiler { compile }
 import ./src/definition
@@ -63,21 +63,19 @@ pub fn Skeleton.expand(self, given: Answers) -> List<File> fails Problem {
     }
   }
 
-  // If the answers and the selection are good, a project is refused just if its parts don't fit
-  // together, and is otherwise made of exactly those parts.
-  claim if @render(given) returns parts {
-    succeeds == parts.fits_together() and if succeeds { parts.is_assembled_as(result) }
+  // Once the answers and the selection are accepted, a project is refused just if its parts don't
+  // fit together, and is otherwise made of exactly those parts.
+  claim if answers.complete(@questions, given) returns completed
+      and render_features(@features, completed) returns parts {
+    succeeds == parts.fits_together()
+      and if succeeds {
+        parts.is_assembled_as(result)
+          and parts.loses_no_line(result)
+          and parts.credits_no_stranger(result)
+      }
+  } else {
+    fails
   }
 
-  // Whatever the rules of layout are, no snippet's line is lost, and no line names a feature that
-  // had no hand in it.
-  claim if succeeds and @render(given) returns parts {
-    parts.loses_no_line(result) and parts.credits_no_stranger(result)
-  }
-
-  assemble(@render(given))
-}
-
-fn Skeleton.render(self, given: Answers) -> Rendering {
-  render_features(@features, answers.complete(@questions, given))
+  assemble(render_features(@features, answers.complete(@questions, given)))
 }

@@ -2,7 +2,7 @@
 
 import ./expression { Bindings, Expression, Variable }
 import ./ordering { Constraints }
-import ./template { Template }
+import ./template { Piece, Template }
 
 // It refers to other features by their positions in the definition.
 pub data CompiledFeature {
@@ -27,13 +27,56 @@ pub data CompiledSnippet {
 // An `each` and a `when`.
 pub data Repetition { loops: List<Variable>, condition: Expression }
 
+// What one repetition of a file, or of a snippet, renders to.
+pub data FileCopy { path: Text, pieces: List<Piece> }
+pub data SnippetCopy { file: Text, text: Text }
+
+pub fn CompiledFile.render(self, edit bindings: Bindings) -> List<FileCopy> {
+  claim identical(bindings, old bindings)
+
+  var copies = List<FileCopy>()
+  @repetition.bind_each(edit bindings, (edit inner) => {
+    copies.push(FileCopy {
+      path: @path.render_text(edit inner),
+      pieces: @contents.render(edit inner),
+    })
+  })
+
+  copies
+}
+
+pub fn CompiledSnippet.render(self, edit bindings: Bindings) -> List<SnippetCopy> {
+  claim identical(bindings, old bindings)
+
+  var copies = List<SnippetCopy>()
+  @repetition.bind_each(edit bindings, (edit inner) => {
+    copies.push(SnippetCopy {
+      file: @file.render_text(edit inner),
+      text: @text.render_text(edit inner),
+    })
+  })
+
+  copies
+}
+
+// These two are for claims, which can't call a function that edits its argument.
+pub fn CompiledFile.copies(self, take bindings: Bindings) -> List<FileCopy> {
+  @render(edit bindings)
+}
+
+pub fn CompiledSnippet.copies(self, take bindings: Bindings) -> List<SnippetCopy> {
+  @render(edit bindings)
+}
+
 // Calls visit for each combination of the loops' items that meets the condition.
-pub fn Repetition.bind_each<E>(
+fn Repetition.bind_each<E>(
   self,
   edit bindings: Bindings,
   visit: fn(edit Bindings) fails E,
   depth: Size = 0,
 ) fails E {
+  claim identical(bindings, old bindings)
+
   if @loops.get(depth) is some(list) {
     // allow(may-not-terminate): each call is one loop deeper, and the loops run out
     list.bind_each(edit bindings, (edit inner) => @bind_each(edit inner, visit, depth + 1))

@@ -2,7 +2,7 @@
 
 import ./answers { Answers, Value }
 import ./assembly { Rendering }
-import ./compiled { CompiledFeature, refer_to_each_other }
+import ./compiled { CompiledFeature, CompiledSnippet, FileCopy, SnippetCopy, refer_to_each_other }
 import ./draft { Draft }
 import ./expression { Bindings }
 import ./problem { FileOrigin, SlotAddress }
@@ -12,13 +12,62 @@ import ./slots { Contribution }
 // The answers have to be complete, and in the order of their questions.
 pub fn render_features(features: [CompiledFeature], answers: Answers) -> Rendering {
   proved require refer_to_each_other(features)
+  claim if select(features, answers.values()) returns is_selected {
+    succeeds
+      and is_rendering(
+        result,
+        features,
+        is_selected,
+        with_selection(answers.values(), features, is_selected),
+      )
+  } else {
+    fails
+  }
 
-  var bindings = answers.values()
-  is_selected = select(features, bindings)
-  bindings.push(selection_value(features, is_selected))
+  values = answers.values()
+  is_selected = select(features, values)
+  render_selected(features, is_selected, with_selection(values, features, is_selected))
+}
+
+// Adds the record that templates know as `selected`.
+fn with_selection(
+  take values: Bindings,
+  features: [CompiledFeature],
+  is_selected: [Bool],
+) -> Bindings {
+  var flags = Answers()
+  for at, feature in features { flags[feature.name] = :flag(is_selected[at]) }
+  values.push(:record(flags))
+  values
+}
+
+fn render_selected(
+  features: [CompiledFeature],
+  is_selected: [Bool],
+  take bindings: Bindings,
+) -> Rendering {
+  claim is_rendering(result, features, is_selected, old bindings)
 
   var drafts = List<Draft>(), contributions = List<Contribution>()
   for at, feature in features {
+    invariant identical(bindings, old bindings)
+    invariant every done in 0..at {
+      if is_selected[done] {
+        has_files(drafts, features[done], bindings)
+          and has_snippets(contributions, features[done], bindings)
+      }
+    }
+
+    invariant every draft in drafts {
+      any done in 0..at { is_selected[done] and wrote(features[done], draft, bindings) }
+    }
+
+    invariant every contribution in contributions {
+      any done in 0..at {
+        is_selected[done] and gave(features[done], contribution, bindings)
+      }
+    }
+
     if not is_selected[at] { continue }
     drafts.append(render_files(feature, edit bindings))
     contributions.append(render_snippets(feature, edit bindings))
@@ -27,39 +76,118 @@ pub fn render_features(features: [CompiledFeature], answers: Answers) -> Renderi
   Rendering { drafts, contributions }
 }
 
-// The record that templates know as `selected`.
-fn selection_value(features: [CompiledFeature], is_selected: [Bool]) -> Value {
-  var flags = Answers()
-  for at, feature in features { flags[feature.name] = :flag(is_selected[at]) }
-  :record(flags)
-}
-
 fn render_files(feature: CompiledFeature, edit bindings: Bindings) -> List<Draft> {
+  claim identical(bindings, old bindings)
+  claim has_files(result, feature, old bindings)
+  claim every draft in result { wrote(feature, draft, old bindings) }
+
   var drafts = List<Draft>()
   for file in feature.files {
-    file.repetition.bind_each(edit bindings, (edit inner) => {
-      origin = FileOrigin { path: file.path.render_text(edit inner), feature: feature.name }
-      drafts.push(Draft { origin, pieces: file.contents.render(edit inner) })
-    })
+    for rendered in take file.render(edit bindings) {
+      FileCopy { path, pieces } = take rendered
+      drafts.push(Draft { origin: FileOrigin { path, feature: feature.name }, pieces })
+    }
   }
 
   drafts
 }
 
 fn render_snippets(feature: CompiledFeature, edit bindings: Bindings) -> List<Contribution> {
+  claim identical(bindings, old bindings)
+  claim has_snippets(result, feature, old bindings)
+  claim every contribution in result { gave(feature, contribution, old bindings) }
+
   var contributions = List<Contribution>()
   for snippet in feature.snippets {
-    snippet.repetition.bind_each(edit bindings, (edit inner) => {
-      slot = SlotAddress { path: snippet.file.render_text(edit inner), name: snippet.slot }
-      text = snippet.text.render_text(edit inner)
+    for rendered in take snippet.render(edit bindings) {
       contributions.push(Contribution {
-        slot,
+        slot: SlotAddress { path: rendered.file, name: snippet.slot },
         feature: feature.name,
-        lines: text.lines().map(line => copy line),
+        lines: rendered.text.lines().map(line => copy line),
         constraints: snippet.constraints,
       })
-    })
+    }
   }
 
   contributions
+}
+
+// It has every copy of the selected features' files and snippets, and nothing else.
+spec fn is_rendering(
+  parts: Rendering,
+  features: [CompiledFeature],
+  is_selected: [Bool],
+  bindings: Bindings,
+) -> Bool {
+  (every at, feature in features {
+    if is_selected.get(at) == true {
+      has_files(parts.drafts, feature, bindings)
+        and has_snippets(parts.contributions, feature, bindings)
+    }
+  })
+    and (every draft in parts.drafts {
+      any at, feature in features {
+        is_selected.get(at) == true and wrote(feature, draft, bindings)
+      }
+    })
+    and every contribution in parts.contributions {
+      any at, feature in features {
+        is_selected.get(at) == true and gave(feature, contribution, bindings)
+      }
+    }
+}
+
+spec fn has_files(drafts: [Draft], feature: CompiledFeature, bindings: Bindings) -> Bool {
+  every file in feature.files {
+    every rendered in file.copies(bindings) {
+      any draft in drafts { is_draft_of(draft, feature, rendered) }
+    }
+  }
+}
+
+spec fn wrote(feature: CompiledFeature, draft: Draft, bindings: Bindings) -> Bool {
+  any file in feature.files {
+    any rendered in file.copies(bindings) { is_draft_of(draft, feature, rendered) }
+  }
+}
+
+spec fn is_draft_of(draft: Draft, feature: CompiledFeature, rendered: FileCopy) -> Bool {
+  draft.origin.path == rendered.path
+    and draft.origin.feature == feature.name
+    and draft.pieces == rendered.pieces
+}
+
+spec fn has_snippets(
+  contributions: [Contribution],
+  feature: CompiledFeature,
+  bindings: Bindings,
+) -> Bool {
+  every snippet in feature.snippets {
+    every rendered in snippet.copies(bindings) {
+      any contribution in contributions {
+        is_contribution_of(contribution, feature, snippet, rendered)
+      }
+    }
+  }
+}
+
+spec fn gave(feature: CompiledFeature, contribution: Contribution, bindings: Bindings) -> Bool {
+  any snippet in feature.snippets {
+    any rendered in snippet.copies(bindings) {
+      is_contribution_of(contribution, feature, snippet, rendered)
+    }
+  }
+}
+
+spec fn is_contribution_of(
+  contribution: Contribution,
+  feature: CompiledFeature,
+  snippet: CompiledSnippet,
+  rendered: SnippetCopy,
+) -> Bool {
+  contribution.slot.path == rendered.file
+    and contribution.slot.name == snippet.slot
+    and contribution.feature == feature.name
+    and contribution.lines == rendered.text.lines()
+    and contribution.constraints == snippet.constraints
 }

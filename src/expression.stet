@@ -50,6 +50,8 @@ pub fn Expression.print(self, bindings: Bindings) -> Text { printed(@evaluate(bi
 // Calls visit for each item of this list, with the two names that parse_loop declared.
 pub fn Variable.bind_each<E>(self, edit bindings: Bindings, visit: fn(edit Bindings) fails E)
     fails E {
+  claim identical(bindings, old bindings)
+
   outer_size = bindings.size
   items = copy @items(bindings)
   for at, item in items {

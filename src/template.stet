@@ -22,6 +22,8 @@ pub type Piece = text(Text) | slot(Slot)
 
 // Returns whole lines of text, and the slots between them. Only the last line may lack an ending.
 pub fn Template.render(self, edit bindings: Bindings) -> List<Piece> {
+  claim identical(bindings, old bindings)
+
   var output = Output {}
   @render_into(edit output, edit bindings)
   output.end_text()
@@ -30,6 +32,8 @@ pub fn Template.render(self, edit bindings: Bindings) -> List<Piece> {
 
 // Renders a template that has no slots.
 pub fn Template.render_text(self, edit bindings: Bindings) -> Text {
+  claim identical(bindings, old bindings)
+
   var output = Output {}
   @render_into(edit output, edit bindings)
   if not output.pieces.is_empty() { panic("the parser refuses a slot outside a file's contents") }
@@ -37,6 +41,8 @@ pub fn Template.render_text(self, edit bindings: Bindings) -> Text {
 }
 
 fn Template.render_into(self, edit output: Output, edit bindings: Bindings) {
+  claim identical(bindings, old bindings)
+
   for node in @nodes {
     match node {
       :text(text) => output.text.add(text)
