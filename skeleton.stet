@@ -9,7 +9,7 @@ pub module
 import ./src/answers
 import ./src/assembly { assemble }
 import ./src/compiled { CompiledFeature, refer_to_each_other }
-import ./src/compiler { compile }
+import ./src/compiler { are_compiled, compile }
 import ./src/definition
 import ./src/expansion { render_features }
 import ./src/layout { can_be_saved, caseless, stays_inside }
@@ -46,6 +46,9 @@ pub type Skeleton { pub readonly questions: List<Question>, features: List<Compi
 
 // Checks the syntax, names and kinds in every template, including those that few answers reach.
 pub fn Skeleton.new(source: Definition) -> Skeleton fails DefinitionError {
+  claim if succeeds { identical(result.questions, source.questions) }
+  claim if succeeds { are_compiled(result.features, source.features) }
+
   Skeleton { questions: source.questions, features: compile(source) }
 }
 

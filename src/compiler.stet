@@ -11,7 +11,7 @@ import ./expression { Expression, Variable }
 import ./expression_parser {
   Declared, Scope, is_free_name, is_name, max_nesting, parse_condition, parse_loop,
 }
-import ./ordering { Constraints }
+import ./ordering { Constraints, must_follow }
 import ./template { Template }
 import ./template_parser { parse_template }
 
@@ -19,6 +19,7 @@ const too_deep: Text = "the nesting has reached the limit of {max_nesting}"
 
 pub fn compile(definition: Definition) -> List<CompiledFeature> {
   claim if succeeds { refer_to_each_other(result) }
+  claim if succeeds { are_compiled(result, definition.features) }
 
   check_questions(definition.questions, "questions")
   check_names(definition.features.map(feature => feature.name), "features")
@@ -72,6 +73,12 @@ fn check_kind(kind: Kind, place: Str) {
 }
 
 fn check_names(names: [Text], place: Str) {
+  claim if succeeds {
+    every i in 0..names.size {
+      every j in 0..i { names[i] != names[j] }
+    }
+  }
+
   var seen = Set<Text>()
   for name in names {
     if not is_name(name) {
@@ -85,13 +92,7 @@ fn check_names(names: [Text], place: Str) {
 }
 
 fn compile_feature(feature: Feature, names: Names) -> CompiledFeature {
-  claim if succeeds {
-    are_positions(result.requires, feature.requires, names.features.keys())
-  }
-
-  claim if succeeds {
-    are_positions(result.conflicts, feature.conflicts, names.features.keys())
-  }
+  claim if succeeds { is_compiled(result, feature, names.features.keys()) }
 
   name = feature.name
   check_names(feature.snippets.filter_map(snippet => snippet.name), "{name}.snippets")
@@ -128,6 +129,10 @@ fn compile_file(file: FileTemplate, take scope: Scope, place: Str) -> CompiledFi
 }
 
 fn compile_snippet(snippet: Snippet, feature: Str, names: Names, place: Str) -> CompiledSnippet {
+  claim if succeeds {
+    result.slot == snippet.slot and are_constraints_of(result.constraints, snippet, feature)
+  }
+
   var scope = copy names.scope
   repetition = compile_repetition(snippet.each, snippet.when, edit scope, place)
   CompiledSnippet {
@@ -140,6 +145,8 @@ fn compile_snippet(snippet: Snippet, feature: Str, names: Names, place: Str) -> 
 }
 
 fn compile_constraints(snippet: Snippet, feature: Str, names: Names, place: Str) -> Constraints {
+  claim if succeeds { are_constraints_of(result, snippet, feature) }
+
   check_labels(snippet.before, names, "{place}.before")
   check_labels(snippet.after, names, "{place}.after")
 
@@ -223,4 +230,76 @@ fn locate_failure<T: Owned>(place: Str, parse: fn() -> T fails scan.ParseError |
 spec fn are_positions(positions: [Int], wanted: [Text], names: [Text]) -> Bool {
   positions.size == wanted.size
     and every i, at in positions { 0 <= at < names.size and names[at] == wanted[i] }
+}
+
+// Each feature keeps its name, the features that it refers to, and its snippets' slots.
+pub spec fn are_compiled(compiled: [CompiledFeature], features: [Feature]) -> Bool {
+  compiled.size == features.size and every at, feature in features {
+    is_compiled(compiled[at], feature, features.map(other => other.name))
+  }
+}
+
+spec fn is_compiled(compiled: CompiledFeature, feature: Feature, names: [Text]) -> Bool {
+  compiled.name == feature.name
+    and are_positions(compiled.requires, feature.requires, names)
+    and are_positions(compiled.conflicts, feature.conflicts, names)
+    and compiled.files.size == feature.files.size
+    and compiled.snippets.size == feature.snippets.size
+    and every at, snippet in feature.snippets {
+      compiled.snippets[at].slot == snippet.slot
+        and are_constraints_of(compiled.snippets[at].constraints, snippet, feature.name)
+    }
+}
+
+spec fn are_constraints_of(constraints: Constraints, snippet: Snippet, feature: Str) -> Bool {
+  every label: Text {
+    constraints.marks.has(:labeled(label)) == is_label_of(label, snippet, feature)
+      and constraints.marks.has(:ahead_of(label)) == snippet.before.has(label)
+      and constraints.awaited.has(:labeled(label)) == snippet.after.has(label)
+      and constraints.awaited.has(:ahead_of(label)) == is_label_of(label, snippet, feature)
+  }
+}
+
+spec fn is_label_of(label: Str, snippet: Snippet, feature: Str) -> Bool {
+  label == feature or (snippet.name is some(name) and label == feature + "." + name)
+}
+
+// One snippet has to follow another just if its `after` names the other, or the other's `before`
+// names it.
+pub proof fn follows_as_written(
+  later: Constraints,
+  later_snippet: Snippet,
+  later_feature: Str,
+  earlier: Constraints,
+  earlier_snippet: Snippet,
+  earlier_feature: Str,
+) {
+  require are_constraints_of(later, later_snippet, later_feature)
+  require are_constraints_of(earlier, earlier_snippet, earlier_feature)
+  claim must_follow(later, earlier)
+    == ((any label in later_snippet.after { is_label_of(label, earlier_snippet, earlier_feature) })
+      or any label in earlier_snippet.before { is_label_of(label, later_snippet, later_feature) })
+
+  prove every label in later_snippet.after {
+    if is_label_of(label, earlier_snippet, earlier_feature) {
+      later.awaited.has(:labeled(label)) and earlier.marks.has(:labeled(label))
+    }
+  }
+
+  prove every label in earlier_snippet.before {
+    if is_label_of(label, later_snippet, later_feature) {
+      later.awaited.has(:ahead_of(label)) and earlier.marks.has(:ahead_of(label))
+    }
+  }
+
+  prove every mark in later.awaited {
+    if earlier.marks.has(mark) {
+      match mark {
+        :labeled(label) =>
+          later_snippet.after.has(label) and is_label_of(label, earlier_snippet, earlier_feature)
+        :ahead_of(label) =>
+          earlier_snippet.before.has(label) and is_label_of(label, later_snippet, later_feature)
+      }
+    }
+  }
 }
