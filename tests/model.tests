@@ -1,48 +1,83 @@
 // Compares whole expansions with a slow model that's written from the spec, and calls nothing of
 // the package's. The worlds are tiny, so that texts, paths and constraints often meet.
 
+import json
 import random { Rng }
 import skeleton { Feature, FileTemplate, Snippet }
 import ./helpers { expand }
 
-// A feature. If it has a file, that's a heading and then a slot.
+// A file or a snippet that has an @ in it is repeated, and the @ stands for each of the items.
+data World { parts: List<Part>, items: List<Text> }
+
+// A feature.
 data Part {
   name: Text,
   is_wanted: Bool,
   requires: List<Text>,
   conflicts: List<Text>,
-  paths: List<Text>,
+  pages: List<Page>,
   offers: List<Offer>,
 }
 
-data Offer { owner: Text, path: Text, text: Text, before: List<Text>, after: List<Text> }
+// A file, which has a heading above each slot.
+data Page { path: Text, holes: List<Hole> }
 
-// Each line of a project is its path, its text and its features.
-type Outcome = project(List<(Text, Text, List<Text>)>) | conflict | collision | no_slot | no_order
+// A slot. Its separator is the mark, and then a line break and the divider if it has one.
+data Hole { name: Text, indent: Text, mark: Text, divider: Text?, ending: Text }
 
-fn model(parts: [Part]) -> Outcome {
-  chosen = chosen_parts(parts)
+// A snippet. If it's picky, it isn't repeated for the item "1".
+data Offer {
+  owner: Text,
+  name: Text?,
+  path: Text,
+  hole: Text,
+  lines: Lines,
+  ending: Text,
+  is_picky: Bool,
+  before: List<Text>,
+  after: List<Text>,
+}
+
+type Lines = List<Text>
+
+// A line of a project.
+data Row { path: Text, text: Text, features: List<Text> }
+
+type Outcome =
+  | project(List<Row>)
+  | conflict
+  | collision
+  | file_is_folder
+  | repeated_slot
+  | no_slot
+  | no_order
+
+fn model(world: World) -> Outcome {
+  chosen = chosen_parts(world.parts).map(part => repeated(part, world.items))
   if chosen.any(a => chosen.any(b => a.conflicts.has(b.name))) { return :conflict }
-  paths = chosen.flat_map(part => part.paths)
-  if paths.any(a => paths.count(b => a.lower_ascii() == b.lower_ascii()) > 1) { return :collision }
+  pages = chosen.flat_map(part => part.pages)
+  paths = pages.map(page => page.path.lower_ascii())
+  if paths.any(a => paths.count(b => a == b) > 1) { return :collision }
+  if paths.any(a => paths.any(b => b.starts_with("{a}/"))) { return :file_is_folder }
+  slots = pages.flat_map(page => page.holes.map(hole => (page.path, hole.name)))
+  if slots.any(a => slots.count(b => a == b) > 1) { return :repeated_slot }
   offers = chosen.flat_map(part => part.offers)
-  if offers.any(offer => not paths.has(offer.path)) { return :no_slot }
+  if offers.any(offer => not slots.has((offer.path, offer.hole))) { return :no_slot }
 
-  var lines = List<(Text, Text, List<Text>)>()
+  var rows = List<Row>()
   for part in chosen {
-    for path in part.paths {
-      lines.push((path, "heading\n", [part.name]))
-      here = offers.filter(offer => offer.path == path)
-      texts = Set.of(here.map(offer => offer.text)).keys()
-      if not has_order(texts, here) { return :no_order }
-      for text in Set.of(texts.flat_map(last => with_predecessors(last, texts, here))) {
-        owners = here.filter(offer => offer.text == text).map(offer => offer.owner)
-        lines.push((path, "{text}\n", Set.of(owners).keys()))
+    for page in part.pages {
+      for hole in page.holes {
+        rows.push(Row { path: page.path, text: "heading\n", features: [part.name] })
+        here = offers.filter(
+          offer => offer.path == page.path and offer.hole == hole.name and offer.lines != []
+        )
+        rows.append(filling(page.path, part.name, hole, here) else return :no_order)
       }
     }
   }
 
-  :project(lines)
+  :project(rows)
 }
 
 fn chosen_parts(parts: [Part]) -> List<Part> {
@@ -55,40 +90,100 @@ fn chosen_parts(parts: [Part]) -> List<Part> {
   chosen
 }
 
-fn must_precede(first: Text, second: Text, offers: [Offer]) -> Bool {
-  firsts = offers.filter(offer => offer.text == first)
-  seconds = offers.filter(offer => offer.text == second)
+fn repeated(part: Part, items: [Text]) -> Part {
+  var pages = List<Page>(), offers = List<Offer>()
+  for page in part.pages {
+    if not page.path.has('@') { pages.push(page) }
+    for item in items.filter(_ => page.path.has('@')) {
+      pages.push(Page { ..page, path: page.path.replace("@", item) })
+    }
+  }
+
+  for offer in part.offers {
+    if not is_repeated(offer) { offers.push(offer) }
+    for item in items.filter(item => is_repeated(offer) and not (offer.is_picky and item == "1")) {
+      lines = offer.lines.map(line => line.replace("@", item))
+      offers.push(Offer { ..offer, path: offer.path.replace("@", item), lines })
+    }
+  }
+
+  Part { ..part, pages, offers }
+}
+
+fn is_repeated(offer: Offer) -> Bool {
+  offer.path.has('@') or offer.lines.any(line => line.has('@'))
+}
+
+// Returns a slot's lines, or none if its offers have no order.
+fn filling(path: Text, owner: Text, hole: Hole, offers: [Offer]) -> List<Row>? {
+  texts = Set.of(offers.map(offer => offer.lines)).keys()
+  if not has_order(texts, offers) { return none }
+  ordered = Set.of(texts.flat_map(last => with_predecessors(last, texts, offers))).keys()
+
+  var rows = List<Row>()
+  for at, lines in ordered {
+    givers = offers.filter(offer => offer.lines == lines).map(offer => offer.owner)
+    is_followed = ordered[at + 1..].any(later => shows(later))
+    for index, line in lines {
+      is_separated = is_followed and shows([line]) and not shows(lines[index + 1..])
+      divider = if is_separated { hole.divider } else { none }
+      indent = if line == "" { "" } else { hole.indent }
+      mark = if is_separated { hole.mark } else { "" }
+      text = "{indent}{line}{mark}{hole.ending}"
+      rows.push(Row { path, text, features: Set.of(givers).keys() })
+      if divider is some(rule) {
+        rows.push(Row { path, text: rule + hole.ending, features: [owner] })
+      }
+    }
+  }
+
+  rows
+}
+
+fn shows(lines: [Text]) -> Bool { lines.join("").trim() != "" }
+
+fn must_precede(first: Lines, second: Lines, offers: [Offer]) -> Bool {
+  firsts = offers.filter(offer => offer.lines == first)
+  seconds = offers.filter(offer => offer.lines == second)
   first != second
-    and firsts.any(a => seconds.any(b => a.before.has(b.owner) or b.after.has(a.owner)))
+    and firsts.any(a => seconds.any(b => refer_to(a.before, b) or refer_to(b.after, a)))
 }
 
-// Tries every order.
-fn has_order(texts: [Text], offers: [Offer]) -> Bool {
-  starters = texts.filter(text => not texts.any(other => must_precede(other, text, offers)))
-  texts.is_empty() or starters.any(first => has_order(texts.filter(text => text != first), offers))
+fn refer_to(labels: [Text], offer: Offer) -> Bool {
+  labels.has(offer.owner) or (offer.name is some(name) and labels.has("{offer.owner}.{name}"))
 }
 
-fn with_predecessors(last: Text, texts: [Text], offers: [Offer]) -> List<Text> {
+// Placing a text that waits for no other can't rule an order out, so it only tries the first.
+fn has_order(texts: [Lines], offers: [Offer]) -> Bool {
+  first = texts.first_where(text => not texts.any(other => must_precede(other, text, offers)))
+    else return texts.is_empty()
+  has_order(texts.filter(text => text != first), offers)
+}
+
+fn with_predecessors(last: Lines, texts: [Lines], offers: [Offer]) -> List<Lines> {
   earlier = texts.filter(text => must_precede(text, last, offers))
   earlier.flat_map(text => with_predecessors(text, texts, offers)) + [last]
 }
 
-fn actual(parts: [Part]) -> Outcome {
-  files = expand(parts.map(part => as_feature(part))) catch problem {
+fn actual(world: World) -> Outcome {
+  answers = json.object().raw("extras", json.encode(world.items)).finish()
+  files = expand(world.parts.map(part => as_feature(part)), answers) catch problem {
     return match problem {
       :conflict(_, _) => :conflict
       :same_path(_, _) => :collision
+      :file_is_folder(_, _) => :file_is_folder
+      :repeated_slot(_, _) => :repeated_slot
       :missing_slot(_, _) => :no_slot
       :contradictory_order(_, _) => :no_order
       else => fail problem
     }
   }
 
-  :project(
-    files.flat_map(
-      file => file.lines.map(line => (file.path, line.text, [line.feature] + line.also_from))
-    )
-  )
+  :project(files.flat_map(file => file.lines.map(line => Row {
+    path: file.path,
+    text: line.text,
+    features: [line.feature] + line.also_from,
+  })))
 }
 
 fn as_feature(part: Part) -> Feature {
@@ -97,59 +192,160 @@ fn as_feature(part: Part) -> Feature {
     when: "{part.is_wanted}",
     requires: part.requires,
     conflicts: part.conflicts,
-    files: part.paths.map(path => FileTemplate { path, contents: "heading\n\{% slot body %}" }),
-    snippets: part.offers.map(offer => Snippet {
-      file: offer.path,
-      slot: "body",
-      text: offer.text,
-      before: offer.before,
-      after: offer.after,
-    }),
+    files: part.pages.map(page => as_file(page)),
+    snippets: part.offers.map(offer => as_snippet(offer)),
   }
+}
+
+fn as_file(page: Page) -> FileTemplate {
+  var contents = ""
+  for hole in page.holes {
+    separator = hole.mark + (hole.divider.map(rule => hole.ending + rule) else "")
+    option = if separator == "" { "" } else { "separator {json.quote(separator)}" }
+    contents.add("heading\n{hole.indent}\{% slot {hole.name} {option} %}{hole.ending}")
+  }
+
+  FileTemplate { path: as_template(page.path), contents, each: loops(page.path.has('@')) }
+}
+
+fn as_snippet(offer: Offer) -> Snippet {
+  // An empty last line has to have an ending, or it wouldn't be a line.
+  lacks_ending = offer.ending == "" and offer.lines.last() is some(last) and last != ""
+  ending = if offer.ending == "" { "\n" } else { offer.ending }
+  text = offer.lines.map(line => line + ending).join("")
+  Snippet {
+    file: as_template(offer.path),
+    slot: offer.hole,
+    text: as_template(if lacks_ending { text.trim_suffix("\n") } else { text }),
+    name: offer.name,
+    before: offer.before,
+    after: offer.after,
+    each: loops(is_repeated(offer)),
+    when: if is_repeated(offer) and offer.is_picky { `extra != "1"` } else { "true" },
+  }
+}
+
+fn as_template(text: Str) -> Text { text.replace("@", `{{ extra }}`) }
+
+fn loops(is_repeated: Bool) -> List<Text> {
+  if is_repeated { ["extra in extras"] } else { [] }
 }
 
 const names: List<Text> = ["a", "b", "c", "d"]
 
+// Many of these differ only in their whitespace or their case, or equal a repeated one.
+const sample_texts: List<Lines> = [
+  [],
+  [""],
+  [" "],
+  ["0"],
+  ["1"],
+  ["@"],
+  ["x"],
+  ["X"],
+  ["x "],
+  [" x"],
+  ["x", ""],
+  ["x", "@"],
+  ["x", " ", "0"],
+  ["", "x", "\t"],
+]
+
+fn draw_world(edit rng: Rng) -> World {
+  var parts = names.map(name => draw_part(edit rng, name))
+  labels = names + parts.flat_map(part => part.offers.filter_map(offer => label_of(offer)))
+  for edit part in parts {
+    for edit offer in part.offers {
+      others = labels.filter(label => label != label_of(offer))
+      offer.before = draw_some(edit rng, others, one_in: 14)
+      offer.after = draw_some(edit rng, others, one_in: 14)
+    }
+  }
+
+  World {
+    parts,
+    items: draw_some(edit rng, ["1", "x", "0"], one_in: 2) + draw_some(edit rng, ["X"], one_in: 25),
+  }
+}
+
+fn label_of(offer: Offer) -> Text? { "{offer.owner}.{try offer.name}" }
+
 fn draw_part(edit rng: Rng, name: Text) -> Part {
+  paths: List<Text> = if name == "b" {
+    ["main", "other", "each/@"]
+  } else {
+    draw_some(edit rng, ["extra", "MAIN", "Each", "other/@"], one_in: 50)
+  }
+
   Part {
     name,
     is_wanted: rng.below(4) > 0,
     requires: draw_some(edit rng, names, one_in: 5),
     conflicts: draw_some(edit rng, names.filter(other => other != name), one_in: 100),
-    paths: if name == "b" {
-      ["main", "other"]
-    } else {
-      draw_some(edit rng, ["extra", "MAIN"], one_in: 25)
-    },
-    offers: List.filled_by(rng.below(5), _ => draw_offer(edit rng, name)),
+    pages: paths.map(path => draw_page(edit rng, path)),
+    offers: List.filled_by(rng.below(5), at => draw_offer(edit rng, name, "s{at}")),
   }
 }
 
-fn draw_offer(edit rng: Rng, owner: Text) -> Offer {
+fn draw_page(edit rng: Rng, path: Text) -> Page {
+  hole_names: List<Text> = match rng.below(40) {
+    0 => ["body", "Body", "body"]
+    1..=4 => ["body"]
+    else => ["body", "Body"]
+  }
+
+  holes = hole_names.map(name => Hole {
+    name,
+    indent: draw_one(edit rng, ["", "  ", "\t"]),
+    mark: draw_one(edit rng, ["", ","]),
+    divider: if rng.below(4) == 0 { draw_one(edit rng, ["", "--"]) } else { none },
+    ending: draw_one(edit rng, ["\n", "\r\n"]),
+  })
+
+  Page { path, holes }
+}
+
+fn draw_offer(edit rng: Rng, owner: Text, name: Text) -> Offer {
   Offer {
     owner,
-    path: if rng.below(5) > 0 { "main" } else { "other" },
-    text: "{rng.below(6)}",
-    before: draw_some(edit rng, names, one_in: 14),
-    after: draw_some(edit rng, names, one_in: 14),
+    name: if rng.below(3) == 0 { name } else { none },
+    path: if rng.below(4) > 0 { "main" } else { draw_one(edit rng, ["other", "each/@"]) },
+    hole: if rng.below(5) > 0 { "body" } else { "Body" },
+    lines: sample_texts[rng.below(sample_texts.size)],
+    ending: draw_one(edit rng, ["", "\n", "\r\n"]),
+    is_picky: rng.below(3) == 0,
+    before: [],
+    after: [],
   }
 }
+
+fn draw_one(edit rng: Rng, options: [Text]) -> Text { options[rng.below(options.size)] }
 
 fn draw_some(edit rng: Rng, options: [Text], one_in: Int) -> List<Text> {
   options.filter(_ => rng.below(one_in) == 0)
 }
 
 test "expansions agree with the model, in worlds that end in every way" {
+  set_time_limit(120s)
+
   var rng = random.new(1), outcomes = List<Outcome>()
   for _ in 0..3000 {
-    parts = names.map(name => draw_part(edit rng, name))
-    expected = model(parts)
-    expect actual(parts) == expected
+    world = draw_world(edit rng)
+    expected = model(world)
+    expect actual(world) == expected
     outcomes.push(expected)
   }
 
-  expect outcomes.count(outcome => outcome is :project(lines) and lines.size > 5) > 500
-  for refusal in [Outcome.conflict, :collision, :no_slot, :no_order] {
-    expect outcomes.count(outcome => outcome == refusal) > 100
-  }
+  projects = outcomes.filter_map(outcome => if outcome is :project(rows) { rows } else { none })
+  expect projects.count(rows => rows.count(row => row.text != "heading\n") > 5) > 500
+  expect projects.count(rows => rows.any(row => row.features.size > 1)) > 100
+  expect projects.count(rows => rows.any(row => row.text.starts_with("--"))) > 100
+  refusals = [Outcome.conflict, :collision, :file_is_folder, :repeated_slot, :no_slot, :no_order]
+  for refusal in refusals { expect outcomes.count(outcome => outcome == refusal) > 100 }
+}
+
+test "expansions agree with the model, whatever the seed" (seed: u64) {
+  var rng = random.new(seed)
+  world = draw_world(edit rng)
+  expect actual(world) == model(world)
 }
