@@ -1,4 +1,4 @@
-import skeleton { Feature, File, FileOrigin, FileTemplate, Line, Question }
+import skeleton { Feature, File, FileOrigin, FileTemplate, Line, Question, Snippet }
 import ./helpers { expand, mistake_in, paths_of, with_file }
 
 test "paths and contents are expanded, and each line names its feature" {
@@ -50,6 +50,14 @@ test "two features or two repetitions can't share a path" {
 test "an answer is never read as a template" {
   files = expand([with_file("base", "a", `{{ name }}`)], `{"name":"{{ name }}{% if"}`)
   expect files[0].contents() == `{{ name }}{% if`
+}
+
+test "nor is one that's in a path or a snippet" {
+  base = with_file("base", `{{ name }}`, `{% slot body %}`)
+  snippets: List<Snippet> = [Snippet { file: `{{ name }}`, slot: "body", text: `{{ name }}` }]
+  files = expand([Feature { ..base, snippets }], `{"name":"{{ extras }}{% if"}`)
+  expect files.map(file => (file.path, file.contents()))
+    == [(`{{ extras }}{% if`, `{{ extras }}{% if` + "\n")]
 }
 
 test "a wrong answer stops the expansion, even if nothing uses it" {
