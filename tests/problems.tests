@@ -1,0 +1,28 @@
+import skeleton { Feature, Snippet }
+import ./helpers { expand, with_file }
+
+fn message_of(features: [Feature], answers: Str = `{}`) -> Text {
+  _ = expand(features, answers) catch problem { return "{problem}" }
+  "no problem"
+}
+
+test "a refused answer's message names its place" {
+  expect message_of([], `{"services":[{}]}`) == "services[0].name needs an answer"
+  expect message_of([], `{"nmae":""}`) == `"nmae" isn't one of the questions`
+  expect message_of([], `{"extras":[1]}`) == "extras[0] has to be a text"
+}
+
+test "a refused project's message names the features at fault, each in its own part" {
+  expect message_of([Feature { name: "a" }, Feature { name: "b", conflicts: ["a"] }])
+    == "the features b and a can't be used together"
+  expect message_of([with_file("a", "ok"), with_file("b", "../x")])
+    == `the path "../x" of feature b has . or .. in it`
+  expect message_of([with_file("a", "x"), with_file("b", "X")])
+    == `"x" of feature a and "X" of feature b would be the same file`
+  expect message_of([with_file("a", "x/y"), with_file("b", "x")])
+    == `"x" of feature b is a file, but "x/y" of feature a needs it as a folder`
+  expect message_of([with_file("a", "x", "\{% slot body %}\n".repeat(2))])
+    == `feature a has slot body of "x" twice`
+  expect message_of([Feature { name: "a", snippets: [Snippet { file: "x", slot: "s", text: "" }] }])
+    == `feature a contributes to slot s of "x", which isn't there`
+}
