@@ -43,7 +43,7 @@ test "two features or two repetitions can't share a path" {
   file = FileTemplate { path: `{{ extra }}`, each: ["extra in extras"] }
   expect expand(
     [Feature { name: "a", files: [file] }],
-    `{"extras":["User","user"]}`,
+    each(`{"extras":["User","user"]}`, `{"extras":["user","user"]}`),
   ) fails :same_path(_, _)
 }
 
