@@ -49,8 +49,6 @@ fn all_slots(drafts: [Draft]) -> Set<SlotAddress> {
       slots.has(slot) == any done in drafts[..at] { done.has_slot(slot) }
     }
 
-    invariant every done in drafts[..at] { not done.repeats_slot() }
-
     add_slots(edit slots, draft)
   }
 

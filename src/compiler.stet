@@ -280,18 +280,6 @@ pub proof fn follows_as_written(
     == ((any label in later_snippet.after { is_label_of(label, earlier_snippet, earlier_feature) })
       or any label in earlier_snippet.before { is_label_of(label, later_snippet, later_feature) })
 
-  prove every label in later_snippet.after {
-    if is_label_of(label, earlier_snippet, earlier_feature) {
-      later.awaited.has(:labeled(label)) and earlier.marks.has(:labeled(label))
-    }
-  }
-
-  prove every label in earlier_snippet.before {
-    if is_label_of(label, later_snippet, later_feature) {
-      later.awaited.has(:ahead_of(label)) and earlier.marks.has(:ahead_of(label))
-    }
-  }
-
   prove every mark in later.awaited {
     if earlier.marks.has(mark) {
       match mark {

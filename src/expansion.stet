@@ -51,22 +51,6 @@ fn render_selected(
   var drafts = List<Draft>(), contributions = List<Contribution>()
   for at, feature in features {
     invariant identical(bindings, old bindings)
-    invariant every done in 0..at {
-      if is_selected[done] {
-        has_files(drafts, features[done], bindings)
-          and has_snippets(contributions, features[done], bindings)
-      }
-    }
-
-    invariant every draft in drafts {
-      any done in 0..at { is_selected[done] and wrote(features[done], draft, bindings) }
-    }
-
-    invariant every contribution in contributions {
-      any done in 0..at {
-        is_selected[done] and gave(features[done], contribution, bindings)
-      }
-    }
 
     if not is_selected[at] { continue }
     drafts.append(render_files(feature, edit bindings))

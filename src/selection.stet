@@ -37,10 +37,6 @@ fn needed_features(features: [CompiledFeature], bindings: Bindings) -> List<Bool
 
   var wanted = List<Int>()
   for at, feature in features {
-    invariant every start in wanted {
-      0 <= start < at and features[start].condition.holds(bindings)
-    }
-
     invariant every done in 0..at { wanted.has(done) == features[done].condition.holds(bindings) }
 
     if feature.condition.holds(bindings) { wanted.push(at) }
@@ -51,16 +47,10 @@ fn needed_features(features: [CompiledFeature], bindings: Bindings) -> List<Bool
     stays_within(features, wanted, reached.keys(), List.filled(features.size, true))
   }
 
-  prove every at in reached {
-    every required in features[at].requires { reached.has(required) }
-  }
-
   prove every other: List<Bool> {
     if is_closed(features, bindings, other) {
       every at in reached.keys() { other.get(at) == true }
     }
-  } by {
-    stays_within(features, wanted, reached.keys(), other)
   }
 
   List.filled_by(features.size, at => reached.has(at))

@@ -210,7 +210,6 @@ proof fn cycle_rules_out(
   claim not is_order(texts, contributions)
 
   if is_order(texts, contributions) {
-    prove every entry in entries { texts.has(entry.lines) }
     places = entries.map(entry => texts.find(entry.lines) else 0)
     prove every i in 0..entries.size {
       every j in 0..entries.size {
@@ -221,11 +220,7 @@ proof fn cycle_rules_out(
     } by {
       if i != j and must_follow(entries[i].constraints, entries[j].constraints) {
         prove has_to_follow(entries[i].lines, entries[j].lines, contributions)
-        prove texts[places[i]] == entries[i].lines and texts[places[j]] == entries[j].lines
       }
     }
-
-    prove every i in 1..cycle.size { places[cycle[i]] < places[cycle[i - 1]] }
-    prove every i in 0..cycle.size { places[cycle[i]] <= places[cycle[0]] }
   }
 }
