@@ -196,6 +196,7 @@ spec fn shows(lines: [Text]) -> Bool {
   any line in lines { not line.is_blank() }
 }
 
+// Each line of its slots' entries is in the file, and names that entry's features.
 pub spec fn Draft.shows_entries(self, file: File, fillings: Fillings) -> Bool {
   every slot, entries in fillings {
     if @has_slot(slot) {
@@ -210,6 +211,8 @@ pub spec fn Draft.shows_entries(self, file: File, fillings: Fillings) -> Bool {
   }
 }
 
+// Each line of the file names the file's own feature, or comes from an entry and names its
+// features.
 pub spec fn Draft.explains_lines(self, file: File, fillings: Fillings) -> Bool {
   every line in file.lines {
     credited(line).features == [file.feature] or any slot, entries in fillings {

@@ -35,6 +35,14 @@ fn with_selection(
   features: [CompiledFeature],
   is_selected: [Bool],
 ) -> Bindings {
+  claim result.size == (old values).size + 1 and identical(result[..result.size - 1], old values)
+
+  // Features' names are distinct, since a definition is checked for that.
+  claim result[result.size - 1] is :record(named) and every at, feature in features {
+    features[at + 1..].any(later => later.name == feature.name)
+      or (named.get(feature.name) is some(:flag(flag)) and flag == is_selected[at])
+  }
+
   var flags = Answers()
   for at, feature in features { flags[feature.name] = :flag(is_selected[at]) }
   values.push(:record(flags))

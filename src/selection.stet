@@ -83,6 +83,7 @@ spec fn has_conflict(features: [CompiledFeature], is_selected: [Bool]) -> Bool {
   }
 }
 
+// A search that starts among the flagged features can't leave them, if they have all they require.
 proof fn stays_within(features: [CompiledFeature], starts: [Int], found: [Int], flags: [Bool]) {
   require flags.size == features.size
   require every start in starts { flags.get(start) == true }
