@@ -9,6 +9,9 @@
   expansion stops. A snippet that's optional says so, as in `when: "features.docker"`.
 - **Whose file systems count?** Here Linux's, macOS's and Windows's all do, wherever the package
   runs. So `aux.c` and `a:b` are refused, though Linux could hold them.
+- **Should a path be refused for other quirks of those systems?** Here it isn't. Windows can't save
+  a name that has one of `<>"|?*`, and may read `LONGNA~1.TXT` as another file's short name. HFS+
+  ignores some invisible characters, such as U+200C. The last two could make two paths one file.
 
 ## Rules that must always hold
 1. No file lands outside my project's folder, whatever I answer.

@@ -85,22 +85,42 @@ A definition and its answers can also be read from JSON, with `json.decode_stric
 A `{% tag %}` that's alone on its line leaves no line behind.
 
 ## What's proved and what's tested
-Proved of everything that `expand` returns:
-- No path starts with a slash, has a backslash, a colon or a NUL, or has a name that's empty, `.` or
-  `..`. Links and files that are already on the disk are up to the program that saves the project.
-- No two paths are the same after case folding and normalization. That this folding matches the
-  spellings that it should, such as `README` and `readme`, is tested.
+The proofs cover all of `expand` apart from the template language. They take as given what each
+condition and template comes to, and which copies an `each` makes. They're about calls that return
+or fail, and don't rule out a panic or a call that never ends.
 
-Proved of the steps that decide what a slot holds, given the project's slots and rendered snippets:
-- Each slot gets exactly its own snippets, and that step fails exactly when one has no slot.
-- Each text that isn't empty appears once in its slot, credited to just the features that gave it.
-- The order meets the before and after constraints of every copy of each text, against every other
-  text. The sort gives up only on a real cycle in what it's given. That merging snippets adds no
-  constraint of its own is tested.
+Proved of `expand`:
+- **Answers.** They're accepted just if each has a question and is of its kind, at every depth, and
+  none is missing that has no default. Templates get them as they were given, with the defaults
+  filled in.
+- **Features.** The selected ones are those whose conditions hold, all that those require, and no
+  others. The selection is refused just if it has a conflict. Every file and snippet of a selected
+  feature is used, and no others are.
+- **Paths.** None starts with a slash, or has a backslash, a colon or an ASCII control character. No
+  name in one is empty, ends with a dot or a space, or is that of a Windows device. Links and files
+  that are already on the disk are up to the program that saves the project.
+- **Collisions.** No two ASCII paths differ only in case. No two paths of any kind have the same
+  caseless form (Unicode's, with capitals taken first), and none is another's folder. That this form
+  matches what it should beyond ASCII is tested, on each character and on a few sequences.
+- **Slots.** Each text that isn't empty appears once in the slot that it was sent to. The order
+  meets the before and after constraints of every copy of each text, against every other text.
+- **Lines.** A file has just its own lines and its slots' snippets, which gain only the slot's
+  indent, separator and line ending. A snippet's line names just the features that gave it, and any
+  other line names the file's feature.
+- **Refusals.** With good answers and no conflict, a project is refused just if it breaks a rule on
+  paths or collisions, a file has a slot twice, a snippet has no slot, or a slot has no order that
+  would do.
 
-The rest is only tested: checking answers, parsing and rendering templates, selecting features,
-accepting good paths, refusing a file that's also a folder or a name that Windows treats specially,
-breaking ties, and putting lines and their credits into the file. Whole expansions are compared with
-a slow model on 3,000 random definitions, and test/large.stet expands 100,000 files, 300,000
-snippets and 1,000 features, each in under a second. That a checked template only meets values of
-the right kind is checked at run time.
+Proved of `Skeleton.new`, if it accepts a definition: it keeps the questions, each feature's name,
+`requires` and `conflicts`, and each snippet's slot, `before` and `after`.
+
+Only tested:
+- Parsing, checking and rendering templates, conditions and `each` loops. That includes which
+  definitions are accepted, and that an answer is never read as a template.
+- The order of files, how ties between snippets are broken, and which of a line's features is first.
+- Which `Problem` is reported, and what it says.
+
+Whole expansions are compared with a slow model on 3,000 random definitions, and answers of random
+kinds are printed through templates. test/large.stet expands 100,000 files, 300,000 snippets and
+1,000 features, each in under a second. That a checked template only meets values of the right kind
+is checked at run time.
