@@ -94,8 +94,8 @@ Proved of `expand`:
   none is missing that has no default. Templates get them as they were given, with the defaults
   filled in.
 - **Features.** The selected ones are those whose conditions hold, all that those require, and no
-  others. The selection is refused just if it has a conflict. Every file and snippet of a selected
-  feature is used, and no others are.
+  others. The selection is refused just if it has a conflict. Every copy of a selected feature's
+  files and snippets is used, and nothing else is.
 - **Paths.** None starts with a slash, or has a backslash, a colon or an ASCII control character. No
   name in one is empty, ends with a dot or a space, or is that of a Windows device. Links and files
   that are already on the disk are up to the program that saves the project.
@@ -104,9 +104,10 @@ Proved of `expand`:
   matches what it should beyond ASCII is tested, on each character and on a few sequences.
 - **Slots.** Each text that isn't empty appears once in the slot that it was sent to. The order
   meets the before and after constraints of every copy of each text, against every other text.
-- **Lines.** A file has just its own lines and its slots' snippets, which gain only the slot's
-  indent, separator and line ending. A snippet's line names just the features that gave it, and any
-  other line names the file's feature.
+- **Lines.** A file has just its own lines and those of its slots' snippets. A snippet's lines get
+  the slot's indent, separator and line ending, and are otherwise unchanged, except that a leading
+  byte order mark is dropped. Each names just the features that gave that snippet, and any other
+  line names the file's feature.
 - **Refusals.** With good answers and no conflict, a project is refused just if it breaks a rule on
   paths or collisions, a file has a slot twice, a snippet has no slot, or a slot has no order that
   would do.
