@@ -78,6 +78,20 @@ test "a constraint names a whole feature, or one of its snippets" {
     == "top\n  1\n  x\n  2\nend\n"
 }
 
+test "a repeated snippet can go before or after its feature's other snippets" {
+  route = Snippet { ..snippet(`{{ extra }}`), each: ["extra in extras"] }
+  answers = `{"extras":["a","b"]}`
+  late = adding("web", [Snippet { ..route, after: ["web"] }, snippet("x")])
+  expect main_of([base, late], answers) == "top\n  x\n  a\n  b\nend\n"
+  early = adding("web", [snippet("x"), Snippet { ..route, before: ["web"] }])
+  expect main_of([base, early], answers) == "top\n  a\n  b\n  x\nend\n"
+}
+
+test "two snippets can't each go after the rest of their feature" {
+  web = adding("web", [snippet("x", after: ["web"]), snippet("y", after: ["web"])])
+  expect expand([base, web]) fails :contradictory_order(_, [_, _])
+}
+
 test "a contradiction stops the expansion, unless one side isn't selected" {
   features = [
     base,
