@@ -147,6 +147,9 @@ fn compile_snippet(snippet: Snippet, feature: Str, names: Names, place: Str) -> 
 fn compile_constraints(snippet: Snippet, feature: Str, names: Names, place: Str) -> Constraints {
   claim if succeeds { are_constraints_of(result, snippet, feature) }
 
+  // A snippet's copies share these, so a longer list can't make it contradict itself.
+  claim if succeeds { not must_follow(result, result) }
+
   check_labels(snippet.before, names, "{place}.before")
   check_labels(snippet.after, names, "{place}.after")
 

@@ -28,6 +28,8 @@ data Hole { name: Text, indent: Text, mark: Text, divider: Text?, ending: Text }
 // A snippet. If it's picky, it isn't repeated for the item "1".
 data Offer {
   owner: Text,
+  // Its place among its owner's offers, which all of its copies share.
+  position: Int,
   name: Text?,
   path: Text,
   hole: Text,
@@ -145,8 +147,12 @@ fn shows(lines: [Text]) -> Bool { lines.join("").trim() != "" }
 fn must_precede(first: Lines, second: Lines, offers: [Offer]) -> Bool {
   firsts = offers.filter(offer => offer.lines == first)
   seconds = offers.filter(offer => offer.lines == second)
-  first != second
-    and firsts.any(a => seconds.any(b => refer_to(a.before, b) or refer_to(b.after, a)))
+  first != second and firsts.any(a => seconds.any(b => is_put_ahead(a, b)))
+}
+
+fn is_put_ahead(first: Offer, second: Offer) -> Bool {
+  are_copies = first.owner == second.owner and first.position == second.position
+  not are_copies and (refer_to(first.before, second) or refer_to(second.after, first))
 }
 
 fn refer_to(labels: [Text], offer: Offer) -> Bool {
@@ -283,7 +289,7 @@ fn draw_part(edit rng: Rng, name: Text) -> Part {
     requires: draw_some(edit rng, names, one_in: 5),
     conflicts: draw_some(edit rng, names.filter(other => other != name), one_in: 100),
     pages: paths.map(path => draw_page(edit rng, path)),
-    offers: List.filled_by(rng.below(5), at => draw_offer(edit rng, name, "s{at}")),
+    offers: List.filled_by(rng.below(5), at => draw_offer(edit rng, name, at)),
   }
 }
 
@@ -305,10 +311,11 @@ fn draw_page(edit rng: Rng, path: Text) -> Page {
   Page { path, holes }
 }
 
-fn draw_offer(edit rng: Rng, owner: Text, name: Text) -> Offer {
+fn draw_offer(edit rng: Rng, owner: Text, position: Int) -> Offer {
   Offer {
     owner,
-    name: if rng.below(3) == 0 { name } else { none },
+    position,
+    name: if rng.below(3) == 0 { "s{position}" } else { none },
     path: if rng.below(4) > 0 { "main" } else { draw_one(edit rng, ["other", "each/@"]) },
     hole: if rng.below(5) > 0 { "body" } else { "Body" },
     lines: sample_texts[rng.below(sample_texts.size)],
