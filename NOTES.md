@@ -27,7 +27,8 @@
   has to precede one is moved up ahead of it.
 - A constraint on a feature or a snippet that has nothing in the slot has no effect, and orders
   nothing through it. One on a name that isn't defined, or on the snippet's own name, is refused.
-- A snippet may go before or after its own feature, which means that feature's other snippets.
+- A snippet may go before or after its own feature, which means that feature's other snippets. If
+  it's repeated, that doesn't order its own copies.
 - Snippets are identical if their rendered lines are, whatever their line endings. The line's
   `feature` is the first of their features to be defined, and `also_from` has the others.
 - A byte order mark at the start of a snippet is dropped, since it would land inside a file. All of

@@ -11,7 +11,7 @@ import ./expression { Expression, Variable }
 import ./expression_parser {
   Declared, Scope, is_free_name, is_name, max_nesting, parse_condition, parse_loop,
 }
-import ./ordering { Constraints, must_follow }
+import ./ordering { Constraints, Label, Mark, must_follow }
 import ./template { Template }
 import ./template_parser { parse_template }
 
@@ -73,6 +73,11 @@ fn check_kind(kind: Kind, place: Str) {
 }
 
 fn check_names(names: [Text], place: Str) {
+  // So a FEATURE can't be mistaken for a FEATURE.NAME.
+  claim if succeeds {
+    every name in names { not name.has('.') }
+  }
+
   claim if succeeds {
     every i in 0..names.size {
       every j in 0..i { names[i] != names[j] }
@@ -96,6 +101,7 @@ fn compile_feature(feature: Feature, names: Names) -> CompiledFeature {
 
   name = feature.name
   check_names(feature.snippets.filter_map(snippet => snippet.name), "{name}.snippets")
+  self_ordered = self_ordered_snippets(feature)
   CompiledFeature {
     name,
     condition: compile_condition(feature.when, names.answers, "{name}.when"),
@@ -107,7 +113,7 @@ fn compile_feature(feature: Feature, names: Names) -> CompiledFeature {
     ),
     snippets: List.filled_by(
       feature.snippets.size,
-      at => compile_snippet(feature.snippets[at], name, names, "{name}.snippets[{at}]"),
+      at => compile_snippet(feature, at, self_ordered, names),
     ),
   }
 }
@@ -128,11 +134,19 @@ fn compile_file(file: FileTemplate, take scope: Scope, place: Str) -> CompiledFi
   }
 }
 
-fn compile_snippet(snippet: Snippet, feature: Str, names: Names, place: Str) -> CompiledSnippet {
+fn compile_snippet(
+  feature: Feature,
+  at: Int,
+  self_ordered: [Int],
+  names: Names,
+) -> CompiledSnippet {
+  proved require are_self_ordered(self_ordered, feature)
   claim if succeeds {
-    result.slot == snippet.slot and are_constraints_of(result.constraints, snippet, feature)
+    result.slot == feature.snippets[at].slot and are_constraints_of(result.constraints, feature, at)
   }
 
+  snippet = feature.snippets[at]
+  place = "{feature.name}.snippets[{at}]"
   var scope = copy names.scope
   repetition = compile_repetition(snippet.each, snippet.when, edit scope, place)
   CompiledSnippet {
@@ -140,29 +154,59 @@ fn compile_snippet(snippet: Snippet, feature: Str, names: Names, place: Str) -> 
     file: compile_template(snippet.file, scope, "{place}.file"),
     slot: snippet.slot,
     text: compile_template(snippet.text, scope, "{place}.text"),
-    constraints: compile_constraints(snippet, feature, names, place),
+    constraints: compile_constraints(feature, at, self_ordered, names, place),
   }
 }
 
-fn compile_constraints(snippet: Snippet, feature: Str, names: Names, place: Str) -> Constraints {
-  claim if succeeds { are_constraints_of(result, snippet, feature) }
+fn compile_constraints(
+  feature: Feature,
+  at: Int,
+  self_ordered: [Int],
+  names: Names,
+  place: Str,
+) -> Constraints {
+  proved require are_self_ordered(self_ordered, feature)
+  claim if succeeds { are_constraints_of(result, feature, at) }
 
   // A snippet's copies share these, so a longer list can't make it contradict itself.
   claim if succeeds { not must_follow(result, result) }
 
+  snippet = feature.snippets[at]
   check_labels(snippet.before, names, "{place}.before")
   check_labels(snippet.after, names, "{place}.after")
 
-  var labels: List<Text> = [feature]
-  if snippet_label(snippet, feature) is some(label) {
+  var labels: List<Label> = [:named(feature.name)]
+  if snippet_label(snippet, feature.name) is some(label) {
     if snippet.before.has(label) or snippet.after.has(label) {
       fail DefinitionError { place, reason: "{label} is ordered against itself" }
     }
 
-    labels.push(label)
+    labels.push(:named(label))
   }
 
-  Constraints.new(labels, snippet.before, snippet.after)
+  others = self_ordered.filter(other => other != at)
+  Constraints.new(
+    labels + others.map(other => Label.rest_of(feature.name, other)),
+    snippet.before.map(name => resolve_label(name, feature.name, at)),
+    snippet.after.map(name => resolve_label(name, feature.name, at)),
+  )
+}
+
+// Returns the positions of the snippets that go before or after their own feature.
+fn self_ordered_snippets(feature: Feature) -> List<Int> {
+  claim are_self_ordered(result, feature)
+
+  var positions = List<Int>()
+  for at, snippet in feature.snippets {
+    if snippet.before.has(feature.name) or snippet.after.has(feature.name) { positions.push(at) }
+  }
+
+  positions
+}
+
+// Returns what a name means in the `before` or `after` of the feature's snippet at this position.
+fn resolve_label(name: Str, feature: Str, at: Int) -> Label {
+  if name == feature { :rest_of(feature, at) } else { :named(name) }
 }
 
 // A constraint on something that isn't in the slot has no effect, so this is the only chance to
@@ -250,46 +294,96 @@ spec fn is_compiled(compiled: CompiledFeature, feature: Feature, names: [Text]) 
     and compiled.snippets.size == feature.snippets.size
     and every at, snippet in feature.snippets {
       compiled.snippets[at].slot == snippet.slot
-        and are_constraints_of(compiled.snippets[at].constraints, snippet, feature.name)
+        and are_constraints_of(compiled.snippets[at].constraints, feature, at)
     }
 }
 
-spec fn are_constraints_of(constraints: Constraints, snippet: Snippet, feature: Str) -> Bool {
-  every label: Text {
-    constraints.marks.has(:labeled(label)) == is_label_of(label, snippet, feature)
-      and constraints.marks.has(:ahead_of(label)) == snippet.before.has(label)
-      and constraints.awaited.has(:labeled(label)) == snippet.after.has(label)
-      and constraints.awaited.has(:ahead_of(label)) == is_label_of(label, snippet, feature)
+spec fn are_constraints_of(constraints: Constraints, feature: Feature, at: Int) -> Bool {
+  feature.snippets.get(at) is some(snippet) and every label: Label {
+    constraints.marks.has(:labeled(label)) == is_label_of(label, feature, at)
+      and constraints.marks.has(:ahead_of(label))
+        == is_meant_by(label, snippet.before, feature.name, at)
+      and constraints.awaited.has(:labeled(label))
+        == is_meant_by(label, snippet.after, feature.name, at)
+      and constraints.awaited.has(:ahead_of(label)) == is_label_of(label, feature, at)
   }
 }
 
-spec fn is_label_of(label: Str, snippet: Snippet, feature: Str) -> Bool {
-  label == feature or (snippet.name is some(name) and label == feature + "." + name)
+spec fn is_meant_by(label: Label, written: [Text], feature: Str, at: Int) -> Bool {
+  match label {
+    :named(name) => name != feature and written.has(name)
+    :rest_of(name, position) => name == feature and position == at and written.has(name)
+  }
+}
+
+spec fn is_label_of(label: Label, feature: Feature, at: Int) -> Bool {
+  match label {
+    :named(name) => is_name_of(name, feature, at)
+    :rest_of(name, other) =>
+      name == feature.name and other != at and is_self_ordered(feature, other)
+  }
+}
+
+spec fn is_name_of(name: Str, feature: Feature, at: Int) -> Bool {
+  name == feature.name
+    or (feature.snippets.get(at) is some(snippet)
+      and snippet.name is some(own)
+      and name == feature.name + "." + own)
+}
+
+spec fn is_self_ordered(feature: Feature, at: Int) -> Bool {
+  feature.snippets.get(at) is some(snippet)
+    and (snippet.before.has(feature.name) or snippet.after.has(feature.name))
+}
+
+spec fn are_self_ordered(positions: [Int], feature: Feature) -> Bool {
+  every at: Int { positions.has(at) == is_self_ordered(feature, at) }
 }
 
 // One snippet has to follow another just if its `after` names the other, or the other's `before`
 // names it.
 pub proof fn follows_as_written(
   later: Constraints,
-  later_snippet: Snippet,
-  later_feature: Str,
+  later_feature: Feature,
+  later_at: Int,
   earlier: Constraints,
-  earlier_snippet: Snippet,
-  earlier_feature: Str,
+  earlier_feature: Feature,
+  earlier_at: Int,
 ) {
-  require are_constraints_of(later, later_snippet, later_feature)
-  require are_constraints_of(earlier, earlier_snippet, earlier_feature)
+  require are_constraints_of(later, later_feature, later_at)
+  require are_constraints_of(earlier, earlier_feature, earlier_at)
+  require not later_feature.name.has('.') and not earlier_feature.name.has('.')
+  require if later_feature.name == earlier_feature.name {
+    identical(later_feature, earlier_feature) and later_at != earlier_at
+  }
+
+  spec after = later_feature.snippets[later_at].after
+  spec before = earlier_feature.snippets[earlier_at].before
   claim must_follow(later, earlier)
-    == ((any label in later_snippet.after { is_label_of(label, earlier_snippet, earlier_feature) })
-      or any label in earlier_snippet.before { is_label_of(label, later_snippet, later_feature) })
+    == ((any name in after { is_name_of(name, earlier_feature, earlier_at) })
+      or any name in before { is_name_of(name, later_feature, later_at) })
+
+  prove every name in after {
+    if is_name_of(name, earlier_feature, earlier_at) {
+      mark = Mark.labeled(resolve_label(name, later_feature.name, later_at))
+      later.awaited.has(mark) and earlier.marks.has(mark)
+    }
+  }
+
+  prove every name in before {
+    if is_name_of(name, later_feature, later_at) {
+      mark = Mark.ahead_of(resolve_label(name, earlier_feature.name, earlier_at))
+      later.awaited.has(mark) and earlier.marks.has(mark)
+    }
+  }
 
   prove every mark in later.awaited {
     if earlier.marks.has(mark) {
       match mark {
-        :labeled(label) =>
-          later_snippet.after.has(label) and is_label_of(label, earlier_snippet, earlier_feature)
-        :ahead_of(label) =>
-          earlier_snippet.before.has(label) and is_label_of(label, later_snippet, later_feature)
+        :labeled(:named(name) | :rest_of(name, _)) =>
+          after.has(name) and is_name_of(name, earlier_feature, earlier_at)
+        :ahead_of(:named(name) | :rest_of(name, _)) =>
+          before.has(name) and is_name_of(name, later_feature, later_at)
       }
     }
   }

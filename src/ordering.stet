@@ -6,14 +6,20 @@
 // An item follows every other item that has one of the marks that it awaits.
 pub data Constraints { marks: List<Mark> = [], awaited: List<Mark> = [] }
 
-pub type Mark = labeled(Text) | ahead_of(Text)
+pub type Mark = labeled(Label) | ahead_of(Label)
+
+pub type Label =
+  // A FEATURE, or a FEATURE.NAME.
+  | named(Text)
+  // A feature's snippets, apart from the copies of the one at this position.
+  | rest_of(feature: Text, position: Int)
 
 // Each of these items has to follow the next, and the last has to follow the first.
 pub data Cycle { items: List<Int> }
 
 // For an item that has `labels`, and goes before and after the items that have those others.
-pub fn Constraints.new(labels: [Text], before: [Text], after: [Text]) -> Constraints {
-  claim every label: Text {
+pub fn Constraints.new(labels: [Label], before: [Label], after: [Label]) -> Constraints {
+  claim every label: Label {
     result.marks.has(:labeled(label)) == labels.has(label)
       and result.marks.has(:ahead_of(label)) == before.has(label)
       and result.awaited.has(:labeled(label)) == after.has(label)

@@ -3,7 +3,7 @@ fn item(labels: Str, before: Str = "", after: Str = "") -> Constraints {
   Constraints.new(letters(labels), letters(before), letters(after))
 }
 
-fn letters(text: Str) -> List<Text> { text.char_list().map(char => "{char}") }
+fn letters(text: Str) -> List<Label> { text.char_list().map(char => Label.named("{char}")) }
 
 test "items keep their order unless a constraint moves them" {
   expect order([]) == []
@@ -29,6 +29,6 @@ test "a contradiction is reported without the items that only lead to it" {
 
 test "a long chain is followed to its end" {
   count = 5000
-  items = List.filled_by(count, at => Constraints.new(["{at}"], [], ["{at + 1}"]))
+  items = List.filled_by(count, at => Constraints.new([:named("{at}")], [], [:named("{at + 1}")]))
   expect order(items) == List.filled_by(count, at => count - 1 - at)
 }

@@ -1,3 +1,5 @@
+import ./ordering { Label }
+
 const imports = SlotAddress { path: "main.py", name: "imports" }
 const setup = SlotAddress { path: "main.py", name: "setup" }
 
@@ -7,7 +9,8 @@ fn offer(
   after: [Text] = [],
   slot: SlotAddress = imports,
 ) -> Contribution {
-  Contribution { slot, feature, lines: [line], constraints: Constraints.new([feature], [], after) }
+  constraints = Constraints.new([:named(feature)], [], after.map(name => Label.named(name)))
+  Contribution { slot, feature, lines: [line], constraints }
 }
 
 fn summary(contributions: [Contribution]) -> Text {
