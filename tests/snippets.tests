@@ -53,6 +53,11 @@ test "a separator's further lines are lines of their own, from the slot's featur
   ]
 }
 
+test "a separator's line breaks end as the slot's line does" {
+  spaced = with_file("base", "main", `{% slot body separator ",\n" %}` + "\r\n")
+  expect main_of([spaced, adding("a", [snippet("x"), snippet("y")])]) == "x,\r\n\r\ny\r\n"
+}
+
 test "a snippet's whitespace is kept, and tells it from another" {
   texts: List<Text> = ["x", "x ", " x", "x\t", " ", "\n", "x\n \nx"]
   expect main_of([base, adding("a", texts.map(text => snippet(text)))])
