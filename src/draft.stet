@@ -42,6 +42,7 @@ fn own_lines(text: Str, feature: Str) -> List<Line> {
 // A separator only goes between lines that aren't blank, so a list never gets a stray comma.
 fn slot_lines(slot: Slot, entries: [Entry], owner: Str) -> List<Line> {
   claim result.map(line => credited(line)) == filled_slot(slot, entries, owner)
+  claim every line in result { line.text.ends_with(slot.line_ending) }
 
   last_entry = entries.find_last_where(entry => last_visible_line(entry) is not none)
   var lines = List<Line>()

@@ -23,7 +23,7 @@ data Part {
 data Page { path: Text, holes: List<Hole> }
 
 // A slot. Its separator is the mark, and then a line break and the divider if it has one.
-data Hole { name: Text, indent: Text, mark: Text, divider: Text?, ending: Text }
+data Hole { name: Text, indent: Text, mark: Text, line_break: Text, divider: Text?, ending: Text }
 
 // A snippet. If it's picky, it isn't repeated for the item "1".
 data Offer {
@@ -206,7 +206,7 @@ fn as_feature(part: Part) -> Feature {
 fn as_file(page: Page) -> FileTemplate {
   var contents = ""
   for hole in page.holes {
-    separator = hole.mark + (hole.divider.map(rule => hole.ending + rule) else "")
+    separator = hole.mark + (hole.divider.map(rule => hole.line_break + rule) else "")
     option = if separator == "" { "" } else { "separator {json.quote(separator)}" }
     contents.add("heading\n{hole.indent}\{% slot {hole.name} {option} %}{hole.ending}")
   }
@@ -304,6 +304,7 @@ fn draw_page(edit rng: Rng, path: Text) -> Page {
     name,
     indent: draw_one(edit rng, ["", "  ", "\t"]),
     mark: draw_one(edit rng, ["", ","]),
+    line_break: draw_one(edit rng, ["\n", "\r\n"]),
     divider: if rng.below(4) == 0 { draw_one(edit rng, ["", "--"]) } else { none },
     ending: draw_one(edit rng, ["\n", "\r\n"]),
   })
