@@ -35,7 +35,7 @@
   its other whitespace is kept, and tells it from another snippet.
 - A separator goes after a snippet's last line that isn't blank, if a later snippet has such a line
   too. If it has a line break, the lines after that are credited to the slot's feature, and aren't
-  indented.
+  indented. Each break becomes the slot's own line ending.
 - A snippet that renders to nothing adds no line and no constraint, but its slot has to exist.
 - A snippet names its file by its exact path, and its slot by its exact name, including case. It
   can't hold a slot itself.

@@ -60,6 +60,7 @@ fn slot_lines(slot: Slot, entries: [Entry], owner: Str) -> List<Line> {
 
 fn entry_lines(slot: Slot, entry: Entry, is_followed: Bool, owner: Str) -> List<Line> {
   claim result.map(line => credited(line)) == placed_entry(slot, entry, is_followed, owner)
+  claim every line in result { line.text.ends_with(slot.line_ending) }
 
   separated_line = if is_followed { last_visible_line(entry) } else { none }
   var lines = List<Line>()
@@ -68,17 +69,19 @@ fn entry_lines(slot: Slot, entry: Entry, is_followed: Bool, owner: Str) -> List<
       == range_list(0, at).flat_map(done => placed_line(slot, entry, done, is_followed, owner))
 
     if at == separated_line {
-      // If the separator has a line break, the slot's owner wrote the lines that follow it.
-      separator = slot.separator + slot.line_ending
-      (mark, further_lines) = separator.cut('\n')
-      lines.push(entry_line(entry, line, slot.indent, "{mark}\n"))
-      lines.append(own_lines(further_lines else "", owner))
+      lines.push(entry_line(entry, line, slot.indent, slot.separator.mark + slot.line_ending))
+      lines.append(further_lines(slot, owner))
     } else {
       lines.push(entry_line(entry, line, slot.indent, slot.line_ending))
     }
   }
 
   lines
+}
+
+// If the separator has a line break, the slot's owner wrote the lines that follow it.
+fn further_lines(slot: Slot, owner: Str) -> List<Line> {
+  slot.separator.further_lines.map(line => Line { text: line + slot.line_ending, feature: owner })
 }
 
 fn entry_line(entry: Entry, line: Str, indent: Str, ending: Str) -> Line {
@@ -184,9 +187,11 @@ spec fn placed_line(
     return [Credited { text: start + slot.line_ending, features: entry.features }]
   }
 
-  (mark, further_lines) = (slot.separator + slot.line_ending).cut('\n')
-  [Credited { text: start + mark + "\n", features: entry.features }]
-    + written_by(owner, further_lines else "")
+  [Credited { text: start + slot.separator.mark + slot.line_ending, features: entry.features }]
+    + slot.separator.further_lines.map(further => Credited {
+      text: further + slot.line_ending,
+      features: [owner],
+    })
 }
 
 spec fn shows_any(entries: [Entry]) -> Bool {

@@ -16,7 +16,15 @@ pub type Node =
 pub data Branch { condition: Expression, body: Template }
 
 // The indent and the line ending are those of the slot's own line.
-pub data Slot { name: Text, separator: Text = "", indent: Text = "", line_ending: Text = "\n" }
+pub data Slot {
+  name: Text,
+  separator: Separator = Separator {},
+  indent: Text = "",
+  line_ending: Text = "\n",
+}
+
+// The mark goes at the end of a snippet's line. The further lines have no endings of their own.
+pub data Separator { mark: Text = "", further_lines: List<Text> = [] }
 
 pub type Piece = text(Text) | slot(Slot)
 

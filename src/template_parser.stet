@@ -4,7 +4,7 @@ import scan { Scanner }
 import ./expression_parser {
   Scope, max_nesting, name_chars, parse_condition, parse_loop, parse_printable, parse_string,
 }
-import ./template { Branch, Node, Slot, Template }
+import ./template { Branch, Node, Separator, Slot, Template }
 
 // A tag whose keyword has been read.
 data Tag { keyword: Text, offset: Size }
@@ -111,13 +111,18 @@ fn Parser.parse_slot(edit self, tag: Tag) -> Node {
   name = @input.eat_word(name_chars)
   if name.is_empty() { fail @input.error("expected the slot's name") }
   separator = if @input.eat_keyword("separator", name_chars) {
-    parse_string(edit @input)
+    split_separator(parse_string(edit @input))
   } else {
-    ""
+    Separator {}
   }
 
   @close_tag(tag)
   :slot(Slot { name, separator, indent: line.indent, line_ending: line.ending })
+}
+
+fn split_separator(text: Str) -> Separator {
+  lines = text.replace("\r\n", "\n").split('\n').map(line => copy line)
+  Separator { mark: lines[0], further_lines: lines[1..] }
 }
 
 // Consumes the text up to the next value or tag.

@@ -56,7 +56,7 @@ test "raw text isn't read as a template" {
 }
 
 test "a slot keeps its line's indent and ending" {
-  slot = Slot { name: "a", separator: ",", indent: "  ", line_ending: "\r\n" }
+  slot = Slot { name: "a", separator: Separator { mark: "," }, indent: "  ", line_ending: "\r\n" }
   expect pieces_of(`[¶  {% slot a separator "," %}§]`) == [:text("[\n"), :slot(slot), :text("]")]
   expect pieces_of(`[§  {% slot a separator "," %}`) == [:text("[\r\n"), :slot(slot)]
 }
