@@ -101,3 +101,8 @@ test "a file's loops have the same limit on nesting as a template's" {
 test "a byte order mark is kept" {
   expect expand([with_file("base", "a", "\u{feff}a\n")])[0].contents() == "\u{feff}a\n"
 }
+
+test "a tag that follows a byte order mark is still alone on its line" {
+  file = with_file("base", "a", "\u{feff}\{% if name %}\n<?xml?>\n\{% endif %}\n")
+  expect expand([file])[0].contents() == "\u{feff}<?xml?>\n"
+}

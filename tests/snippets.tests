@@ -68,6 +68,11 @@ test "a snippet loses its byte order mark, which would land inside the file" {
   expect main_of([base, adding("a", [snippet("\u{feff}x"), snippet("x")])]) == "top\n  x\nend\n"
 }
 
+test "a byte order mark doesn't keep a snippet from merging" {
+  marked = snippet("\u{feff}\{% if name %}\nx\n\{% endif %}\n")
+  expect main_of([base, adding("a", [snippet("x"), marked])]) == "top\n  x\nend\n"
+}
+
 test "slots whose names differ in case are different slots" {
   shouted = adding("a", [Snippet { ..snippet("x"), slot: "Body" }])
   expect expand([base, shouted]) fails :missing_slot(SlotAddress { name: "Body", .. }, "a")
