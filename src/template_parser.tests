@@ -115,6 +115,26 @@ test "any source is refused, or else rendered in whole lines" (picks: List<u8>) 
   }
 }
 
+test "a byte order mark changes nothing in the text that follows it" {
+  (opening, closing) = each(
+    (`{% if yes %}`, `{% endif %}`),
+    (`{% if no %}`, `{% endif %}`),
+    (`{% for a in tags %}`, `{% endfor %}`),
+    (`{% raw %}`, `{% endraw %}`),
+    (`{{ name }}`, ""),
+  )
+
+  gaps = ["", " \t", "¶", " §", "a", "a¶"]
+  for before in gaps {
+    for inside in gaps {
+      for after in gaps {
+        source = "{before}{opening}{inside}{closing}{after}"
+        expect text_of("\u{feff}{source}") == "\u{feff}" + text_of(source)
+      }
+    }
+  }
+}
+
 test "blocks nest until they reach the limit" {
   depth = max_nesting - 1
   expect text_of(`{% if yes %}`.repeat(depth) + "a" + `{% endif %}`.repeat(depth)) == "a"
