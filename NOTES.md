@@ -33,6 +33,8 @@
   `feature` is the first of their features to be defined, and `also_from` has the others.
 - A byte order mark at the start of a snippet is dropped, since it would land inside a file. All of
   its other whitespace is kept, and tells it from another snippet.
+- A file keeps its byte order mark, and a tag just after it still counts as alone on its line. A
+  slot there is refused. If only tags come between the two, the mark gets a line of its own.
 - A separator goes after a snippet's last line that isn't blank, if a later snippet has such a line
   too. If it has a line break, the lines after that are credited to the slot's feature, and aren't
   indented. Each break becomes the slot's own line ending.

@@ -15,6 +15,7 @@ data Block { body: Template, end: Tag? }
 type Parser { input: Scanner, scope: Scope, allows_slots: Bool }
 
 const blank = ascii_set(" \t")
+const byte_order_mark = "\u{feff}"
 
 pub fn parse_template(source: Str, scope: Scope, allows_slots: Bool = false) -> Template {
   var parser = Parser { input: scan.new(source), scope, allows_slots }
@@ -106,6 +107,11 @@ fn Parser.parse_slot(edit self, tag: Tag) -> Node {
     fail @input.error_at(tag.offset, "only a file's contents can have a slot")
   }
 
+  // The mark would be left on a line of its own, which would look like a blank one.
+  if @input.text[..tag.offset].trim_end_chars(blank) == byte_order_mark {
+    fail @input.error_at(tag.offset, "a slot can't share its line with a byte order mark")
+  }
+
   line = tag_line(@input.text, tag.offset)
     else fail @input.error_at(tag.offset, "a slot needs a line to itself")
   name = @input.eat_word(name_chars)
@@ -176,7 +182,7 @@ data TagLine { indent: Text, ending: Text }
 // it.
 fn tag_line(source: Str, offset: Size) -> TagLine? {
   before = source[..offset].trim_end_chars(blank)
-  if not before.is_empty() and not before.ends_with("\n") { return none }
+  if before != "" and before != byte_order_mark and not before.ends_with("\n") { return none }
   after = (try after_tag(source[offset..])).trim_start_chars(blank)
   if after.bytes is not [] | ['\n', ..] | ['\r', '\n', ..] { return none }
 

@@ -75,6 +75,8 @@ test "a mistake is reported with its line and column" {
   expect mistake_in(`{% endfor %}`) == "1:1: unexpected endfor"
   expect mistake_in(`{% include a %}`) == "1:1: unknown tag"
   expect mistake_in(`{% slot a %} b`) == "1:1: a slot needs a line to itself"
+  expect mistake_in("\u{feff}\{% slot a %}")
+    == "1:2: a slot can't share its line with a byte order mark"
   expect parse_template(`{% slot a %}`, []) fails scan.ParseError {
     message: "only a file's contents can have a slot",
     ..,
