@@ -13,6 +13,12 @@ test "letters and accents of any script stay in their words" {
   expect Spelling.lower.apply("É-A") == "é-a"
 }
 
+test "a combining mark doesn't split a word, or make one" {
+  expect Spelling.snake.apply("E\u{301}COLE") == "e\u{301}cole"
+  expect Spelling.snake.apply("HTTPE\u{301}cole") == "http_e\u{301}cole"
+  expect Spelling.kebab.apply("I \u{2764}\u{fe0f} NY") == "i-ny"
+}
+
 test "a text with no words has an empty name" {
   expect each(Spelling.snake, :kebab, :camel, :pascal).apply(each("", "../")) == ""
 }
