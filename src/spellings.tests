@@ -19,6 +19,25 @@ test "a combining mark doesn't split a word, or make one" {
   expect Spelling.kebab.apply("I \u{2764}\u{fe0f} NY") == "i-ny"
 }
 
+test "words are split at the same places, however their accents are encoded" {
+  set_time_limit(120s)
+
+  for char in decomposable_chars() {
+    for name in ["{char}B", "a{char}b", "A{char}b", "A{char}B", "a {char} b"] {
+      decomposed = Spelling.snake.apply(unicode.nfd(name))
+      expect unicode.nfd(decomposed) == unicode.nfd(Spelling.snake.apply(name))
+    }
+  }
+}
+
+// None is past the third plane.
+fn decomposable_chars() -> List<Char> {
+  List
+    .filled_by(0x30000, code => code)
+    .filter_map(code => Char.of(u32(code)))
+    .filter(char => unicode.nfd("{char}") != "{char}")
+}
+
 test "a text with no words has an empty name" {
   expect each(Spelling.snake, :kebab, :camel, :pascal).apply(each("", "../")) == ""
 }
