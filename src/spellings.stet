@@ -33,24 +33,49 @@ fn capitalized(word: Str) -> Text {
 fn lower_words(text: Str) -> List<Text> {
   var words = List<Text>()
   for run in unicode.split_where(text, char => not is_word_char(char)) {
-    chars = run.char_list()
-    for at, char in chars {
-      if at == 0 or starts_word(chars[at - 1], char, chars.get(at + 1)) { words.push("") }
-      words[words.size - 1].push_char(char)
+    letters = letters_of(run)
+    for at, letter in letters {
+      if at == 0 or starts_word(letters[at - 1].base, letter.base, letters.get(at + 1)?.base) {
+        words.push("")
+      }
+
+      words[words.size - 1].add("{letter.base}{letter.marks}")
     }
   }
 
   words.map(word => unicode.lower(word))
 }
 
-fn is_word_char(char: Char) -> Bool {
-  unicode.is_letter(char)
-    or unicode.is_digit(char)
-    or unicode.category(char) is :nonspacing_mark | :spacing_mark
+// A letter or a digit, with the combining marks that follow it.
+data Letter { base: Char, marks: Text = "" }
+
+// A mark at the start belongs to the symbol before the run, and is dropped as that was.
+fn letters_of(run: Str) -> List<Letter> {
+  var letters = List<Letter>()
+  for char in run.chars {
+    if not is_mark(char) {
+      letters.push(Letter { base: char })
+    } else if not letters.is_empty() {
+      letters[letters.size - 1].marks.push_char(char)
+    }
+  }
+
+  letters
 }
+
+fn is_word_char(char: Char) -> Bool {
+  unicode.is_letter(char) or unicode.is_digit(char) or is_mark(char)
+}
+
+fn is_mark(char: Char) -> Bool { unicode.category(char) is :nonspacing_mark | :spacing_mark }
 
 // A capital starts a word, unless it continues an abbreviation.
 fn starts_word(previous: Char, char: Char, next: Char?) -> Bool {
   is_before_lower = next is some(following) and unicode.is_lower(following)
-  unicode.is_upper(char) and (is_before_lower or not unicode.is_upper(previous))
+  is_capital(char) and (is_before_lower or not is_capital(previous))
+}
+
+// Unicode doesn't call ᾈ uppercase, though it's a capital alpha with marks.
+fn is_capital(char: Char) -> Bool {
+  unicode.is_upper(char) or unicode.category(char) is :titlecase_letter
 }
