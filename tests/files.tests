@@ -47,6 +47,11 @@ test "two features or two repetitions can't share a path" {
   ) fails :same_path(_, _)
 }
 
+test "an invisible character doesn't make a path different" {
+  features = [with_file("git", ".gitignore"), with_file("web", `{{ name }}`)]
+  expect expand(features, `{"name":".git\u200cignore"}`) fails :same_path(_, _)
+}
+
 test "an answer is never read as a template" {
   files = expand([with_file("base", "a", `{{ name }}`)], `{"name":"{{ name }}{% if"}`)
   expect files[0].contents() == `{{ name }}{% if`
