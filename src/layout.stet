@@ -163,10 +163,12 @@ spec fn has_no_file_as_folder(paths: [Text]) -> Bool {
   }
 }
 
-// Unicode's canonical caseless form (its definition D145), with capitals taken before the folding.
-// It's kept apart from path_key, so that a weaker key can't weaken the claims with it.
+// Unicode's canonical caseless form (its definition D145) of the visible characters, with capitals
+// taken before the folding. It's kept apart from path_key, so that a weaker key can't weaken the
+// claims with it.
 pub spec fn caseless(path: Str) -> [u8] {
-  unicode.nfd(unicode.fold_full(unicode.upper(unicode.nfd(path))))
+  visible = Text.from_chars(path.char_list().filter(char => not unicode.is_default_ignorable(char)))
+  unicode.nfd(unicode.fold_full(unicode.upper(unicode.nfd(visible))))
 }
 
 spec fn is_index(positions: Map<Text, Int>, files: [FileOrigin]) -> Bool {

@@ -87,6 +87,25 @@ test "every character has the same key as its other cases and encodings" {
   }
 }
 
+test "no invisible character tells two files apart, or a file from a folder" {
+  set_time_limit(120s)
+
+  invisible = List
+    .filled_by(0xe1000, code => code)
+    .filter_map(code => Char.of(u32(code)))
+    .filter(char => is_skipped_by_hfs(char) or unicode.is_default_ignorable(char))
+  for char in invisible {
+    for path in ["{char}É", "E{char}\u{301}", "é{char}"] {
+      expect check_all(["é", path]) fails :same_path(_, _)
+      expect check_all(["é", "{path}/a"]) fails :file_is_folder(_, _)
+    }
+  }
+}
+
+fn is_skipped_by_hfs(char: Char) -> Bool {
+  Int(char) is 0x200c..=0x200f | 0x202a..=0x202e | 0x206a..=0x206f | 0xfeff
+}
+
 test "paths that differ in more than that are both accepted" {
   check_all(["e", "é", "è", "2", "²", "a b", "a  b", "a-b", "a_b", "ab", "a/b", "b", "ｂ"])
 }
