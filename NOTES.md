@@ -10,8 +10,7 @@
 - **Whose file systems count?** Here Linux's, macOS's and Windows's all do, wherever the package
   runs. So `aux.c` and `a:b` are refused, though Linux could hold them.
 - **Should a path be refused for other quirks of those systems?** Here it isn't. Windows can't save
-  a name that has one of `<>"|?*`, and may read `LONGNA~1.TXT` as another file's short name. HFS+
-  ignores some invisible characters, such as U+200C. The last two could make two paths one file.
+  a name that has one of `<>"|?*`, and may read `LONGNA~1.TXT` as another file's short name.
 
 ## Rules that must always hold
 1. No file lands outside my project's folder, whatever I answer.
@@ -47,6 +46,8 @@
 - A path is refused if it has an ASCII control character, or a name that ends with a dot or a space.
 - Two files can't share a path even if their contents are equal, and no file can be another's folder.
   `Src/a` and `src/b` are allowed, since neither overwrites the other.
+- Paths are also the same if they differ only in how accents are encoded, or in invisible characters
+  such as U+200C. A path that collides with no other may have those.
 - An answer to no question is refused, and none is converted to another kind.
 - A choice or a number isn't a condition by itself. It has to be compared with something.
 - Blocks, expressions and `each` loops nest fewer than 200 deep, so that they can't overflow the

@@ -100,8 +100,9 @@ Proved of `expand`:
   name in one is empty, ends with a dot or a space, or is that of a Windows device. Links and files
   that are already on the disk are up to the program that saves the project.
 - **Collisions.** No two ASCII paths differ only in case. No two paths of any kind have the same
-  caseless form (Unicode's, with capitals taken first), and none is another's folder. That this form
-  matches what it should beyond ASCII is tested, on each character and on a few sequences.
+  caseless form (Unicode's, with invisible characters dropped and capitals taken first), and none is
+  another's folder. That this form matches what it should beyond ASCII is tested, on each character
+  and on a few sequences.
 - **Slots.** Each text that isn't empty appears once in the slot that it was sent to. The order
   meets the before and after constraints of every copy of each text, against every other text.
 - **Lines.** A file has just its own lines and those of its slots' snippets. A snippet's lines get

@@ -15,17 +15,33 @@ pub fn check_paths(files: [FileOrigin]) {
   check_folders(files, index_by_key(files))
 }
 
-// Two paths have the same key if they differ only in case, or in how their accents are encoded.
-// Some systems compare by folding and others by capitals, which disagree on the dotless i.
+// Two paths have the same key if they differ only in case, in how their accents are encoded, or in
+// invisible characters, which some disks skip. Some systems compare by folding and others by
+// capitals, which disagree on the dotless i.
 fn path_key(path: Str) -> Text {
   claim result == caseless(path)
   claim if path.bytes.is_ascii() { result == path.lower_ascii() }
 
-  decomposed = unicode.nfd(path)
+  decomposed = unicode.nfd(without_invisibles(path))
   capitals = unicode.upper(decomposed)
   folded = unicode.fold_full(capitals)
   prove if path.bytes.is_ascii() { folded == capitals.lower_ascii() }
   unicode.nfd(folded)
+}
+
+fn without_invisibles(path: Str) -> Text {
+  claim if path.bytes.is_ascii() { result == path }
+
+  visible = Text.from_chars(path.char_list().filter(char => not unicode.is_default_ignorable(char)))
+  prove if path.bytes.is_ascii() { visible == path } by {
+    ascii_has_ascii_chars(path)
+    prove every char in path.char_list() { not unicode.is_default_ignorable(char) }
+    prove utf8_chars(visible) == utf8_chars(path)
+    unicode.utf8_round_trips_text(path)
+    unicode.utf8_round_trips_text(visible)
+  }
+
+  visible
 }
 
 fn index_by_key(files: [FileOrigin]) -> Map<Text, Int> {
@@ -186,4 +202,11 @@ proof fn only_neighbors_nest(texts: [[u8]]) {
   claim every outer in texts {
     every inner in texts { inner == outer or not inner.starts_with(outer) }
   }
+}
+
+proof fn ascii_has_ascii_chars(text: [u8]) {
+  require text.is_ascii()
+  claim every code in utf8_chars(text) { code < 128 }
+
+  if text.size > 0 { ascii_has_ascii_chars(text[1..]) }
 }
