@@ -52,6 +52,11 @@ test "an invisible character doesn't make a path different" {
   expect expand(features, `{"name":".git\u200cignore"}`) fails :same_path(_, _)
 }
 
+test "a file can't be reached by its short name on Windows" {
+  features = [with_file("git", ".gitignore"), with_file("web", `{{ name }}`)]
+  expect expand(features, `{"name":"GITIGN~1"}`) fails :unsafe_path(_, _)
+}
+
 test "an answer is never read as a template" {
   files = expand([with_file("base", "a", `{{ name }}`)], `{"name":"{{ name }}{% if"}`)
   expect files[0].contents() == `{{ name }}{% if`
