@@ -146,10 +146,14 @@ pub spec fn stays_inside(path: Str) -> Bool {
     and every name in path.split('/') { name != "" and name != "." and name != ".." }
 }
 
-// It has no control character, and no name that Windows would shorten or take for a device.
+// It has no control character, and no name that Windows would shorten, or take for a device or for
+// another file's short name.
 spec fn is_portable(path: Str) -> Bool {
   (every byte in path.bytes { byte >= 32 and byte != 127 }) and every name in path.split('/') {
-    not name.ends_with(".") and not name.ends_with(" ") and not names_device(name)
+    not name.ends_with(".")
+      and not name.ends_with(" ")
+      and not names_device(name)
+      and not could_be_short_name(name)
   }
 }
 
@@ -158,6 +162,16 @@ spec fn names_device(name: [u8]) -> Bool {
   stem is "con" | "prn" | "aux" | "nul" | "conin$" | "conout$"
     or ((stem.starts_with("com") or stem.starts_with("lpt"))
       and stem[3..] is "1" | "2" | "3" | "4" | "5" | "6" | "7" | "8" | "9" | "¹" | "²" | "³")
+}
+
+// Up to eight characters that end with a tilde and a number, and an extension of up to three.
+spec fn could_be_short_name(name: [u8]) -> Bool {
+  (stem, extension) = name.cut('.')
+  stem.char_count() <= 8
+    and (if extension is some(ending) { ending.char_count() <= 3 and not ending.has('.') })
+    and any at in 0..stem.size - 1 {
+      stem[at] == '~' and every later in at + 1..stem.size { '0' <= stem[later] <= '9' }
+    }
 }
 
 spec fn are_distinct(paths: [Text]) -> Bool {

@@ -44,6 +44,28 @@ test "every device's name is refused, in any case, in any folder and with any ex
   }
 }
 
+// Windows keeps the start of a long name and of its extension, and adds a number.
+fn short_name(long_name: Str, number: Int) -> Text {
+  (stem, extension) = long_name.replace(" ", "").trim_prefix(".").cut_last('.')
+  tail = "~{number}"
+  start = unicode.first_graphemes(stem.replace(".", ""), 8 - tail.size) + tail
+  if extension is some(kept) { "{start}.{unicode.first_graphemes(kept, 3)}" } else { start }
+}
+
+test "no file or folder can have another's short name" {
+  long_name = each(".git", ".gitignore", "package.json", "a b.c", "a~b.tar.gz", "résumé 2.tëxt")
+  for number in [1, 9, 10, 999999] {
+    name = short_name(long_name, number)
+    for path in [name, unicode.upper(name), "{name}/a"] {
+      expect check_all(["src/{long_name}", "src/{path}"]) fails :unsafe_path(_, _)
+    }
+  }
+}
+
+test "a tilde is accepted where it can't make a short name" {
+  check_all(["a~", "~a", "a~b", "a~1b", "a.~1", "abcdefg~1", "a~1.html", "a~1.tar.gz", "b~1.c.d"])
+}
+
 test "paths that differ only in case or encoding are the same" {
   (first, second) = each(
     ("a", "a"),
