@@ -10,7 +10,7 @@
 - **Whose file systems count?** Here Linux's, macOS's and Windows's all do, wherever the package
   runs. So `aux.c` and `a:b` are refused, though Linux could hold them.
 - **Should a path be refused for other quirks of those systems?** Here it isn't. Windows can't save
-  a name that has one of `<>"|?*`, and may read `LONGNA~1.TXT` as another file's short name.
+  a name that has one of `<>"|?*`.
 
 ## Rules that must always hold
 1. No file lands outside my project's folder, whatever I answer.
@@ -44,6 +44,7 @@
 - An answer with a slash in it makes folders. An empty name in a path is refused, and doesn't leave
   the file out.
 - A path is refused if it has an ASCII control character, or a name that ends with a dot or a space.
+  So is a name with the shape of a Windows short name, such as `PACKAG~1.JSO` or `notes~2.txt`.
 - Two files can't share a path even if their contents are equal, and no file can be another's folder.
   `Src/a` and `src/b` are allowed, since neither overwrites the other.
 - Paths are also the same if they differ only in how accents are encoded, or in invisible characters

@@ -97,8 +97,9 @@ Proved of `expand`:
   others. The selection is refused just if it has a conflict. Every copy of a selected feature's
   files and snippets is used, and nothing else is.
 - **Paths.** None starts with a slash, or has a backslash, a colon or an ASCII control character. No
-  name in one is empty, ends with a dot or a space, or is that of a Windows device. Links and files
-  that are already on the disk are up to the program that saves the project.
+  name in one is empty, ends with a dot or a space, is that of a Windows device, or has the shape of
+  a Windows short name. Links and files that are already on the disk are up to the program that
+  saves the project.
 - **Collisions.** No two ASCII paths differ only in case. No two paths of any kind have the same
   caseless form (Unicode's, with invisible characters dropped and capitals taken first), and none is
   another's folder. That this form matches what it should beyond ASCII is tested, on each character

@@ -118,7 +118,19 @@ fn name_fault(name: Str) -> PathFault? {
 
   // Windows drops these endings, so "a." would overwrite "a".
   if name.ends_with(".") or name.ends_with(" ") { return :bad_ending }
+  if is_short_name(name) { return :short_name }
   if is_device(name) { :device_name } else { none }
+}
+
+// Windows gives a long name a second one, such as PACKAG~1.JSO, which opens the same file. Which
+// one it picks depends on what else is in the folder, so every name of that shape is refused.
+fn is_short_name(name: Str) -> Bool {
+  claim result == could_be_short_name(name)
+
+  (stem, extension) = name.cut('.')
+  number = stem.cut_last('~').1 else return false
+  if extension is some(ending) and (ending.char_count() > 3 or ending.has('.')) { return false }
+  stem.char_count() <= 8 and not number.is_empty() and number.bytes.all(byte => byte.is_digit())
 }
 
 // On Windows, these names open a device, in any folder and with any extension.

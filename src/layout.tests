@@ -57,7 +57,7 @@ test "no file or folder can have another's short name" {
   for number in [1, 9, 10, 999999] {
     name = short_name(long_name, number)
     for path in [name, unicode.upper(name), "{name}/a"] {
-      expect check_all(["src/{long_name}", "src/{path}"]) fails :unsafe_path(_, _)
+      expect check_all(["src/{long_name}", "src/{path}"]) fails :unsafe_path(_, :short_name)
     }
   }
 }

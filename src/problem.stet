@@ -35,6 +35,7 @@ pub table PathFault | explanation: Str {
   dot_name          | "has . or .. in it"
   bad_ending        | "has a name that ends with a dot or a space"
   device_name       | "has a name that Windows keeps for a device"
+  short_name        | "has a name that Windows could take for another file's short name"
 }
 
 pub FileOrigin is Shown {

@@ -54,7 +54,7 @@ test "an invisible character doesn't make a path different" {
 
 test "a file can't be reached by its short name on Windows" {
   features = [with_file("git", ".gitignore"), with_file("web", `{{ name }}`)]
-  expect expand(features, `{"name":"GITIGN~1"}`) fails :unsafe_path(_, _)
+  expect expand(features, `{"name":"GITIGN~1"}`) fails :unsafe_path(_, :short_name)
 }
 
 test "an answer is never read as a template" {
