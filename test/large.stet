@@ -1,11 +1,23 @@
 // Expands projects that are far larger than real ones, each in a different direction.
 
+import cores
+import tasks
 import skeleton {
   Answers, Definition, Feature, File, FileTemplate, Question, Skeleton, Snippet, Value,
 }
 
 const item_count = 100_000
 const feature_count = 1000
+
+// A case takes about a second, and would take minutes if its work grew with the square of its size.
+const limits = tasks.Limits { cpu: :total(20s) }
+
+const items_question = Question { name: "items", kind: :list(:text) }
+
+const groups_question = Question {
+  name: "groups",
+  kind: :list(:record([Question { name: "name", default: :text("all") }, items_question])),
+}
 
 const base = Feature {
   name: "base",
@@ -14,9 +26,14 @@ const base = Feature {
 
 fn expand(title: Str, features: List<Feature>) -> List<File> {
   items = List.filled_by(item_count, at => Value.text("Item {at}"))
+  var answers = Answers.of_pairs([("items", :list(items))])
+  answers["groups"] = :list([:record(answers)])
   start = Clock.monotonic()
-  definition = Definition { questions: [Question { name: "items", kind: :list(:text) }], features }
-  files = Skeleton.new(definition).expand(Answers.of_pairs([("items", :list(items))]))
+  definition = Definition { questions: [items_question, groups_question], features }
+  files = tasks.isolated(limits: limits, () => {
+    cores.compute(() => Skeleton.new(definition).expand(answers)) else panic("nothing cancels it")
+  })
+
   Console.print("{title}: {(Clock.monotonic() - start).ms()} ms")
   files
 }
@@ -37,6 +54,17 @@ fn many_files() {
   }
 
   verify(expand("many files", [Feature { name: "a", files: [file] }]).size == item_count)
+}
+
+fn menu_in_each_file() {
+  file = FileTemplate {
+    each: ["group in groups", "item in group.items"],
+    path: `{{ item }}`,
+    contents: `{% for other in groups %}{{ other.name }}{% endfor %}`,
+  }
+
+  files = expand("a menu in each file", [Feature { name: "a", files: [file] }])
+  verify(files.count(found => found.contents() == "all") == item_count)
 }
 
 fn many_snippets() {
@@ -93,6 +121,7 @@ fn deep_path() {
 
 fn main() {
   many_files()
+  menu_in_each_file()
   many_snippets()
   many_features()
   long_line()
