@@ -67,6 +67,21 @@ fn menu_in_each_file() {
   verify(files.count(found => found.contents() == "all") == item_count)
 }
 
+// A template only pays for what it reads, however it reaches a value that holds a long list.
+fn unread_items() {
+  readers: List<Snippet> = [
+    for_each_item(`{% if items and groups and "Item 0" in items %}all{% endif %}`),
+    for_each_item(`{% for a in groups %}{% if a.items %}all{% endif %}{% endfor %}`),
+    for_each_item(`{% for a in groups %}{% for b in groups %}{{ a.name }}{% endfor %}{% endfor %}`),
+    Snippet { ..for_each_item(`{{ a.name | lower }}`), each: ["item in items", "a in groups"] },
+  ]
+
+  for snippet in readers {
+    files = expand("unread items", [base, Feature { name: "a", snippets: [snippet] }])
+    verify(files[0].contents() == "all\n")
+  }
+}
+
 fn many_snippets() {
   late = Feature { name: "late", snippets: [for_each_item(`stop {{ item }}`, after: ["early"])] }
   early = Feature {
@@ -122,6 +137,7 @@ fn deep_path() {
 fn main() {
   many_files()
   menu_in_each_file()
+  unread_items()
   many_snippets()
   many_features()
   long_line()
