@@ -14,12 +14,18 @@ pub type Expression =
   | all_of(List<Expression>)
   | any_of(List<Expression>)
 
-// A position in the Bindings, and the fields to follow from there.
-pub data Variable { position: Size, fields: List<Text> }
+// A position in the Bindings, and the steps to follow from there.
+pub data Variable { position: Size, steps: List<Step> = [] }
+
+pub type Step =
+  | field(Text)
+  // To the item that a loop has reached, whose index is at this position in the Bindings.
+  | item(Size)
 
 pub type Filter = spell(Spelling) | replace(Text, Text) | join(Text)
 
 // The values of the names that are in scope, in the order that the parser was given those names.
+// A loop's name only has its item's index, since the item may be too large to copy each time.
 pub type Bindings = List<Value>
 
 pub fn Expression.evaluate(self, bindings: Bindings) -> Value {
@@ -53,10 +59,10 @@ pub fn Variable.bind_each<E>(self, edit bindings: Bindings, visit: fn(edit Bindi
   claim identical(bindings, old bindings)
 
   outer_size = bindings.size
-  items = copy @items(bindings)
-  for at, item in items {
-    bindings.push(item)
-    bindings.push(loop_value(at, items.size))
+  count = @items(bindings).size
+  for at in 0..count {
+    bindings.push(:number(at))
+    bindings.push(loop_value(at, count))
     visit(edit bindings)
     bindings.truncate(outer_size)
   }
@@ -87,9 +93,18 @@ fn Variable.value(self, bindings: Bindings) -> read Value {
   from bindings
 
   var value: read Value = bindings[@position]
-  for field in @fields {
-    :record(fields) = value else panic("the parser saw that this is a record")
-    value = fields[field]
+  for step in @steps {
+    match step {
+      :field(name) => {
+        :record(fields) = value else panic("the parser saw that this is a record")
+        value = fields[name]
+      }
+      :item(position) => {
+        :list(items) = value else panic("the parser saw that this is a list")
+        :number(at) = bindings[position] else panic("a loop binds its name to an index")
+        value = items[at]
+      }
+    }
   }
 
   value

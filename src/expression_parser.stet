@@ -8,8 +8,8 @@ import ./answers { Kind }
 import ./expression { Expression, Filter, Variable, loop_kind }
 import ./spellings { Spelling }
 
-// A name that an expression can use.
-pub data Declared { name: Text, kind: Kind }
+// A name that an expression can use. A loop's name stands for an item of the loop's list.
+pub data Declared { name: Text, kind: Kind, item_of: Variable? = none }
 
 // The names in scope. A later one hides an earlier one.
 pub type Scope = List<Declared>
@@ -41,7 +41,7 @@ pub fn parse_loop(edit input: Scanner, edit scope: Scope) -> Variable {
   if not is_free_name(name) { fail input.error_at(start, "expected a name for each item") }
   if not input.eat_keyword("in", name_chars) { fail input.error("expected in") }
   (list, kind) = parse_list(edit input, scope)
-  scope.push(Declared { name, kind })
+  scope.push(Declared { name, kind, item_of: list })
   scope.push(Declared { name: "loop", kind: loop_kind })
   list
 }
@@ -213,17 +213,23 @@ fn parse_variable(edit input: Scanner, scope: Scope) -> (Variable, Kind) {
   position =
     scope.find_last_where(declared => declared.name == name) else fail unknown_name(input, start)
 
-  var kind: read Kind = scope[position].kind, fields = List<Text>()
+  var variable = if scope[position].item_of is some(list) {
+    Variable { position: list.position, steps: list.steps + [:item(position)] }
+  } else {
+    Variable { position }
+  }
+
+  var kind: read Kind = scope[position].kind
   while input.eat(".") {
     field = input.eat_while(name_chars)
     :record(questions) = kind else fail unknown_name(input, start)
     at = questions.find_where(question => question.name == field)
       else fail unknown_name(input, start)
     kind = questions[at].kind
-    fields.push(field)
+    variable.steps.push(:field(field))
   }
 
-  (Variable { position, fields }, kind)
+  (variable, kind)
 }
 
 fn unknown_name(input: Scanner, start: Size) -> scan.ParseError {

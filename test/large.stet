@@ -77,7 +77,7 @@ fn unread_items() {
   ]
 
   for snippet in readers {
-    files = expand("unread items", [base, Feature { name: "a", snippets: [snippet] }])
+    files = expand("unread items", [copy base, Feature { name: "a", snippets: [snippet] }])
     verify(files[0].contents() == "all\n")
   }
 }

@@ -27,6 +27,19 @@ test "a file is repeated over nested lists, where its condition holds" {
   expect expand(features) == []
 }
 
+test "each loop keeps its own place, even in the same list" {
+  file = FileTemplate {
+    each: ["own in services"],
+    path: `{{ own.name }}`,
+    contents: `{% for other in services %}{% for a in own.routes %}{% for own in other.routes %}`
+      + `{{ other.name }}{{ a }}{{ own }} {% endfor %}{% endfor %}{% endfor %}{{ own.name }}`,
+  }
+
+  answers = `{"services":[{"name":"a","routes":["1","2"]},{"name":"b","routes":["3"]}]}`
+  expect expand([Feature { name: "base", files: [file] }], answers).map(found => found.contents())
+    == ["a11 a12 a21 a22 b13 b23 a", "a31 a32 b33 b"]
+}
+
 test "an answer can add folders, but can't lead out of the root" {
   features = [with_file("base", `{{ name }}/main.c`)]
   expect paths_of(expand(features, `{"name":"org/example"}`)) == ["org/example/main.c"]
