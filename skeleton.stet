@@ -8,7 +8,7 @@ pub module
 
 import ./src/answers
 import ./src/assembly { assemble }
-import ./src/compiled { CompiledFeature, refer_to_each_other }
+import ./src/compiled { CompiledFeature, are_named_apart, refer_to_each_other }
 import ./src/compiler { are_compiled, compile }
 import ./src/definition
 import ./src/expansion { render_features }
@@ -43,6 +43,8 @@ pub type SlotAddress = problem.SlotAddress
 // A definition that has been checked, and can be expanded any number of times.
 pub type Skeleton { pub readonly questions: List<Question>, features: List<CompiledFeature> }
   claim refer_to_each_other(@features)
+  // Otherwise a template could get another question's answer, or another feature's flag.
+  claim answers.have_distinct_names(@questions) and are_named_apart(@features)
 
 // Checks the syntax, names and kinds in every template, including those that few answers reach.
 pub fn Skeleton.new(source: Definition) -> Skeleton fails DefinitionError {

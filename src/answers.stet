@@ -143,7 +143,7 @@ pub spec fn is_filled_in(kind: Kind, given: Value, answer: Value) -> Bool {
   }
 }
 
-spec fn have_distinct_names(questions: [Question]) -> Bool {
+pub spec fn have_distinct_names(questions: [Question]) -> Bool {
   every i in 0..questions.size {
     every j in 0..i { questions[i].name != questions[j].name }
   }

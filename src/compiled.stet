@@ -92,3 +92,9 @@ pub spec fn refer_to_each_other(features: [CompiledFeature]) -> Bool {
       and every at in feature.conflicts { 0 <= at < features.size }
   }
 }
+
+pub spec fn are_named_apart(features: [CompiledFeature]) -> Bool {
+  every i in 0..features.size {
+    every j in 0..i { features[i].name != features[j].name }
+  }
+}

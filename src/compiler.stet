@@ -2,9 +2,9 @@
 
 import json
 import scan { Scanner }
-import ./answers { Kind, Question, conform }
+import ./answers { Kind, Question, conform, have_distinct_names }
 import ./compiled {
-  CompiledFeature, CompiledFile, CompiledSnippet, Repetition, refer_to_each_other,
+  CompiledFeature, CompiledFile, CompiledSnippet, Repetition, are_named_apart, refer_to_each_other,
 }
 import ./definition { Definition, DefinitionError, Feature, FileTemplate, Snippet }
 import ./expression { Expression, Variable }
@@ -20,6 +20,9 @@ const too_deep: Text = "the nesting has reached the limit of {max_nesting}"
 pub fn compile(definition: Definition) -> List<CompiledFeature> {
   claim if succeeds { refer_to_each_other(result) }
   claim if succeeds { are_compiled(result, definition.features) }
+  claim if succeeds {
+    have_distinct_names(definition.questions) and are_named_apart(result)
+  }
 
   check_questions(definition.questions, "questions")
   check_names(definition.features.map(feature => feature.name), "features")
@@ -49,6 +52,8 @@ fn declare(question: Question) -> Declared {
 }
 
 fn check_questions(questions: [Question], place: Str) {
+  claim if succeeds { have_distinct_names(questions) }
+
   check_names(questions.map(question => question.name), place)
   for question in questions {
     own_place = "{place}.{question.name}"

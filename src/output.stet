@@ -13,6 +13,8 @@ pub data Line {
 }
 
 pub fn File.contents(self) -> Text {
+  claim result == @lines.flat_map(line => line.text.bytes)
+
   var contents = ""
   for line in @lines { contents.add(line.text) }
   contents
