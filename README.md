@@ -95,7 +95,8 @@ Proved of `expand`:
   filled in.
 - **Features.** The selected ones are those whose conditions hold, all that those require, and no
   others. The selection is refused just if it has a conflict. Every copy of a selected feature's
-  files and snippets is used, and nothing else is.
+  files and snippets is used, and nothing else is. Each copy of a file is used once, in the order
+  that the files are defined.
 - **Paths.** None starts with a slash, or has a backslash, a colon or an ASCII control character. No
   name in one is empty, ends with a dot or a space, is that of a Windows device, or has the shape of
   a Windows short name. Links and files that are already on the disk are up to the program that
@@ -109,7 +110,7 @@ Proved of `expand`:
 - **Lines.** A file has just its own lines and those of its slots' snippets. A snippet's lines get
   the slot's indent, separator and line ending, and are otherwise unchanged, except that a leading
   byte order mark is dropped. Each names just the features that gave that snippet, and any other
-  line names the file's feature.
+  line names the file's feature. `contents()` is just those lines, joined.
 - **Refusals.** With good answers and no conflict, a project is refused just if it breaks a rule on
   paths or collisions, a file has a slot twice, a snippet has no slot, or a slot has no order that
   would do.
@@ -120,7 +121,7 @@ Proved of `Skeleton.new`, if it accepts a definition: it keeps the questions, ea
 Only tested:
 - Parsing, checking and rendering templates, conditions and `each` loops. That includes which
   definitions are accepted, and that an answer is never read as a template.
-- The order of files, how ties between snippets are broken, and which of a line's features is first.
+- How ties between snippets are broken, and which of a line's features is first.
 - Which `Problem` is reported, and what it says.
 
 Whole expansions are compared with a slow model on 3,000 random definitions, and answers of random

@@ -2,7 +2,9 @@
 
 import ./answers { Answers, Value }
 import ./assembly { Rendering }
-import ./compiled { CompiledFeature, CompiledSnippet, FileCopy, SnippetCopy, refer_to_each_other }
+import ./compiled {
+  CompiledFeature, CompiledFile, CompiledSnippet, FileCopy, SnippetCopy, refer_to_each_other,
+}
 import ./draft { Draft }
 import ./expression { Bindings }
 import ./problem { FileOrigin, SlotAddress }
@@ -59,6 +61,7 @@ fn render_selected(
   var drafts = List<Draft>(), contributions = List<Contribution>()
   for at, feature in features {
     invariant identical(bindings, old bindings)
+    invariant drafts == selected_drafts(features, is_selected, at, old bindings)
 
     if not is_selected[at] { continue }
     drafts.append(render_files(feature, edit bindings))
@@ -70,11 +73,14 @@ fn render_selected(
 
 fn render_files(feature: CompiledFeature, edit bindings: Bindings) -> List<Draft> {
   claim identical(bindings, old bindings)
-  claim has_files(result, feature, old bindings)
-  claim every draft in result { wrote(feature, draft, old bindings) }
+  claim result == drafts_of(feature, old bindings)
 
   var drafts = List<Draft>()
-  for file in feature.files {
+  for at, file in feature.files {
+    invariant identical(bindings, old bindings)
+    invariant drafts
+      == feature.files[..at].flat_map(done => copies_as_drafts(done, feature, old bindings))
+
     for rendered in take file.render(edit bindings) {
       FileCopy { path, pieces } = take rendered
       drafts.push(Draft { origin: FileOrigin { path, feature: feature.name }, pieces })
@@ -104,23 +110,17 @@ fn render_snippets(feature: CompiledFeature, edit bindings: Bindings) -> List<Co
   contributions
 }
 
-// It has every copy of the selected features' files and snippets, and nothing else.
+// It has every copy of the selected features' files and snippets, and nothing else. The files are
+// counted too, since one copy more or less could make or hide a collision.
 spec fn is_rendering(
   parts: Rendering,
   features: [CompiledFeature],
   is_selected: [Bool],
   bindings: Bindings,
 ) -> Bool {
-  (every at, feature in features {
-    if is_selected.get(at) == true {
-      has_files(parts.drafts, feature, bindings)
-        and has_snippets(parts.contributions, feature, bindings)
-    }
-  })
-    and (every draft in parts.drafts {
-      any at, feature in features {
-        is_selected.get(at) == true and wrote(feature, draft, bindings)
-      }
+  parts.drafts == selected_drafts(features, is_selected, features.size, bindings)
+    and (every at, feature in features {
+      if is_selected.get(at) == true { has_snippets(parts.contributions, feature, bindings) }
     })
     and every contribution in parts.contributions {
       any at, feature in features {
@@ -129,24 +129,34 @@ spec fn is_rendering(
     }
 }
 
-spec fn has_files(drafts: [Draft], feature: CompiledFeature, bindings: Bindings) -> Bool {
-  every file in feature.files {
-    every rendered in file.copies(bindings) {
-      any draft in drafts { is_draft_of(draft, feature, rendered) }
-    }
-  }
+// The files of the selected features among the first `count`, in the order that they're defined.
+spec fn selected_drafts(
+  features: [CompiledFeature],
+  is_selected: [Bool],
+  count: Int,
+  bindings: Bindings,
+) -> List<Draft> {
+  range_list(0, count)
+    .flat_map(at => if is_selected.get(at) == true and features.get(at) is some(feature) {
+      drafts_of(feature, bindings)
+    } else {
+      []
+    })
 }
 
-spec fn wrote(feature: CompiledFeature, draft: Draft, bindings: Bindings) -> Bool {
-  any file in feature.files {
-    any rendered in file.copies(bindings) { is_draft_of(draft, feature, rendered) }
-  }
+spec fn drafts_of(feature: CompiledFeature, bindings: Bindings) -> List<Draft> {
+  feature.files.flat_map(file => copies_as_drafts(file, feature, bindings))
 }
 
-spec fn is_draft_of(draft: Draft, feature: CompiledFeature, rendered: FileCopy) -> Bool {
-  draft.origin.path == rendered.path
-    and draft.origin.feature == feature.name
-    and draft.pieces == rendered.pieces
+spec fn copies_as_drafts(
+  file: CompiledFile,
+  feature: CompiledFeature,
+  bindings: Bindings,
+) -> List<Draft> {
+  file.copies(bindings).map(rendered => Draft {
+    origin: FileOrigin { path: rendered.path, feature: feature.name },
+    pieces: rendered.pieces,
+  })
 }
 
 spec fn has_snippets(
