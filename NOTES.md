@@ -4,13 +4,21 @@
 - **Do identical snippets keep all of their constraints when they merge?** Here they do, except
   against each other. So if `base` writes X and Y, and `web` writes both again "after base", that's a
   contradiction: each would have to follow the other. Stopping seemed safer than dropping a
-  constraint in silence. The author can name a single snippet to order against.
+  constraint in silence. The author can name a single snippet to order against. The alternative is
+  that "after base" doesn't apply to a text that `base` writes too, so shared imports just merge.
 - **Is a slot missing if its feature wasn't selected, or its `if` was false?** Here it is, and the
-  expansion stops. A snippet that's optional says so, as in `when: "features.docker"`.
+  expansion stops. A snippet that's optional says so, as in `when: "selected.docker"`.
 - **Whose file systems count?** Here Linux's, macOS's and Windows's all do, wherever the package
   runs. So `aux.c` and `a:b` are refused, though Linux could hold them.
-- **Should a path be refused for other quirks of those systems?** Here it isn't. Windows can't save
-  a name that has one of `<>"|?*`.
+- **Should a path be refused if some system can't save it?** Here it isn't, since saving it fails
+  and overwrites nothing. Windows refuses `<>"|?*`, and most disks refuse a name of over 255 bytes
+  or characters. Refusing those here would spare a half-saved project.
+- **Should a file be allowed in `.git`?** Here it is, since that's inside the root and an author may
+  want to add a hook. But a stranger's answer, such as `.git/config`, can then put one there too.
+- **Does a capital after a digit start a word?** Here it does, so `S3Bucket | snake` is `s3_bucket`,
+  but `B2B Shop` is `b2_b_shop`. It could do so only before a small letter, to give `b2b_shop`.
+- **May a file that has a byte order mark start with a slot?** Here it may not, since the mark would
+  have to join another feature's line. The author has to drop the mark, or put a line above.
 
 ## Rules that must always hold
 1. No file lands outside my project's folder, whatever I answer.
@@ -50,6 +58,8 @@
 - Paths are also the same if they differ only in how accents are encoded, or in invisible characters
   such as U+200C. A path that collides with no other may have those.
 - An answer to no question is refused, and none is converted to another kind.
+- In an `each`, `loop.index`, `loop.first` and `loop.last` count the items that `when` leaves out.
+- `snake`, `kebab`, `camel` and `pascal` keep just letters and digits, with their combining marks.
 - A choice or a number isn't a condition by itself. It has to be compared with something.
 - Blocks, expressions and `each` loops nest fewer than 200 deep, so that they can't overflow the
   stack.

@@ -44,8 +44,9 @@ demo/main.stet is a fuller example to start from. Build it with
 
 `Skeleton.new` checks the syntax, names and kinds of every template, and fails with a
 `DefinitionError` that says where the mistake is. `expand` returns the whole project, or fails with
-a `Problem`, which you can print or match on. Nested loops can make any amount of output, so limit
-the time and memory that you give a stranger's definition.
+a `Problem`, which you can print or match on. Nested loops, and lists with nested defaults, can make
+any amount of work, so limit the time and memory that you give both calls on a stranger's
+definition.
 
 ## Definitions
 | Type | Field | Meaning |
@@ -116,7 +117,9 @@ Proved of `expand`:
   would do.
 
 Proved of `Skeleton.new`, if it accepts a definition: it keeps the questions, each feature's name,
-`requires` and `conflicts`, and each snippet's slot, `before` and `after`.
+`requires` and `conflicts`, and each snippet's slot, `before` and `after`. No two questions
+have the same name, and nor do two features. A snippet's `before` and `after` never refer to its own
+copies.
 
 Only tested:
 - Parsing, checking and rendering templates, conditions and `each` loops. That includes which
@@ -124,7 +127,8 @@ Only tested:
 - How ties between snippets are broken, and which of a line's features is first.
 - Which `Problem` is reported, and what it says.
 
-Whole expansions are compared with a slow model on 3,000 random definitions, and answers of random
-kinds are printed through templates. test/large.stet expands 100,000 files, 300,000 snippets and
-1,000 features, each in under a second. That a checked template only meets values of the right kind
-is checked at run time.
+Whole expansions are compared with a slow model on 3,000 random definitions, answers of random kinds
+are printed through templates, and random nested blocks are compared with what they should render.
+test/large.stet expands 100,000 files, 300,000 snippets and 1,000 features, each in about a second
+or less. That a checked template only meets values of the right kind is checked at run time. No test
+saves a project, so the rules for Windows and macOS haven't been tried on those systems.
