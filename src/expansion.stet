@@ -61,6 +61,8 @@ fn render_selected(
   var drafts = List<Draft>(), contributions = List<Contribution>()
   for at, feature in features {
     invariant identical(bindings, old bindings)
+
+    // The drafts so far are just the files of the selected features before this one.
     invariant drafts == selected_drafts(features, is_selected, at, old bindings)
 
     if not is_selected[at] { continue }

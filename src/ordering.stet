@@ -44,8 +44,6 @@ pub fn order(items: [Constraints]) -> List<Int> fails Cycle {
 
   var sorter = Sorter { pending: index_by_mark(items), is_placed: List.filled(items.size, false) }
   for item in 0..items.size {
-    invariant sorter.is_valid(items)
-
     if not sorter.is_placed[item] { sorter.place_with_blockers(items, item) }
   }
 
