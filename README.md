@@ -85,6 +85,10 @@ A definition and its answers can also be read from JSON, with `json.decode_stric
 
 A `{% tag %}` that's alone on its line leaves no line behind.
 
+In `snake`, `kebab`, `camel` and `pascal`, a capital after a digit starts a word only if a small
+letter follows it. So `snake` gives `b2b_shop` for `B2B Shop`, and `s3_bucket` for `S3Bucket`. No
+rule suits every name: `s3URL` becomes `s3url`.
+
 ## What's proved and what's tested
 The proofs cover all of `expand` apart from the template language. They take as given what each
 condition and template comes to, and which copies an `each` makes. They're about calls that return

@@ -69,10 +69,10 @@ fn is_word_char(char: Char) -> Bool {
 
 fn is_mark(char: Char) -> Bool { unicode.category(char) is :nonspacing_mark | :spacing_mark }
 
-// A capital starts a word, unless it continues an abbreviation.
+// A capital starts a word, unless it continues an abbreviation such as HTTP or B2B.
 fn starts_word(previous: Char, char: Char, next: Char?) -> Bool {
   is_before_lower = next is some(following) and unicode.is_lower(following)
-  is_capital(char) and (is_before_lower or not is_capital(previous))
+  is_capital(char) and (is_before_lower or not (is_capital(previous) or unicode.is_digit(previous)))
 }
 
 // Unicode doesn't call ᾈ uppercase, though it's a capital alpha with marks.

@@ -6,6 +6,23 @@ test "a name is respelled the same way, however it was typed" {
   expect Spelling.pascal.apply(name) == "MyHttpServer2"
 }
 
+test "a capital after a digit starts a word only if a small letter follows it" {
+  name = each("B2B Shop", "B2BShop")
+  expect Spelling.snake.apply(name) == "b2b_shop"
+  expect Spelling.kebab.apply(name) == "b2b-shop"
+  expect Spelling.camel.apply(name) == "b2bShop"
+  expect Spelling.pascal.apply(name) == "B2bShop"
+  expect Spelling.snake.apply("3D Viewer") == "3d_viewer"
+  expect Spelling.snake.apply("S3Bucket") == "s3_bucket"
+  expect Spelling.snake.apply("s3URL") == "s3url"
+}
+
+test "that goes for any script's digits and capitals, but not for a letter that has no case" {
+  expect Spelling.snake.apply("Б٢Б") == "б٢б"
+  expect Spelling.snake.apply("3E\u{301} 3E\u{301}cole") == "3e\u{301}_3_e\u{301}cole"
+  expect Spelling.snake.apply("店URL") == "店_url"
+}
+
 test "letters and accents of any script stay in their words" {
   expect Spelling.pascal.apply("école d'e\u{301}te\u{301}") == "ÉcoleDE\u{301}te\u{301}"
   expect Spelling.snake.apply("МойПроект हिन्दी") == "мой_проект_हिन्दी"
