@@ -71,6 +71,11 @@ A definition and its answers can also be read from JSON, with `json.decode_stric
 }
 ```
 
+## Paths
+A path has to suit Linux, macOS and Windows alike, or `expand` fails with `:unsafe_path`. For
+example, it can't have any of `<>"|?*`, or a file's or folder's name of over 255 bytes of UTF-8. A
+whole path has no limit on its length here, since that depends on where it's saved.
+
 ## Templates
 | Write | For |
 |-|-|
@@ -102,10 +107,10 @@ Proved of `expand`:
   others. The selection is refused just if it has a conflict. Every copy of a selected feature's
   files and snippets is used, and nothing else is. Each copy of a file is used once, in the order
   that the files are defined.
-- **Paths.** None starts with a slash, or has a backslash, a colon or an ASCII control character. No
-  name in one is empty, ends with a dot or a space, is that of a Windows device, or has the shape of
-  a Windows short name. Links and files that are already on the disk are up to the program that
-  saves the project.
+- **Paths.** None starts with a slash, or has a backslash, a colon, an ASCII control character or
+  any of `<>"|?*`. No name in one is empty, is over 255 bytes long, ends with a dot or a space, is
+  that of a Windows device, or has the shape of a Windows short name. Links and files that are
+  already on the disk are up to the program that saves the project.
 - **Collisions.** No two ASCII paths differ only in case. No two paths of any kind have the same
   caseless form (Unicode's, with invisible characters dropped and capitals taken first), and none is
   another's folder. That this form matches what it should beyond ASCII is tested, on each character

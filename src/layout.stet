@@ -4,6 +4,9 @@
 import unicode
 import ./problem { FileOrigin, PathFault, Problem }
 
+// Most disks can't save a longer name. A whole path's limit depends on where it's saved.
+const max_name_bytes = 255
+
 // Fails unless every file has a place of its own under the root.
 pub fn check_paths(files: [FileOrigin]) {
   claim succeeds == can_be_saved(files.map(file => file.path))
@@ -109,6 +112,11 @@ fn path_fault(path: Str) -> PathFault? {
     if name_fault(name) is some(fault) { return fault }
   }
 
+  if path.bytes.any(byte => byte is '<' | '>' | '"' | '|' | '?' | '*') {
+    return :reserved_character
+  }
+
+  if path.split('/').any(name => name.size > max_name_bytes) { return :long_name }
   none
 }
 
@@ -158,15 +166,17 @@ pub spec fn stays_inside(path: Str) -> Bool {
     and every name in path.split('/') { name != "" and name != "." and name != ".." }
 }
 
-// It has no control character, and no name that Windows would shorten, or take for a device or for
-// another file's short name.
+// It has no character or name that a disk would refuse, and no name that Windows would shorten, or
+// take for a device or for another file's short name.
 spec fn is_portable(path: Str) -> Bool {
-  (every byte in path.bytes { byte >= 32 and byte != 127 }) and every name in path.split('/') {
-    not name.ends_with(".")
-      and not name.ends_with(" ")
-      and not names_device(name)
-      and not could_be_short_name(name)
-  }
+  (every byte in path.bytes { byte >= 32 and byte != 127 and not `<>"|?*`.bytes.has(byte) })
+    and every name in path.split('/') {
+      name.size <= 255
+        and not name.ends_with(".")
+        and not name.ends_with(" ")
+        and not names_device(name)
+        and not could_be_short_name(name)
+    }
 }
 
 spec fn names_device(name: [u8]) -> Bool {

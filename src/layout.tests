@@ -23,10 +23,28 @@ test "a path that's another name for something else is refused" {
   expect check_all([device]) fails :unsafe_path(_, :device_name)
 }
 
-test "of the ASCII characters, just the controls, the colon and the backslash are refused" {
+test "of the ASCII characters, just the controls and those that Windows reserves are refused" {
   refused =
     List.filled_by(128, code => u8(code)).filter(code => path_fault("a{Char(code)}b") is not none)
-  expect refused == List.filled_by(32, code => u8(code)) + [':', '\\', 127]
+  expect refused
+    == List.filled_by(32, code => u8(code)) + ['"', '*', ':', '<', '>', '?', '\\', '|', 127]
+}
+
+test "a character that Windows can't save is refused, in a file's name or a folder's" {
+  path = each("what?.md", "a<b/c", "a/b>", `"a"`, "a|b", "*/a")
+  expect check_all([path]) fails :unsafe_path(_, :reserved_character)
+}
+
+test "a name of over 255 bytes is refused, however few characters it has" {
+  name = each("n".repeat(256), "\u{e9}".repeat(128), "n".repeat(253) + "\u{200c}")
+  for path in [name, "a/{name}", "{name}/a"] {
+    expect check_all([path]) fails :unsafe_path(_, :long_name)
+  }
+}
+
+test "names of 255 bytes are accepted, however long their path is" {
+  name = each("n".repeat(255), "\u{e9}".repeat(127) + "a")
+  check_all([List.filled(each(1, 2, 300), name).join("/")])
 }
 
 test "every device's name is refused, in any case, in any folder and with any extension" {

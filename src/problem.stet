@@ -28,14 +28,16 @@ pub data SnippetOrigin { text: Text, features: List<Text> }
 
 pub data SlotAddress { path: Text, name: Text }
 
-pub table PathFault | explanation: Str {
-  absolute          | "starts with a slash"
-  bad_character     | "has a backslash, a colon or a control character"
-  empty_name        | "has an empty name in it"
-  dot_name          | "has . or .. in it"
-  bad_ending        | "has a name that ends with a dot or a space"
-  device_name       | "has a name that Windows keeps for a device"
-  short_name        | "has a name that Windows could take for another file's short name"
+pub table PathFault  | explanation: Str {
+  absolute           | "starts with a slash"
+  bad_character      | "has a backslash, a colon or a control character"
+  empty_name         | "has an empty name in it"
+  dot_name           | "has . or .. in it"
+  bad_ending         | "has a name that ends with a dot or a space"
+  device_name        | "has a name that Windows keeps for a device"
+  short_name         | "has a name that Windows could take for another file's short name"
+  reserved_character | `has one of the characters <>"|?*, which Windows can't save`
+  long_name          | "has a name of over 255 bytes"
 }
 
 pub FileOrigin is Shown {

@@ -26,3 +26,12 @@ test "a refused project's message names the features at fault, each in its own p
   expect message_of([Feature { name: "a", snippets: [Snippet { file: "x", slot: "s", text: "" }] }])
     == `feature a contributes to slot s of "x", which isn't there`
 }
+
+test "an unsafe path's message gives the path, the feature and the reason" {
+  features = [with_file("a", "ok"), with_file("b", `{{ name }}`)]
+  expect message_of(features, `{"name":"what?.md"}`)
+    == `the path "what?.md" of feature b has one of the characters <>"|?*, which Windows can't save`
+  long = "n".repeat(256)
+  expect message_of(features, "\{\"name\":\"{long}\"}")
+    == "the path \"{long}\" of feature b has a name of over 255 bytes"
+}
