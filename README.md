@@ -76,6 +76,9 @@ A path has to suit Linux, macOS and Windows alike, or `expand` fails with `:unsa
 example, it can't have any of `<>"|?*`, or a file's or folder's name of over 255 bytes of UTF-8. A
 whole path has no limit on its length here, since that depends on where it's saved.
 
+No file or folder can be named `.git`, even in an author's own path, since git runs commands from
+there. Case and invisible characters are ignored, as they are for collisions.
+
 ## Templates
 | Write | For |
 |-|-|
@@ -109,8 +112,9 @@ Proved of `expand`:
   that the files are defined.
 - **Paths.** None starts with a slash, or has a backslash, a colon, an ASCII control character or
   any of `<>"|?*`. No name in one is empty, is over 255 bytes long, ends with a dot or a space, is
-  that of a Windows device, or has the shape of a Windows short name. Links and files that are
-  already on the disk are up to the program that saves the project.
+  that of a Windows device, or has the shape of a Windows short name. No name has the caseless form
+  `.git` (see Collisions). Links and files that are already on the disk are up to the program that
+  saves the project.
 - **Collisions.** No two ASCII paths differ only in case. No two paths of any kind have the same
   caseless form (Unicode's, with invisible characters dropped and capitals taken first), and none is
   another's folder. That this form matches what it should beyond ASCII is tested, on each character

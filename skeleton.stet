@@ -12,7 +12,7 @@ import ./src/compiled { CompiledFeature, are_named_apart, refer_to_each_other }
 import ./src/compiler { are_compiled, compile }
 import ./src/definition
 import ./src/expansion { render_features }
-import ./src/layout { can_be_saved, caseless, stays_inside }
+import ./src/layout { can_be_saved, caseless, keeps_out_of_git, stays_inside }
 import ./src/output
 import ./src/problem
 
@@ -59,7 +59,7 @@ pub fn Skeleton.expand(self, given: Answers) -> List<File> fails Problem {
   claim if succeeds { answers.is_acceptable(:record(@questions), :record(given)) }
   claim if succeeds { can_be_saved(result.map(file => file.path)) }
   claim if succeeds {
-    every file in result { stays_inside(file.path) }
+    every file in result { stays_inside(file.path) and keeps_out_of_git(file.path) }
   }
 
   claim if succeeds {

@@ -102,7 +102,7 @@ fn check_folders(files: [FileOrigin], positions: Map<Text, Int>) {
 }
 
 fn path_fault(path: Str) -> PathFault? {
-  claim (result is none) == (stays_inside(path) and is_portable(path))
+  claim (result is none) == (stays_inside(path) and is_portable(path) and keeps_out_of_git(path))
 
   if path.starts_with("/") { return :absolute }
 
@@ -117,6 +117,7 @@ fn path_fault(path: Str) -> PathFault? {
   }
 
   if path.split('/').any(name => name.size > max_name_bytes) { return :long_name }
+  if enters_git(path) { return :git_name }
   none
 }
 
@@ -153,8 +154,29 @@ fn is_device(name: Str) -> Bool {
   stem is "con" | "prn" | "aux" | "nul" | "conin$" | "conout$"
 }
 
+// Git runs commands that it finds in .git, and a file of that name can point it to another folder.
+fn enters_git(path: Str) -> Bool {
+  claim result != keeps_out_of_git(path)
+
+  for name in path.split('/') {
+    if is_git(name) { return true }
+  }
+
+  false
+}
+
+fn is_git(name: Str) -> Bool {
+  claim result == names_git(name)
+
+  // Most names are ASCII, and making a key for each would slow a large project down.
+  if name.bytes.is_ascii() { return name.equals_no_case_ascii(".git") }
+  path_key(name) == ".git"
+}
+
 pub spec fn can_be_saved(paths: [Text]) -> Bool {
-  (every path in paths { stays_inside(path) and is_portable(path) })
+  (every path in paths {
+    stays_inside(path) and is_portable(path) and keeps_out_of_git(path)
+  })
     and are_distinct(paths)
     and has_no_file_as_folder(paths)
 }
@@ -177,6 +199,15 @@ spec fn is_portable(path: Str) -> Bool {
         and not names_device(name)
         and not could_be_short_name(name)
     }
+}
+
+pub spec fn keeps_out_of_git(path: Str) -> Bool {
+  every name in path.split('/') { not names_git(name) }
+}
+
+// An ASCII name's caseless form is its lowercase, as path_key's claims show.
+spec fn names_git(name: Str) -> Bool {
+  if name.bytes.is_ascii() { name.lower_ascii() == ".git" } else { caseless(name) == ".git" }
 }
 
 spec fn names_device(name: [u8]) -> Bool {

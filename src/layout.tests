@@ -47,6 +47,22 @@ test "names of 255 bytes are accepted, however long their path is" {
   check_all([List.filled(each(1, 2, 300), name).join("/")])
 }
 
+test "no file or folder can be named .git, or anything that would collide with that" {
+  name = each(".git", ".GIT", ".g\u{200c}it", "\u{feff}.Git\u{200d}", ".gıt")
+  for path in [name, "{name}/config", "lib/{name}", "lib/{name}/hooks/x"] {
+    expect check_all([path]) fails :unsafe_path(_, :git_name)
+  }
+}
+
+test "nor can .git be reached by one of its other names on Windows" {
+  name = each(".git.", ".git ", "GIT~1", ".git::$INDEX_ALLOCATION", "lib\\.git")
+  expect check_all(["{name}/config"]) fails :unsafe_path(_, _)
+}
+
+test "a name that's only like .git is accepted" {
+  check_all([".gitignore", ".github/ci.yml", "repo.git/x", "git/x", "..git", " .git", ".gít"])
+}
+
 test "every device's name is refused, in any case, in any folder and with any extension" {
   ports = "123456789¹²³".char_list().flat_map(digit => ["com{digit}", "lpt{digit}"])
   for device in ports + ["con", "prn", "aux", "nul", "conin$", "conout$"] {
@@ -75,7 +91,7 @@ test "no file or folder can have another's short name" {
   for number in [1, 9, 10, 999999] {
     name = short_name(long_name, number)
     for path in [name, unicode.upper(name), "{name}/a"] {
-      expect check_all(["src/{long_name}", "src/{path}"]) fails :unsafe_path(_, :short_name)
+      expect check_all(["src/{path}", "src/{long_name}"]) fails :unsafe_path(_, :short_name)
     }
   }
 }

@@ -38,6 +38,7 @@ pub table PathFault  | explanation: Str {
   short_name         | "has a name that Windows could take for another file's short name"
   reserved_character | `has one of the characters <>"|?*, which Windows can't save`
   long_name          | "has a name of over 255 bytes"
+  git_name           | "has a file or folder named .git, or one that a disk could take for it"
 }
 
 pub FileOrigin is Shown {

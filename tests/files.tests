@@ -47,6 +47,14 @@ test "an answer can add folders, but can't lead out of the root" {
   expect expand(features, answers) fails :unsafe_path(FileOrigin { feature: "base", .. }, _)
 }
 
+test "neither an answer nor an author can put a file in .git" {
+  features = [with_file("web", each(`{{ name }}`, ".git/config"))]
+  expect expand(features, `{"name":".git/config"}`) fails :unsafe_path(
+    FileOrigin { path: ".git/config", feature: "web" },
+    :git_name,
+  )
+}
+
 test "two features or two repetitions can't share a path" {
   expect expand([with_file("a", "README"), with_file("b", "readme")]) fails :same_path(
     FileOrigin { feature: "a", .. },

@@ -31,6 +31,8 @@ test "an unsafe path's message gives the path, the feature and the reason" {
   features = [with_file("a", "ok"), with_file("b", `{{ name }}`)]
   expect message_of(features, `{"name":"what?.md"}`)
     == `the path "what?.md" of feature b has one of the characters <>"|?*, which Windows can't save`
+  expect message_of(features, `{"name":"lib/.GIT/x"}`)
+    == `the path "lib/.GIT/x" of feature b has a file or folder named .git, or one that a disk could take for it`
   long = "n".repeat(256)
   expect message_of(features, "\{\"name\":\"{long}\"}")
     == "the path \"{long}\" of feature b has a name of over 255 bytes"
