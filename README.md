@@ -62,6 +62,11 @@ definition.
 | | `before`, `after` | Lists of `"web"`, for all of that feature's snippets in the slot, or `"web.listen"`, for the one whose `name` is `listen`. |
 | | `each`, `when` | As for a file. |
 
+Identical snippets in a slot merge, and the text belongs to every snippet and feature that gave it.
+An entry in `before` or `after` is set aside for a text that a snippet which it names also gives to
+that slot. So if `web`'s imports go after `base`, the ones that `base` gives too stay where `base`
+has them, and the rest follow.
+
 A definition and its answers can also be read from JSON, with `json.decode_strict<Definition>` and
 `json.decode<Answers>`:
 ```json
@@ -120,7 +125,8 @@ Proved of `expand`:
   another's folder. That this form matches what it should beyond ASCII is tested, on each character
   and on a few sequences.
 - **Slots.** Each text that isn't empty appears once in the slot that it was sent to. The order
-  meets the before and after constraints of every copy of each text, against every other text.
+  meets the before and after constraints of every copy of each text, against every other text, apart
+  from just those that are set aside because they name a snippet that gives the same text.
 - **Lines.** A file has just its own lines and those of its slots' snippets. A snippet's lines get
   the slot's indent, separator and line ending, and are otherwise unchanged, except that a leading
   byte order mark is dropped. Each names just the features that gave that snippet, and any other

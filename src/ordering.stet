@@ -32,6 +32,17 @@ pub fn Constraints.new(labels: [Label], before: [Label], after: [Label]) -> Cons
   }
 }
 
+// Sets aside each before and after that refers to one of the item's own labels. It keeps the
+// labels, so other items' constraints still reach it.
+pub fn Constraints.without_self_references(self) -> Constraints {
+  claim are_in_effect(result, self)
+
+  Constraints {
+    marks: @marks.filter(mark => mark is :labeled(_) or not @awaited.has(mark)),
+    awaited: @awaited.filter(mark => mark is :ahead_of(_) or not @marks.has(mark)),
+  }
+}
+
 // Returns the items' positions in an order that meets every constraint. They keep the order that
 // they were given in, except that whatever has to precede an item is moved up ahead of it.
 pub fn order(items: [Constraints]) -> List<Int> fails Cycle {
@@ -177,6 +188,16 @@ fn last_unplaced(edit marked: List<Int>, is_placed: [Bool], skipped: Int) -> Int
 
 pub spec fn must_follow(later: Constraints, earlier: Constraints) -> Bool {
   any mark in later.awaited { earlier.marks.has(mark) }
+}
+
+// They're all that were written, apart from each before and after on one of the item's own labels.
+pub spec fn are_in_effect(kept: Constraints, written: Constraints) -> Bool {
+  every mark: Mark {
+    is_own = written.marks.has(mark) and written.awaited.has(mark)
+    kept.marks.has(mark) == (written.marks.has(mark) and not (is_own and mark is :ahead_of(_)))
+      and kept.awaited.has(mark)
+        == (written.awaited.has(mark) and not (is_own and mark is :labeled(_)))
+  }
 }
 
 // No item is there twice, or comes ahead of one that it has to follow.

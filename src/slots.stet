@@ -1,7 +1,7 @@
 // Decides what goes in each slot: it gathers the contributions, merges the identical ones and puts
 // them in order.
 
-import ./ordering { Constraints, is_cycle, must_follow, order }
+import ./ordering { Constraints, Mark, are_in_effect, is_cycle, must_follow, order }
 import ./problem { Problem, SlotAddress, SnippetOrigin }
 
 // A rendered snippet. Its lines have no endings, so those can't make two contributions differ.
@@ -48,9 +48,14 @@ pub fn arrange(slot: SlotAddress, contributions: [Contribution]) -> List<Entry> 
   claim succeeds == can_be_ordered(contributions)
 
   entries = merge(contributions)
-  positions = order(entries.map(entry => entry.constraints)) catch cycle {
+
+  // An entry has the labels of all the snippets that gave it, so a before or after that refers to
+  // one of those names a snippet that gives the same text.
+  constraints = entries.map(entry => entry.constraints.without_self_references())
+  proof merging_keeps_order(contributions, entries, constraints)
+  positions = order(constraints) catch cycle {
     prove every texts: List<List<Text>> { not is_order(texts, contributions) } by {
-      cycle_rules_out(texts, contributions, entries, cycle.items)
+      cycle_rules_out(texts, contributions, entries, constraints, cycle.items)
     }
 
     fail Problem.contradictory_order(slot, cycle.items.map(at => entries[at].origin()))
@@ -131,9 +136,37 @@ spec fn is_credited(entry: Entry, contributions: [Contribution]) -> Bool {
 spec fn meets_constraints(entries: [Entry], contributions: [Contribution]) -> Bool {
   every first in contributions {
     every second in contributions {
-      if must_follow(first.constraints, second.constraints) {
+      if goes_after(first, second, contributions) {
         not comes_ahead(entries, first.lines, second.lines)
       }
+    }
+  }
+}
+
+// An `after` of the later one, or a `before` of the earlier one, says so and isn't set aside.
+spec fn goes_after(
+  later: Contribution,
+  earlier: Contribution,
+  contributions: [Contribution],
+) -> Bool {
+  any mark in later.constraints.awaited {
+    earlier.constraints.marks.has(mark)
+      and not is_set_aside(mark, later.lines, earlier.lines, contributions)
+  }
+}
+
+// A snippet that the `after` names also gives the later text, or one that the `before` names also
+// gives the earlier text.
+spec fn is_set_aside(
+  mark: Mark,
+  later: [Text],
+  earlier: [Text],
+  contributions: [Contribution],
+) -> Bool {
+  any named in contributions {
+    match mark {
+      :labeled(_) => named.constraints.marks.has(mark) and named.lines == later
+      :ahead_of(_) => named.constraints.awaited.has(mark) and named.lines == earlier
     }
   }
 }
@@ -161,9 +194,7 @@ spec fn is_order(texts: [List<Text>], contributions: [Contribution]) -> Bool {
 spec fn has_to_follow(later: [Text], earlier: [Text], contributions: [Contribution]) -> Bool {
   later != earlier and any first in contributions {
     any second in contributions {
-      first.lines == later
-        and second.lines == earlier
-        and must_follow(first.constraints, second.constraints)
+      first.lines == later and second.lines == earlier and goes_after(first, second, contributions)
     }
   }
 }
@@ -188,10 +219,79 @@ spec fn Entry.includes(self, contribution: Contribution) -> Bool {
     and every mark in contribution.constraints.awaited { @constraints.awaited.has(mark) }
 }
 
+spec fn Entry.includes_all(self, contributions: [Contribution]) -> Bool {
+  every source in contributions { source.lines != @lines or @includes(source) }
+}
+
 spec fn is_union<T: Exact + Equal>(whole: [T], first: [T], second: [T]) -> Bool {
   (every item in whole { first.has(item) or second.has(item) })
     and (every item in first { whole.has(item) })
     and every item in second { whole.has(item) }
+}
+
+// These constraints order the entries just as the contributions order their texts.
+spec fn agree_on_order(
+  contributions: [Contribution],
+  entries: [Entry],
+  constraints: [Constraints],
+) -> Bool {
+  constraints.size == entries.size and every i in 0..entries.size {
+    every j in 0..entries.size {
+      i == j
+        or must_follow(constraints[i], constraints[j])
+          == has_to_follow(entries[i].lines, entries[j].lines, contributions)
+    }
+  }
+}
+
+proof fn merging_keeps_order(
+  contributions: [Contribution],
+  entries: [Entry],
+  constraints: [Constraints],
+) {
+  require has_each_once(entries, contributions) and constraints.size == entries.size
+  require every entry in entries {
+    is_credited(entry, contributions) and adds_no_constraint(entry, contributions)
+  }
+
+  require every at, entry in entries { are_in_effect(constraints[at], entry.constraints) }
+  claim agree_on_order(contributions, entries, constraints)
+
+  prove every entry in entries { entry.includes_all(contributions) }
+  prove every i in 0..entries.size {
+    every j in 0..entries.size {
+      i == j
+        or must_follow(constraints[i], constraints[j])
+          == has_to_follow(entries[i].lines, entries[j].lines, contributions)
+    }
+  } by {
+    if i != j {
+      pair_keeps_order(contributions, entries[i], constraints[i], entries[j], constraints[j])
+    }
+  }
+}
+
+proof fn pair_keeps_order(
+  contributions: [Contribution],
+  later: Entry,
+  later_kept: Constraints,
+  earlier: Entry,
+  earlier_kept: Constraints,
+) {
+  require later.lines != earlier.lines
+  require later.includes_all(contributions) and adds_no_constraint(later, contributions)
+  require earlier.includes_all(contributions) and adds_no_constraint(earlier, contributions)
+  require are_in_effect(later_kept, later.constraints)
+  require are_in_effect(earlier_kept, earlier.constraints)
+  claim must_follow(later_kept, earlier_kept)
+    == has_to_follow(later.lines, earlier.lines, contributions)
+
+  prove every mark: Mark {
+    (later_kept.awaited.has(mark) and earlier_kept.marks.has(mark))
+      == (later.constraints.awaited.has(mark)
+        and earlier.constraints.marks.has(mark)
+        and not is_set_aside(mark, later.lines, earlier.lines, contributions))
+  }
 }
 
 // In any order, each step around the cycle would lead to an earlier place.
@@ -199,26 +299,22 @@ proof fn cycle_rules_out(
   texts: [List<Text>],
   contributions: [Contribution],
   entries: [Entry],
+  constraints: [Constraints],
   cycle: [Int],
 ) {
-  require has_each_once(entries, contributions)
-  require every entry in entries {
-    is_credited(entry, contributions) and adds_no_constraint(entry, contributions)
-  }
-
-  require is_cycle(entries.map(entry => entry.constraints), cycle)
+  require every entry in entries { is_credited(entry, contributions) }
+  require agree_on_order(contributions, entries, constraints)
+  require is_cycle(constraints, cycle)
   claim not is_order(texts, contributions)
 
   if is_order(texts, contributions) {
     places = entries.map(entry => texts.find(entry.lines) else 0)
     prove every i in 0..entries.size {
       every j in 0..entries.size {
-        if i != j and must_follow(entries[i].constraints, entries[j].constraints) {
-          places[j] < places[i]
-        }
+        if i != j and must_follow(constraints[i], constraints[j]) { places[j] < places[i] }
       }
     } by {
-      if i != j and must_follow(entries[i].constraints, entries[j].constraints) {
+      if i != j and must_follow(constraints[i], constraints[j]) {
         prove has_to_follow(entries[i].lines, entries[j].lines, contributions)
       }
     }

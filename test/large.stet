@@ -10,7 +10,7 @@ const item_count = 100_000
 const feature_count = 1000
 
 // A case takes about a second, and would take minutes if its work grew with the square of its size.
-const limits = tasks.Limits { cpu: :total(20s) }
+const time_limit = 20s
 
 const items_question = Question { name: "items", kind: :list(:text) }
 
@@ -28,9 +28,18 @@ fn expand(title: Str, features: List<Feature>) -> List<File> {
   items = List.filled_by(item_count, at => Value.text("Item {at}"))
   var answers = Answers.of_pairs([("items", :list(items))])
   answers["groups"] = :list([:record(answers)])
-  start = Clock.monotonic()
   definition = Definition { questions: [items_question, groups_question], features }
-  files = tasks.isolated(limits: limits, () => {
+  expand_within(time_limit, title, definition, answers)
+}
+
+fn expand_within(
+  limit: Duration,
+  title: Str,
+  definition: Definition,
+  answers: Answers,
+) -> List<File> {
+  start = Clock.monotonic()
+  files = tasks.isolated(limits: tasks.Limits { cpu: :total(limit) }, () => {
     cores.compute(() => Skeleton.new(definition).expand(answers)) else panic("nothing cancels it")
   })
 
@@ -93,6 +102,26 @@ fn many_snippets() {
   verify(lines.size == 2 * item_count + 1 and lines[item_count].text == "ready\n")
 }
 
+// Half of web's texts are base's too.
+fn many_shared_snippets() {
+  extra = Snippet { ..for_each_item(`{{ item }}`, after: ["base"]), each: ["item in extras"] }
+  definition = Definition {
+    questions: [items_question, Question { name: "extras", kind: :list(:text) }],
+    features: [
+      Feature { ..base, snippets: [for_each_item(`{{ item }}`)] },
+      Feature { name: "web", snippets: [extra] },
+    ],
+  }
+
+  modules = List.filled_by(150_000, at => "m{at + 1}")
+  values = modules.map(name => Value.text(name))
+  answers =
+    Answers.of_pairs([("items", :list(values[..100_000])), ("extras", :list(values[50_000..]))])
+  file = expand_within(10s, "many shared snippets", definition, answers)[0]
+  verify(file.contents() == modules.join("\n") + "\n")
+  verify(file.lines.count(line => line.also_from == ["web"]) == 50_000)
+}
+
 // Each goes before the one above it, and they all share one more snippet in another slot.
 fn many_features() {
   shared = Feature {
@@ -139,6 +168,7 @@ fn main() {
   menu_in_each_file()
   unread_items()
   many_snippets()
+  many_shared_snippets()
   many_features()
   long_line()
   deep_path()

@@ -147,16 +147,25 @@ fn shows(lines: [Text]) -> Bool { lines.join("").trim() != "" }
 fn must_precede(first: Lines, second: Lines, offers: [Offer]) -> Bool {
   firsts = offers.filter(offer => offer.lines == first)
   seconds = offers.filter(offer => offer.lines == second)
-  first != second and firsts.any(a => seconds.any(b => is_put_ahead(a, b)))
+  first != second and firsts.any(a => seconds.any(b => is_put_ahead(a, b, offers)))
 }
 
-fn is_put_ahead(first: Offer, second: Offer) -> Bool {
-  are_copies = first.owner == second.owner and first.position == second.position
-  not are_copies and (refer_to(first.before, second) or refer_to(second.after, first))
+fn is_put_ahead(first: Offer, second: Offer, offers: [Offer]) -> Bool {
+  first.before.any(label => refers_to(label, first, second) and has_effect(label, first, offers))
+    or second.after.any(
+      label => refers_to(label, second, first) and has_effect(label, second, offers)
+    )
 }
 
-fn refer_to(labels: [Text], offer: Offer) -> Bool {
-  labels.has(offer.owner) or (offer.name is some(name) and labels.has("{offer.owner}.{name}"))
+// A label has no effect for a text that an offer which it refers to also gives.
+fn has_effect(label: Text, writer: Offer, offers: [Offer]) -> Bool {
+  not offers.any(other => refers_to(label, writer, other) and other.lines == writer.lines)
+}
+
+// A label in the writer's before or after never means the writer's own copies.
+fn refers_to(label: Text, writer: Offer, other: Offer) -> Bool {
+  are_copies = writer.owner == other.owner and writer.position == other.position
+  not are_copies and (label == other.owner or label == label_of(other))
 }
 
 // Placing a text that waits for no other can't rule an order out, so it only tries the first.

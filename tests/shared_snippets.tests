@@ -1,0 +1,92 @@
+// A before or after has no effect for a text that a snippet which it names also gives.
+
+import skeleton { Feature, Snippet, SnippetOrigin }
+import ./helpers { expand, with_file }
+
+fn snippet(text: Text, before: List<Text> = [], after: List<Text> = []) -> Snippet {
+  Snippet { file: "main", slot: "body", text, before, after }
+}
+
+fn repeated(before: List<Text> = [], after: List<Text> = []) -> Snippet {
+  Snippet { ..snippet(`{{ extra }}`, before, after), each: ["extra in extras"] }
+}
+
+// Returns each line of the main file, with the features that it's credited to.
+fn summary(
+  base: List<Snippet>,
+  web: List<Snippet>,
+  db: List<Snippet> = [],
+  answers: Str = `{}`,
+) -> Text {
+  features = [
+    with_file("main", "main", "\{% slot body %}\n\{% slot end %}\n"),
+    with_file("other", "other", `{% slot body %}`),
+    Feature { name: "base", snippets: base },
+    Feature { name: "web", snippets: web },
+    Feature { name: "db", snippets: db },
+  ]
+
+  lines = expand(features, answers)[0].lines
+  lines.map(line => "{line.text.trim()} ({([line.feature] + line.also_from).join(" ")})").join(", ")
+}
+
+test "shared imports merge, and the others go before or after them" {
+  base = [snippet("import os"), snippet("import sys")]
+  imports: List<Text> = ["import os", "import sys", "import flask"]
+  expect summary(base, imports.map(text => snippet(text, after: ["base"])))
+    == "import os (base web), import sys (base web), import flask (web)"
+  expect summary(base, imports.map(text => snippet(text, before: ["base"])))
+    == "import flask (web), import os (base web), import sys (base web)"
+}
+
+test "a shared import stays above its use" {
+  base = [snippet("import os"), snippet("os.umask(0)")]
+  expect summary(base, [snippet("import os", after: ["base"])])
+    == "import os (base web), os.umask(0) (base)"
+}
+
+test "only the entry that names a giver of the text is set aside" {
+  base = [snippet("X"), Snippet { ..snippet("Y"), name: "y" }]
+  expect summary(base, [snippet("X", after: ["base.y"])]) == "Y (base), X (base web)"
+  expect summary(base, [snippet("X", after: ["base", "base.y"])]) == "Y (base), X (base web)"
+  expect summary(base, [snippet("X", after: ["base", "db"])], [snippet("Z")])
+    == "Z (db), X (base web), Y (base)"
+}
+
+test "a merged text keeps the constraints of the snippet that was named" {
+  base = [snippet("X", after: ["db"]), snippet("Y")]
+  expect summary(base, [snippet("X", after: ["base"])], [snippet("Z")])
+    == "Z (db), X (base web), Y (base)"
+}
+
+test "a contradiction that remains stops the expansion" {
+  base = [snippet("X"), snippet("Y", after: ["web"])]
+  web = [snippet("X", after: ["base"]), snippet("Z", after: ["base"])]
+  expect summary(base, web) fails :contradictory_order(_, [
+    SnippetOrigin { text: "Y", .. },
+    SnippetOrigin { text: "Z", .. },
+  ])
+}
+
+test "it's decided for each copy of a repeated snippet" {
+  base = Snippet { ..snippet(`{{ service.name }}`), each: ["service in services"] }
+  answers = `{"services":[{"name":"os"},{"name":"re"},{"name":"sys"}],"extras":["sys","json","os"]}`
+  expect summary([base], [repeated(before: ["base"])], answers: answers)
+    == "json (web), os (base web), re (base), sys (base web)"
+}
+
+test "the same text in another slot or another file sets nothing aside" {
+  elsewhere =
+    each(Snippet { ..snippet("X"), slot: "end" }, Snippet { ..snippet("X"), file: "other" })
+  expect summary([elsewhere, snippet("Y")], [snippet("X", before: ["base"])])
+    .starts_with("X (web), Y (base)")
+}
+
+test "an entry on a snippet's own feature is set aside only by that feature's other snippets" {
+  late = repeated(after: ["web"])
+  answers = `{"extras":["X","X","Z"]}`
+  expect summary([snippet("X")], [late, snippet("Y")], answers: answers)
+    == "Y (web), X (base web), Z (web)"
+  expect summary([], [late, snippet("Y"), snippet("X")], answers: answers)
+    == "X (web), Y (web), Z (web)"
+}
