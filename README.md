@@ -126,7 +126,9 @@ Proved of `expand`:
   and on a few sequences.
 - **Slots.** Each text that isn't empty appears once in the slot that it was sent to. The order
   meets the before and after constraints of every copy of each text, against every other text, apart
-  from just those that are set aside because they name a snippet that gives the same text.
+  from just those that are set aside because they name a snippet that gives the same text. If a
+  slot's only constraint is that some snippets go after one other feature, or before it, it has an
+  order whatever texts they share.
 - **Lines.** A file has just its own lines and those of its slots' snippets. A snippet's lines get
   the slot's indent, separator and line ending, and are otherwise unchanged, except that a leading
   byte order mark is dropped. Each names just the features that gave that snippet, and any other

@@ -393,3 +393,26 @@ pub proof fn follows_as_written(
     }
   }
 }
+
+// The snippets that can set an entry of `before` or `after` aside are those with its label. They're
+// just the ones that it names, apart from the snippet that has the entry.
+pub proof fn labeled_as_written(
+  entry: Str,
+  feature: Feature,
+  at: Int,
+  other: Constraints,
+  other_feature: Feature,
+  other_at: Int,
+) {
+  require feature.snippets.get(at) is some(snippet)
+    and (snippet.before.has(entry) or snippet.after.has(entry))
+  require are_constraints_of(other, other_feature, other_at)
+  require not feature.name.has('.')
+  require if feature.name == other_feature.name { identical(feature, other_feature) }
+
+  spec label = resolve_label(entry, feature.name, at)
+  spec is_named =
+    is_name_of(entry, other_feature, other_at) and not (entry == feature.name and other_at == at)
+  claim other.marks.has(:labeled(label)) == is_named
+  claim other.awaited.has(:ahead_of(label)) == is_named
+}

@@ -47,6 +47,24 @@ pub fn arrange(slot: SlotAddress, contributions: [Contribution]) -> List<Entry> 
   claim if succeeds { is_arrangement(result, contributions) }
   claim succeeds == can_be_ordered(contributions)
 
+  // Snippets that all go after one thing, or all before it, can share any texts with it.
+  claim every mark: Mark {
+    if is_only_constraint(mark, contributions) { succeeds }
+  }
+
+  // No constraint is lost between two texts that aren't shared.
+  claim if succeeds {
+    every later in contributions {
+      every earlier in contributions {
+        if is_unshared(later, contributions)
+            and is_unshared(earlier, contributions)
+            and must_follow(later.constraints, earlier.constraints) {
+          not comes_ahead(result, later.lines, earlier.lines)
+        }
+      }
+    }
+  }
+
   entries = merge(contributions)
 
   // An entry has the labels of all the snippets that gave it, so a before or after that refers to
@@ -169,6 +187,24 @@ spec fn is_set_aside(
       :ahead_of(_) => named.constraints.awaited.has(mark) and named.lines == earlier
     }
   }
+}
+
+spec fn is_only_constraint(mark: Mark, contributions: [Contribution]) -> Bool {
+  every later in contributions {
+    every earlier in contributions {
+      every other in later.constraints.awaited {
+        other == mark or not earlier.constraints.marks.has(other)
+      }
+    }
+  }
+}
+
+// This holds if just one snippet gives the text, since its copies never have to follow each other.
+spec fn is_unshared(contribution: Contribution, contributions: [Contribution]) -> Bool {
+  not must_follow(contribution.constraints, contribution.constraints)
+    and every other in contributions {
+      other.lines != contribution.lines or other.constraints == contribution.constraints
+    }
 }
 
 spec fn comes_ahead(entries: [Entry], first: [Text], second: [Text]) -> Bool {
