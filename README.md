@@ -148,7 +148,7 @@ Only tested:
 - How ties between snippets are broken, and which of a line's features is first.
 - Which `Problem` is reported, and what it says.
 
-Whole expansions are compared with a slow model on 3,000 random definitions, answers of random kinds
+Whole expansions are compared with a slow model on 4,000 random definitions, answers of random kinds
 are printed through templates, and random nested blocks are compared with what they should render.
 test/large.stet expands 100,000 files, 300,000 snippets and 1,000 features, each in about a second
 or less. That a checked template only meets values of the right kind is checked at run time. No test

@@ -283,6 +283,21 @@ fn draw_world(edit rng: Rng) -> World {
   }
 }
 
+// All of its offers go to one slot and give one of a few texts, so most texts are shared.
+fn draw_crowded_world(edit rng: Rng) -> World {
+  var world = draw_world(edit rng)
+  for edit part in world.parts {
+    part.is_wanted = true
+    for edit offer in part.offers {
+      offer.path = "main"
+      offer.hole = "body"
+      offer.lines = [draw_one(edit rng, ["0", "1", "x", "y", "@"])]
+    }
+  }
+
+  world
+}
+
 fn label_of(offer: Offer) -> Text? { "{offer.owner}.{try offer.name}" }
 
 fn draw_part(edit rng: Rng, name: Text) -> Part {
@@ -365,4 +380,26 @@ test "expansions agree with the model, whatever the seed" (seed: u64) {
   var rng = random.new(seed)
   world = draw_world(edit rng)
   expect actual(world) == model(world)
+}
+
+fn sets_label_aside(world: World) -> Bool {
+  offers = world.parts.flat_map(part => repeated(part, world.items).offers)
+  offers.any(
+    offer => (offer.before + offer.after).any(label => not has_effect(label, offer, offers))
+  )
+}
+
+test "expansions agree with the model, in worlds where most texts are shared" {
+  set_time_limit(120s)
+
+  var rng = random.new(2), outcomes = List<Outcome>()
+  for _ in 0..1000 {
+    world = draw_crowded_world(edit rng)
+    expected = model(world)
+    expect actual(world) == expected
+    if sets_label_aside(world) { outcomes.push(expected) }
+  }
+
+  expect outcomes.count(outcome => outcome is :project(_)) > 100
+  expect outcomes.count(outcome => outcome is :no_order) > 100
 }
