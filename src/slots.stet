@@ -293,7 +293,6 @@ proof fn merging_keeps_order(
   require every at, entry in entries { are_in_effect(constraints[at], entry.constraints) }
   claim agree_on_order(contributions, entries, constraints)
 
-  prove every entry in entries { entry.includes_all(contributions) }
   prove every i in 0..entries.size {
     every j in 0..entries.size {
       i == j
@@ -321,13 +320,6 @@ proof fn pair_keeps_order(
   require are_in_effect(earlier_kept, earlier.constraints)
   claim must_follow(later_kept, earlier_kept)
     == has_to_follow(later.lines, earlier.lines, contributions)
-
-  prove every mark: Mark {
-    (later_kept.awaited.has(mark) and earlier_kept.marks.has(mark))
-      == (later.constraints.awaited.has(mark)
-        and earlier.constraints.marks.has(mark)
-        and not is_set_aside(mark, later.lines, earlier.lines, contributions))
-  }
 }
 
 // In any order, each step around the cycle would lead to an earlier place.
@@ -348,10 +340,6 @@ proof fn cycle_rules_out(
     prove every i in 0..entries.size {
       every j in 0..entries.size {
         if i != j and must_follow(constraints[i], constraints[j]) { places[j] < places[i] }
-      }
-    } by {
-      if i != j and must_follow(constraints[i], constraints[j]) {
-        prove has_to_follow(entries[i].lines, entries[j].lines, contributions)
       }
     }
   }
