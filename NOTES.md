@@ -1,7 +1,10 @@
 # Notes
 
 ## Open questions
-None.
+- **Should a shared text take its place from the snippet that was named?** Here ties still go by
+  where a text is first defined. Say that `base` gives `import os` and `os.umask(0)`, and `web`
+  gives `os.umask(0)` after `base`. If `web` is defined first, the call lands above the import,
+  since its entry is set aside. The author can define `base` first, or have it order its snippets.
 
 ## Rules that must always hold
 1. No file lands outside my project's folder, whatever I answer.

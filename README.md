@@ -64,8 +64,8 @@ definition.
 
 Identical snippets in a slot merge, and the text belongs to every snippet and feature that gave it.
 An entry in `before` or `after` is set aside for a text that a snippet which it names also gives to
-that slot. So if `web`'s imports go after `base`, the ones that `base` gives too stay where `base`
-has them, and the rest follow.
+that slot. So if `web`'s imports go after `base`, that doesn't move the ones that `base` gives too,
+and the rest follow all of `base`'s.
 
 A definition and its answers can also be read from JSON, with `json.decode_strict<Definition>` and
 `json.decode<Answers>`:
@@ -127,8 +127,8 @@ Proved of `expand`:
 - **Slots.** Each text that isn't empty appears once in the slot that it was sent to. The order
   meets the before and after constraints of every copy of each text, against every other text, apart
   from just those that are set aside because they name a snippet that gives the same text. If a
-  slot's only constraint is that some snippets go after one other feature, or before it, it has an
-  order whatever texts they share.
+  slot's constraints are all the same `after` on another feature, or all the same `before`, it has
+  an order whatever texts are shared.
 - **Lines.** A file has just its own lines and those of its slots' snippets. A snippet's lines get
   the slot's indent, separator and line ending, and are otherwise unchanged, except that a leading
   byte order mark is dropped. Each names just the features that gave that snippet, and any other

@@ -90,3 +90,8 @@ test "an entry on a snippet's own feature is set aside only by that feature's ot
   expect summary([], [late, snippet("Y"), snippet("X")], answers: answers)
     == "X (web), Y (web), Z (web)"
 }
+
+test "once an entry is set aside, its text is placed by where it's first defined" {
+  web = [snippet("Y", after: ["db"])]
+  expect summary([], web, [snippet("X"), snippet("Y")]) == "Y (web db), X (db)"
+}
