@@ -1,28 +1,29 @@
 # Notes
 
 ## Open questions
-- **Should a shared text take its place from the snippet that was named?** Here ties still go by
-  where a text is first defined. Say that `base` gives `import os` and `os.umask(0)`, and `web`
-  gives `os.umask(0)` after `base`. If `web` is defined first, the call lands above the import,
-  since its entry is set aside. The author can define `base` first, or have it order its snippets.
+None.
 
 ## Rules that must always hold
 1. No file lands outside my project's folder, whatever I answer.
 2. No file overwrites another, even on a disk that ignores case.
-3. Every snippet reaches its slot, and appears there once, however many features contribute it.
+3. Every snippet reaches its slot, and appears there once, however many features contribute it. One
+   is left out only if one that's in that slot has its key and names it in `overrides`.
 4. Snippets come in an order that meets every before and after, apart from just those that are set
    aside: an entry has no effect for a text that a snippet which it names also gives to that slot of
-   that file. If there's no such order, I get no project.
+   that file. An overridden copy counts as giving the winning text. If there's no such order, I get
+   no project.
 5. A snippet with no slot to go to is never dropped: I get no project.
-6. Each line names the feature that really wrote it.
+6. Each line names the feature that really wrote it, and never credits an overridden copy.
 7. My answers are only data. One of the wrong type is refused, and none is read as a template.
 8. No file or folder is named `.git`, whatever I answer and whatever the author wrote. Names are
    compared as paths are for collisions.
 9. No path has any of `<>"|?*`, or a name of over 255 bytes of UTF-8, whatever I answer.
+10. No slot ever gets two different texts for one key. Unless exactly one wins, I get no project.
+11. `filled` always agrees with what's in the slot.
 
 ## Other rules
 - Files come out in the order that they're defined. So do a slot's snippets, except that whatever
-  has to precede one is moved up ahead of it.
+  has to precede one is moved up ahead of it. A shared text's place is where it's first defined.
 - A constraint on a feature or a snippet that has nothing in the slot has no effect, and orders
   nothing through it. One on a name that isn't defined, or on the snippet's own name, is refused.
 - A snippet may go before or after its own feature, which means that feature's other snippets. If
@@ -34,6 +35,14 @@
   of those apply to it, and it keeps all of their entries that aren't set aside.
 - Snippets are identical if their rendered lines are, whatever their line endings. The line's
   `feature` is the first of their features to be defined, and `also_from` has the others.
+- Only an empty key is no key. Its case, whitespace and line endings all tell it from another. A
+  snippet whose `key` is `""` may have `overrides`, which then have no effect.
+- A snippet may override its own feature, which means that feature's other snippets, and never its
+  own copies. An entry in `overrides` is never set aside.
+- A text that's only blank keeps its key, so it can override a line, and leave `filled` false.
+- A key with no winner is reported ahead of any problem with a path or a slot, since a file's
+  contents can depend on the winner. Each of the problem's two texts names just its copy's feature.
+- `filled` is false for a slot that this copy of the file leaves out.
 - A byte order mark at the start of a snippet is dropped, since it would land inside a file. All of
   its other whitespace is kept, and tells it from another snippet.
 - A file keeps its byte order mark, and a tag just after it still counts as alone on its line. Such

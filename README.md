@@ -65,7 +65,8 @@ definition.
 Identical snippets in a slot merge, and the text belongs to every snippet and feature that gave it.
 An entry in `before` or `after` is set aside for a text that a snippet which it names also gives to
 that slot. So if `web`'s imports go after `base`, that doesn't move the ones that `base` gives too,
-and the rest follow all of `base`'s.
+and the rest follow all of `base`'s. A shared text's place is where it's first defined, so define
+base features first.
 
 A definition and its answers can also be read from JSON, with `json.decode_strict<Definition>` and
 `json.decode<Answers>`:
