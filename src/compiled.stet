@@ -21,6 +21,8 @@ pub data CompiledSnippet {
   file: Template,
   slot: Text,
   text: Template,
+  // It's empty if the snippet has no key.
+  key: Template,
   constraints: Constraints,
 }
 
@@ -29,7 +31,7 @@ pub data Repetition { loops: List<Variable>, condition: Expression }
 
 // What one repetition of a file, or of a snippet, renders to.
 pub data FileCopy { path: Text, pieces: List<Piece> }
-pub data SnippetCopy { file: Text, text: Text }
+pub data SnippetCopy { file: Text, text: Text, key: Text }
 
 pub fn CompiledFile.render(self, edit bindings: Bindings) -> List<FileCopy> {
   claim identical(bindings, old bindings)
@@ -53,6 +55,7 @@ pub fn CompiledSnippet.render(self, edit bindings: Bindings) -> List<SnippetCopy
     copies.push(SnippetCopy {
       file: @file.render_text(edit inner),
       text: @text.render_text(edit inner),
+      key: @key.render_text(edit inner),
     })
   })
 

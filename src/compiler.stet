@@ -159,6 +159,7 @@ fn compile_snippet(
     file: compile_template(snippet.file, scope, "{place}.file"),
     slot: snippet.slot,
     text: compile_template(snippet.text, scope, "{place}.text"),
+    key: compile_template(snippet.key else "", scope, "{place}.key"),
     constraints: compile_constraints(feature, at, self_ordered, names, place),
   }
 }

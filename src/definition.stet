@@ -27,7 +27,7 @@ pub data FileTemplate {
   when: Text = "true",
 }
 
-// Lines for a slot in any feature's file. `file` and `text` are templates.
+// Lines for a slot in any feature's file. `file`, `text` and `key` are templates.
 pub data Snippet {
   file: Text,
   slot: Text,
@@ -37,6 +37,8 @@ pub data Snippet {
   // Each of these is a FEATURE, which means all of its snippets in this slot, or a FEATURE.NAME.
   before: List<Text> = [],
   after: List<Text> = [],
+  // A slot only gets one text for each key.
+  key: Text? = none,
   // These work as a file's do.
   each: List<Text> = [],
   when: Text = "true",

@@ -7,6 +7,7 @@ import ./compiled {
 }
 import ./draft { Draft }
 import ./expression { Bindings }
+import ./keys { check_keys }
 import ./problem { FileOrigin, SlotAddress }
 import ./selection { select }
 import ./slots { Contribution }
@@ -56,7 +57,7 @@ fn render_selected(
   is_selected: [Bool],
   take bindings: Bindings,
 ) -> Rendering {
-  claim is_rendering(result, features, is_selected, old bindings)
+  claim if succeeds { is_rendering(result, features, is_selected, old bindings) }
 
   var drafts = List<Draft>(), contributions = List<Contribution>()
   for at, feature in features {
@@ -70,6 +71,7 @@ fn render_selected(
     contributions.append(render_snippets(feature, edit bindings))
   }
 
+  check_keys(contributions)
   Rendering { drafts, contributions }
 }
 
@@ -105,6 +107,7 @@ fn render_snippets(feature: CompiledFeature, edit bindings: Bindings) -> List<Co
         feature: feature.name,
         lines: rendered.text.lines().map(line => copy line),
         constraints: snippet.constraints,
+        key: rendered.key,
       })
     }
   }
@@ -194,4 +197,5 @@ spec fn is_contribution_of(
     and contribution.feature == feature.name
     and contribution.lines == rendered.text.lines()
     and contribution.constraints == snippet.constraints
+    and contribution.key == rendered.key
 }

@@ -19,6 +19,8 @@ pub type Problem =
   | repeated_slot(SlotAddress, feature: Text)
   // Each of these has to follow the next, and the last has to follow the first.
   | contradictory_order(SlotAddress, List<SnippetOrigin>)
+  // These two copies give different texts for the key, and no single text wins.
+  | contested_key(SlotAddress, key: Text, SnippetOrigin, SnippetOrigin)
 
 // An expanded path, and the feature that asked for it.
 pub data FileOrigin { path: Text, feature: Text }
@@ -66,6 +68,7 @@ pub Problem is Shown {
       :missing_slot(slot, feature) => "feature {feature} contributes to {slot}, which isn't there"
       :repeated_slot(slot, feature) => "feature {feature} has {slot} twice"
       :contradictory_order(slot, cycle) => "in {slot}, {describe_cycle(cycle)}"
+      :contested_key(slot, key, first, second) => "in {slot}, the key {json.quote(key)} has both {first} and {second}, and no single text wins"
     }
   }
 }

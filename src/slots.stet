@@ -10,6 +10,7 @@ pub data Contribution {
   feature: Text,
   lines: List<Text>,
   constraints: Constraints,
+  key: Text = "",
 }
 
 // All of a slot's contributions that have the same lines.

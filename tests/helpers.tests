@@ -1,5 +1,5 @@
 import json
-import skeleton { Answers, Definition, Feature, File, FileTemplate, Question, Skeleton }
+import skeleton { Answers, Definition, Feature, File, FileTemplate, Question, Skeleton, Snippet }
 
 pub const questions: List<Question> = [
   Question { name: "name", default: :text("My App") },
@@ -28,4 +28,23 @@ pub fn paths_of(files: [File]) -> List<Text> { files.map(file => file.path) }
 pub fn mistake_in(features: [Feature], asked: [Question] = questions) -> Text? {
   _ = Skeleton.new(Definition { questions: asked, features }) catch error { return "{error}" }
   none
+}
+
+// Returns each line of the main file, with the features that it's credited to.
+pub fn summary(
+  base: List<Snippet>,
+  web: List<Snippet>,
+  db: List<Snippet> = [],
+  answers: Str = `{}`,
+) -> Text {
+  features = [
+    with_file("main", "main", "\{% slot body %}\n\{% slot end %}\n"),
+    with_file("other", "other", `{% slot body %}`),
+    Feature { name: "base", snippets: base },
+    Feature { name: "web", snippets: web },
+    Feature { name: "db", snippets: db },
+  ]
+
+  lines = expand(features, answers)[0].lines
+  lines.map(line => "{line.text.trim()} ({([line.feature] + line.also_from).join(" ")})").join(", ")
 }

@@ -1,7 +1,7 @@
 // A before or after has no effect for a text that a snippet which it names also gives.
 
-import skeleton { Feature, Snippet, SnippetOrigin }
-import ./helpers { expand, with_file }
+import skeleton { Snippet, SnippetOrigin }
+import ./helpers { summary }
 
 fn snippet(text: Text, before: List<Text> = [], after: List<Text> = []) -> Snippet {
   Snippet { file: "main", slot: "body", text, before, after }
@@ -9,25 +9,6 @@ fn snippet(text: Text, before: List<Text> = [], after: List<Text> = []) -> Snipp
 
 fn repeated(before: List<Text> = [], after: List<Text> = []) -> Snippet {
   Snippet { ..snippet(`{{ extra }}`, before, after), each: ["extra in extras"] }
-}
-
-// Returns each line of the main file, with the features that it's credited to.
-fn summary(
-  base: List<Snippet>,
-  web: List<Snippet>,
-  db: List<Snippet> = [],
-  answers: Str = `{}`,
-) -> Text {
-  features = [
-    with_file("main", "main", "\{% slot body %}\n\{% slot end %}\n"),
-    with_file("other", "other", `{% slot body %}`),
-    Feature { name: "base", snippets: base },
-    Feature { name: "web", snippets: web },
-    Feature { name: "db", snippets: db },
-  ]
-
-  lines = expand(features, answers)[0].lines
-  lines.map(line => "{line.text.trim()} ({([line.feature] + line.also_from).join(" ")})").join(", ")
 }
 
 test "shared imports merge, and the others go before or after them" {
