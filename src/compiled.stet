@@ -2,6 +2,7 @@
 
 import ./expression { Bindings, Expression, Variable }
 import ./ordering { Constraints }
+import ./precedence { Precedence }
 import ./template { Piece, Template }
 
 // It refers to other features by their positions in the definition.
@@ -24,6 +25,7 @@ pub data CompiledSnippet {
   // It's empty if the snippet has no key.
   key: Template,
   constraints: Constraints,
+  precedence: Frozen<Precedence>,
 }
 
 // An `each` and a `when`.

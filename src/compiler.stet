@@ -12,6 +12,7 @@ import ./expression_parser {
   Declared, Scope, is_free_name, is_name, max_nesting, parse_condition, parse_loop,
 }
 import ./ordering { Constraints, Label, Mark, must_follow }
+import ./precedence { Precedence }
 import ./template { Template }
 import ./template_parser { parse_template }
 
@@ -161,7 +162,31 @@ fn compile_snippet(
     text: compile_template(snippet.text, scope, "{place}.text"),
     key: compile_template(snippet.key else "", scope, "{place}.key"),
     constraints: compile_constraints(feature, at, self_ordered, names, place),
+    precedence: Frozen.of(compile_precedence(feature, at, names, place)),
   }
+}
+
+fn compile_precedence(feature: Feature, at: Int, names: Names, place: Str) -> Precedence {
+  snippet = feature.snippets[at]
+  if snippet.key is none and not snippet.overrides.is_empty() {
+    fail DefinitionError {
+      place: "{place}.overrides",
+      reason: "only a snippet with a key can override",
+    }
+  }
+
+  check_labels(snippet.overrides, names, "{place}.overrides")
+
+  var own_names: List<Text> = [feature.name]
+  if snippet_label(snippet, feature.name) is some(label) {
+    if snippet.overrides.has(label) {
+      fail DefinitionError { place: "{place}.overrides", reason: "{label} overrides itself" }
+    }
+
+    own_names.push(label)
+  }
+
+  Precedence { names: own_names, position: at, overrides: snippet.overrides }
 }
 
 fn compile_constraints(

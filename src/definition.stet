@@ -39,6 +39,8 @@ pub data Snippet {
   after: List<Text> = [],
   // A slot only gets one text for each key.
   key: Text? = none,
+  // The snippets whose texts this one replaces, if they have its key. They're named as in `before`.
+  overrides: List<Text> = [],
   // These work as a file's do.
   each: List<Text> = [],
   when: Text = "true",

@@ -7,7 +7,7 @@ import ./compiled {
 }
 import ./draft { Draft }
 import ./expression { Bindings }
-import ./keys { check_keys }
+import ./keys { settle_keys }
 import ./problem { FileOrigin, SlotAddress }
 import ./selection { select }
 import ./slots { Contribution }
@@ -71,8 +71,7 @@ fn render_selected(
     contributions.append(render_snippets(feature, edit bindings))
   }
 
-  check_keys(contributions)
-  Rendering { drafts, contributions }
+  Rendering { drafts, contributions: settle_keys(contributions) }
 }
 
 fn render_files(feature: CompiledFeature, edit bindings: Bindings) -> List<Draft> {
@@ -108,6 +107,7 @@ fn render_snippets(feature: CompiledFeature, edit bindings: Bindings) -> List<Co
         lines: rendered.text.lines().map(line => copy line),
         constraints: snippet.constraints,
         key: rendered.key,
+        precedence: snippet.precedence,
       })
     }
   }
@@ -198,4 +198,6 @@ spec fn is_contribution_of(
     and contribution.lines == rendered.text.lines()
     and contribution.constraints == snippet.constraints
     and contribution.key == rendered.key
+    and contribution.precedence == snippet.precedence
+    and not contribution.is_overridden
 }

@@ -2,6 +2,7 @@
 // them in order.
 
 import ./ordering { Constraints, Mark, are_in_effect, is_cycle, must_follow, order }
+import ./precedence { Precedence }
 import ./problem { Problem, SlotAddress, SnippetOrigin }
 
 // A rendered snippet. Its lines have no endings, so those can't make two contributions differ.
@@ -11,6 +12,9 @@ pub data Contribution {
   lines: List<Text>,
   constraints: Constraints,
   key: Text = "",
+  precedence: Frozen<Precedence> = Frozen.of(Precedence {}),
+  // If it's overridden, it has the winner's lines, which it helps to place but gets no credit for.
+  is_overridden: Bool = false,
 }
 
 // All of a slot's contributions that have the same lines.
@@ -118,7 +122,7 @@ fn Entry.absorb(edit self, contribution: Contribution) {
   claim is_union(@constraints.marks, old @constraints.marks, contribution.constraints.marks)
   claim is_union(@constraints.awaited, old @constraints.awaited, contribution.constraints.awaited)
 
-  @features.push_unique(contribution.feature)
+  if not contribution.is_overridden { @features.push_unique(contribution.feature) }
   for mark in contribution.constraints.marks { @constraints.marks.push_unique(mark) }
   for mark in contribution.constraints.awaited { @constraints.awaited.push_unique(mark) }
 }

@@ -3,7 +3,8 @@
 import cores
 import tasks
 import skeleton {
-  Answers, Definition, Feature, File, FileTemplate, Question, Skeleton, Snippet, Value,
+  Answers, Definition, Feature, File, FileTemplate, Line, Problem, Question, Skeleton, Snippet,
+  Value,
 }
 
 const item_count = 100_000
@@ -102,24 +103,90 @@ fn many_snippets() {
   verify(lines.size == 2 * item_count + 1 and lines[item_count].text == "ready\n")
 }
 
-// Half of web's texts are base's too.
-fn many_shared_snippets() {
-  extra = Snippet { ..for_each_item(`{{ item }}`, after: ["base"]), each: ["item in extras"] }
+// Base repeats its snippet over m1 to m100000, and web over m50001 to m150000.
+fn expand_overlapping(title: Str, from_base: Snippet, from_web: Snippet) -> File {
   definition = Definition {
     questions: [items_question, Question { name: "extras", kind: :list(:text) }],
     features: [
-      Feature { ..base, snippets: [for_each_item(`{{ item }}`)] },
-      Feature { name: "web", snippets: [extra] },
+      Feature { ..base, snippets: [from_base] },
+      Feature { name: "web", snippets: [Snippet { ..from_web, each: ["item in extras"] }] },
     ],
   }
 
-  modules = List.filled_by(150_000, at => "m{at + 1}")
-  values = modules.map(name => Value.text(name))
+  values = List.filled_by(150_000, at => Value.text("m{at + 1}"))
   answers =
     Answers.of_pairs([("items", :list(values[..100_000])), ("extras", :list(values[50_000..]))])
-  file = expand_within(10s, "many shared snippets", definition, answers)[0]
-  verify(file.contents() == modules.join("\n") + "\n")
+  expand_within(10s, title, definition, answers)[0]
+}
+
+fn many_shared_snippets() {
+  snippet = for_each_item(`{{ item }}`)
+  file = expand_overlapping("many shared snippets", snippet, Snippet { ..snippet, after: ["base"] })
+  verify(file.contents() == List.filled_by(150_000, at => "m{at + 1}\n").join(""))
   verify(file.lines.count(line => line.also_from == ["web"]) == 50_000)
+}
+
+fn many_keys() {
+  snippet = Snippet { ..for_each_item(`{{ item }}=1`), key: `{{ item }}` }
+  file = expand_overlapping("many keys", snippet, Snippet {
+    ..snippet,
+    text: `{{ item }}=2`,
+    overrides: ["base"],
+  })
+
+  verify(
+    file.lines == List.filled_by(150_000, at => if at < 50_000 {
+      Line { text: "m{at + 1}=1\n", feature: "base" }
+    } else {
+      Line { text: "m{at + 1}=2\n", feature: "web" }
+    })
+  )
+}
+
+// Without the last feature no text wins, and the problem has to find two of the copies.
+fn many_texts_for_one_key() {
+  snippet = Snippet { ..for_each_item(`{{ item }}`), key: "k" }
+  rivals: List<Feature> = [
+    Feature { ..base, snippets: [Snippet { ..snippet, text: "first" }] },
+    Feature { name: "web", snippets: [Snippet { ..snippet, overrides: ["base"] }] },
+  ]
+
+  last = Feature {
+    name: "last",
+    snippets: [Snippet { ..snippet, text: "last", overrides: ["base", "web"] }],
+  }
+
+  verify(expand("many texts for one key", rivals + [last])[0].contents() == "last\n")
+  _ = expand("no winner", rivals) catch Problem(problem) {
+    verify(
+      problem is :contested_key(_, "k", first, second)
+        and first.text == "Item 0"
+        and second.text == "Item 1"
+    )
+    return
+  }
+
+  verify(false)
+}
+
+// Each overrides all of those above it.
+fn many_overriding_features() {
+  chain = List.filled_by(feature_count, at => Feature {
+    name: "f{at}",
+    snippets: [
+      Snippet {
+        file: "main",
+        slot: "body",
+        text: "{at}",
+        key: "k",
+        overrides: List.filled_by(at, other => "f{other}"),
+      },
+    ],
+  })
+
+  verify(
+    expand("many overriding features", [base] + chain)[0].contents() == "{feature_count - 1}\n"
+  )
 }
 
 // Each goes before the one above it, and they all share one more snippet in another slot.
@@ -169,6 +236,9 @@ fn main() {
   unread_items()
   many_snippets()
   many_shared_snippets()
+  many_keys()
+  many_texts_for_one_key()
+  many_overriding_features()
   many_features()
   long_line()
   deep_path()

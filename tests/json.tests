@@ -11,3 +11,15 @@ test "a definition is read from JSON, and expanded more than once" {
   expect paths_of(site.expand(json.decode<Answers>(`{"pages": ["a", "b"]}`)))
     == ["a.html", "b.html"]
 }
+
+test "a key and its overrides are read from JSON" {
+  source = `{"features": [`
+    + [
+      `{"name": "main", "files": [{"path": "f", "contents": "{% slot s %}"}]}`,
+      `{"name": "a", "snippets": [{"file": "f", "slot": "s", "text": "A", "key": "k"}]}`,
+      `{"name": "b", "snippets": [{"file": "f", "slot": "s", "text": "B", "key": "k", "overrides": ["a"]}]}`,
+    ].join(",")
+    + `]}`
+  expect Skeleton.new(json.decode_strict<Definition>(source)).expand(Answers())[0].contents()
+    == "B\n"
+}
