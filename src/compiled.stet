@@ -1,9 +1,11 @@
 // A feature whose templates have been parsed and checked.
 
+import ./answers { Value }
 import ./expression { Bindings, Expression, Variable }
 import ./ordering { Constraints }
 import ./precedence { Precedence }
-import ./template { Piece, Template }
+import ./problem { SlotAddress }
+import ./template { Contents, Piece, Template }
 
 // It refers to other features by their positions in the definition.
 pub data CompiledFeature {
@@ -15,7 +17,7 @@ pub data CompiledFeature {
   snippets: List<CompiledSnippet>,
 }
 
-pub data CompiledFile { repetition: Repetition, path: Template, contents: Template }
+pub data CompiledFile { repetition: Repetition, path: Template, contents: Contents }
 
 pub data CompiledSnippet {
   repetition: Repetition,
@@ -35,18 +37,28 @@ pub data Repetition { loops: List<Variable>, condition: Expression }
 pub data FileCopy { path: Text, pieces: List<Piece> }
 pub data SnippetCopy { file: Text, text: Text, key: Text }
 
-pub fn CompiledFile.render(self, edit bindings: Bindings) -> List<FileCopy> {
+pub fn CompiledFile.render(
+  self,
+  edit bindings: Bindings,
+  filled: Set<SlotAddress>,
+) -> List<FileCopy> {
   claim identical(bindings, old bindings)
 
   var copies = List<FileCopy>()
   @repetition.bind_each(edit bindings, (edit inner) => {
-    copies.push(FileCopy {
-      path: @path.render_text(edit inner),
-      pieces: @contents.render(edit inner),
-    })
+    path = @path.render_text(edit inner)
+    inner.push(slot_flags(path, @contents.tested_slots, filled))
+    pieces = @contents.body.render(edit inner)
+    _ = inner.pop()
+    copies.push(FileCopy { path, pieces })
   })
 
   copies
+}
+
+// Returns what `filled` comes to for each of these slots, in the file at this path.
+fn slot_flags(path: Str, names: [Text], filled: Set<SlotAddress>) -> Value {
+  :record(Map.of(names, name => (name, Value.flag(filled.has(SlotAddress { path, name })))))
 }
 
 pub fn CompiledSnippet.render(self, edit bindings: Bindings) -> List<SnippetCopy> {
@@ -65,8 +77,12 @@ pub fn CompiledSnippet.render(self, edit bindings: Bindings) -> List<SnippetCopy
 }
 
 // These two are for claims, which can't call a function that edits its argument.
-pub fn CompiledFile.copies(self, take bindings: Bindings) -> List<FileCopy> {
-  @render(edit bindings)
+pub fn CompiledFile.copies(
+  self,
+  take bindings: Bindings,
+  filled: Set<SlotAddress>,
+) -> List<FileCopy> {
+  @render(edit bindings, filled)
 }
 
 pub fn CompiledSnippet.copies(self, take bindings: Bindings) -> List<SnippetCopy> {

@@ -14,7 +14,7 @@ import ./expression_parser {
 import ./ordering { Constraints, Label, Mark, must_follow }
 import ./precedence { Precedence }
 import ./template { Template }
-import ./template_parser { parse_template }
+import ./template_parser { parse_contents, parse_template }
 
 const too_deep: Text = "the nesting has reached the limit of {max_nesting}"
 
@@ -136,7 +136,7 @@ fn compile_file(file: FileTemplate, take scope: Scope, place: Str) -> CompiledFi
   CompiledFile {
     repetition,
     path: compile_template(file.path, scope, "{place}.path"),
-    contents: compile_template(file.contents, scope, "{place}.contents", allows_slots: true),
+    contents: locate_failure("{place}.contents", () => parse_contents(file.contents, scope)),
   }
 }
 
@@ -276,8 +276,8 @@ fn compile_condition(source: Str, scope: Scope, place: Str) -> Expression {
   parse_whole(source, place, (edit input) => parse_condition(edit input, scope))
 }
 
-fn compile_template(source: Str, scope: Scope, place: Str, allows_slots: Bool = false) -> Template {
-  locate_failure(place, () => parse_template(source, scope, allows_slots))
+fn compile_template(source: Str, scope: Scope, place: Str) -> Template {
+  locate_failure(place, () => parse_template(source, scope))
 }
 
 fn parse_whole<T: Owned>(

@@ -10,26 +10,35 @@ import ./expression { Bindings }
 import ./keys { settle_keys }
 import ./problem { FileOrigin, SlotAddress }
 import ./selection { select }
-import ./slots { Contribution }
+import ./slots { Contribution, filled_slots }
 
 // The answers have to be complete, and in the order of their questions.
 pub fn render_features(features: [CompiledFeature], answers: Answers) -> Rendering {
   proved require refer_to_each_other(features)
   claim if select(features, answers.values()) returns is_selected {
-    succeeds
-      and is_rendering(
-        result,
-        features,
-        is_selected,
-        with_selection(answers.values(), features, is_selected),
-      )
+    bindings = with_selection(answers.values(), features, is_selected)
+    if succeeds {
+      result.contributions == settle_keys(offered_snippets(features, is_selected, bindings))
+        and result.drafts == selected_drafts(
+          features,
+          is_selected,
+          features.size,
+          bindings,
+          filled_slots(result.contributions),
+        )
+    }
   } else {
     fails
   }
 
   values = answers.values()
   is_selected = select(features, values)
-  render_selected(features, is_selected, with_selection(values, features, is_selected))
+  var bindings = with_selection(values, features, is_selected)
+
+  // The snippets come first, since a file can ask which of its slots they fill.
+  contributions = settle_keys(render_selected_snippets(features, is_selected, edit bindings))
+  drafts = render_selected_files(features, is_selected, edit bindings, filled_slots(contributions))
+  Rendering { drafts, contributions }
 }
 
 // Adds the record that templates know as `selected`.
@@ -52,39 +61,72 @@ fn with_selection(
   values
 }
 
-fn render_selected(
+fn render_selected_files(
   features: [CompiledFeature],
   is_selected: [Bool],
-  take bindings: Bindings,
-) -> Rendering {
-  claim if succeeds { is_rendering(result, features, is_selected, old bindings) }
+  edit bindings: Bindings,
+  filled: Set<SlotAddress>,
+) -> List<Draft> {
+  // The files are counted, since one copy more or less could make or hide a collision.
+  claim result == selected_drafts(features, is_selected, features.size, old bindings, filled)
 
-  var drafts = List<Draft>(), contributions = List<Contribution>()
+  var drafts = List<Draft>()
   for at, feature in features {
     invariant identical(bindings, old bindings)
 
     // The drafts so far are just the files of the selected features before this one.
-    invariant drafts == selected_drafts(features, is_selected, at, old bindings)
+    invariant drafts == selected_drafts(features, is_selected, at, old bindings, filled)
 
-    if not is_selected[at] { continue }
-    drafts.append(render_files(feature, edit bindings))
-    contributions.append(render_snippets(feature, edit bindings))
+    if is_selected[at] { drafts.append(render_files(feature, edit bindings, filled)) }
   }
 
-  Rendering { drafts, contributions: settle_keys(contributions) }
+  drafts
 }
 
-fn render_files(feature: CompiledFeature, edit bindings: Bindings) -> List<Draft> {
+fn render_selected_snippets(
+  features: [CompiledFeature],
+  is_selected: [Bool],
+  edit bindings: Bindings,
+) -> List<Contribution> {
   claim identical(bindings, old bindings)
-  claim result == drafts_of(feature, old bindings)
+  claim are_selected_snippets(result, features, is_selected, old bindings)
+
+  var contributions = List<Contribution>()
+  for at, feature in features {
+    invariant identical(bindings, old bindings)
+
+    if is_selected[at] {
+      contributions.append(render_snippets(feature, edit bindings))
+    }
+  }
+
+  contributions
+}
+
+// This is for claims, which can't call a function that edits its argument.
+fn offered_snippets(
+  features: [CompiledFeature],
+  is_selected: [Bool],
+  take bindings: Bindings,
+) -> List<Contribution> {
+  render_selected_snippets(features, is_selected, edit bindings)
+}
+
+fn render_files(
+  feature: CompiledFeature,
+  edit bindings: Bindings,
+  filled: Set<SlotAddress>,
+) -> List<Draft> {
+  claim identical(bindings, old bindings)
+  claim result == drafts_of(feature, old bindings, filled)
 
   var drafts = List<Draft>()
   for at, file in feature.files {
     invariant identical(bindings, old bindings)
     invariant drafts
-      == feature.files[..at].flat_map(done => copies_as_drafts(done, feature, old bindings))
+      == feature.files[..at].flat_map(done => copies_as_drafts(done, feature, old bindings, filled))
 
-    for rendered in take file.render(edit bindings) {
+    for rendered in take file.render(edit bindings, filled) {
       FileCopy { path, pieces } = take rendered
       drafts.push(Draft { origin: FileOrigin { path, feature: feature.name }, pieces })
     }
@@ -115,19 +157,17 @@ fn render_snippets(feature: CompiledFeature, edit bindings: Bindings) -> List<Co
   contributions
 }
 
-// It has every copy of the selected features' files and snippets, and nothing else. The files are
-// counted too, since one copy more or less could make or hide a collision.
-spec fn is_rendering(
-  parts: Rendering,
+// They're every copy of the selected features' snippets, and nothing else.
+spec fn are_selected_snippets(
+  contributions: [Contribution],
   features: [CompiledFeature],
   is_selected: [Bool],
   bindings: Bindings,
 ) -> Bool {
-  parts.drafts == selected_drafts(features, is_selected, features.size, bindings)
-    and (every at, feature in features {
-      if is_selected.get(at) == true { has_snippets(parts.contributions, feature, bindings) }
-    })
-    and every contribution in parts.contributions {
+  (every at, feature in features {
+    if is_selected.get(at) == true { has_snippets(contributions, feature, bindings) }
+  })
+    and every contribution in contributions {
       any at, feature in features {
         is_selected.get(at) == true and gave(feature, contribution, bindings)
       }
@@ -140,25 +180,31 @@ spec fn selected_drafts(
   is_selected: [Bool],
   count: Int,
   bindings: Bindings,
+  filled: Set<SlotAddress>,
 ) -> List<Draft> {
   range_list(0, count)
     .flat_map(at => if is_selected.get(at) == true and features.get(at) is some(feature) {
-      drafts_of(feature, bindings)
+      drafts_of(feature, bindings, filled)
     } else {
       []
     })
 }
 
-spec fn drafts_of(feature: CompiledFeature, bindings: Bindings) -> List<Draft> {
-  feature.files.flat_map(file => copies_as_drafts(file, feature, bindings))
+spec fn drafts_of(
+  feature: CompiledFeature,
+  bindings: Bindings,
+  filled: Set<SlotAddress>,
+) -> List<Draft> {
+  feature.files.flat_map(file => copies_as_drafts(file, feature, bindings, filled))
 }
 
 spec fn copies_as_drafts(
   file: CompiledFile,
   feature: CompiledFeature,
   bindings: Bindings,
+  filled: Set<SlotAddress>,
 ) -> List<Draft> {
-  file.copies(bindings).map(rendered => Draft {
+  file.copies(bindings, filled).map(rendered => Draft {
     origin: FileOrigin { path: rendered.path, feature: feature.name },
     pieces: rendered.pieces,
   })

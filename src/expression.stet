@@ -7,6 +7,7 @@ import ./spellings { Spelling }
 pub type Expression =
   | literal(Value)
   | variable(Variable)
+  | filled(SlotTest)
   | filtered(Expression, List<Filter>)
   | equal(Expression, Expression)
   | member(item: Expression, list: Variable)
@@ -22,6 +23,10 @@ pub type Step =
   // To the item that a loop has reached, whose index is at this position in the Bindings.
   | item(Size)
 
+// A `filled(slot)`, at this offset in its source. Its flag is in a record at this position in the
+// Bindings.
+pub data SlotTest { slot: Text, offset: Size, position: Size }
+
 pub type Filter = spell(Spelling) | replace(Text, Text) | join(Text)
 
 // The values of the names that are in scope, in the order that the parser was given those names.
@@ -32,6 +37,11 @@ pub fn Expression.evaluate(self, bindings: Bindings) -> Value {
   match self {
     :literal(value) => value
     :variable(variable) => variable.value(bindings)
+    :filled(SlotTest { slot, position, .. }) => {
+      :record(flags) =
+        bindings[position] else panic("a file's contents are given their slots' flags")
+      flags[slot]
+    }
     :filtered(input, filters) => {
       var value = input.evaluate(bindings)
       for filter in filters { value = :text(filter.apply(value)) }
@@ -52,6 +62,16 @@ pub fn Expression.holds(self, bindings: Bindings) -> Bool {
 }
 
 pub fn Expression.print(self, bindings: Bindings) -> Text { printed(@evaluate(bindings)) }
+
+pub fn Expression.slot_tests(self) -> List<SlotTest> {
+  match self {
+    :literal(_) | :variable(_) => []
+    :filled(slot_test) => [slot_test]
+    :filtered(inner, _) | :member(inner, _) | :negated(inner) => inner.slot_tests()
+    :equal(left, right) => left.slot_tests() + right.slot_tests()
+    :all_of(terms) | :any_of(terms) => terms.flat_map(term => term.slot_tests())
+  }
+}
 
 // Calls visit for each item of this list, with the two names that parse_loop declared.
 pub fn Variable.bind_each<E>(self, edit bindings: Bindings, visit: fn(edit Bindings) fails E)

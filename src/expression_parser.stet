@@ -5,7 +5,7 @@
 import json
 import scan { Scanner }
 import ./answers { Kind }
-import ./expression { Expression, Filter, Variable, loop_kind }
+import ./expression { Expression, Filter, SlotTest, Variable, loop_kind }
 import ./spellings { Spelling }
 
 // A name that an expression can use. A loop's name stands for an item of the loop's list.
@@ -13,6 +13,9 @@ pub data Declared { name: Text, kind: Kind, item_of: Variable? = none }
 
 // The names in scope. A later one hides an earlier one.
 pub type Scope = List<Declared>
+
+// Only a file's contents have this in scope. No author can write it, so it hides no question.
+pub const slot_flags_name = "filled()"
 
 data Typed { expression: Expression, kind: Kind, offset: Size }
 
@@ -72,6 +75,12 @@ pub fn parse_string(edit input: Scanner) -> Text {
   }
 
   json.unquote(input.text_since(start)) else fail input.error_at(start, "malformed string")
+}
+
+pub fn parse_slot_name(edit input: Scanner) -> Text {
+  name = input.eat_word(name_chars)
+  if name.is_empty() { fail input.error("expected the slot's name") }
+  name
 }
 
 fn parse_or(edit input: Scanner, scope: Scope) -> Typed {
@@ -173,6 +182,10 @@ fn parse_operand(edit input: Scanner, scope: Scope) -> Typed {
 
   if input.eat_keyword("true", name_chars) { return flag(:literal(:flag(true)), offset) }
   if input.eat_keyword("false", name_chars) { return flag(:literal(:flag(false)), offset) }
+  if opens_slot_test(input) {
+    return flag(:filled(parse_slot_test(edit input, scope)), offset)
+  }
+
   match input.peek() {
     some('"') => Typed {
       expression: :literal(:text(parse_string(edit input))),
@@ -189,6 +202,23 @@ fn parse_operand(edit input: Scanner, scope: Scope) -> Typed {
       Typed { expression: :variable(variable), kind, offset }
     }
   }
+}
+
+// Without a parenthesis after it, `filled` is a name like any other.
+fn opens_slot_test(input: Scanner) -> Bool {
+  var ahead = scan.new(input.rest)
+  ahead.eat("filled") and ahead.eat_token("(")
+}
+
+fn parse_slot_test(edit input: Scanner, scope: Scope) -> SlotTest {
+  offset = input.offset()
+  position = scope.find_last_where(declared => declared.name == slot_flags_name)
+    else fail input.error("only a file's contents can use filled")
+  input.expect_token("filled")
+  input.expect_token("(")
+  slot = parse_slot_name(edit input)
+  input.expect_token(")")
+  SlotTest { slot, offset, position }
 }
 
 fn parse_number(edit input: Scanner) -> Int {

@@ -47,6 +47,16 @@ pub fn gather(
   gathered
 }
 
+// Returns the slots that will get a line that isn't blank. The keys have to have been settled.
+pub fn filled_slots(contributions: [Contribution]) -> Set<SlotAddress> {
+  var filled = Set<SlotAddress>()
+  for contribution in contributions {
+    if contribution.lines.any(line => not line.is_blank()) { filled.add(contribution.slot) }
+  }
+
+  filled
+}
+
 // Returns what one slot holds, in order.
 pub fn arrange(slot: SlotAddress, contributions: [Contribution]) -> List<Entry> {
   claim if succeeds { is_arrangement(result, contributions) }

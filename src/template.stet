@@ -5,6 +5,10 @@ import ./expression { Bindings, Expression, Variable }
 
 pub data Template { nodes: List<Node> }
 
+// A file's contents, and the slots that they test with `filled`. The body needs one more binding
+// than a path does, which is a record with a flag for each of those.
+pub data Contents { body: Template, tested_slots: List<Text> }
+
 pub type Node =
   | text(Text)
   | value(Expression)

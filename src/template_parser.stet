@@ -1,10 +1,12 @@
 // Parses a template: text with {{ values }} and {% tags %} in it.
 
 import scan { Scanner }
+import ./expression { SlotTest }
 import ./expression_parser {
-  Scope, max_nesting, name_chars, parse_condition, parse_loop, parse_printable, parse_string,
+  Declared, Scope, max_nesting, name_chars, parse_condition, parse_loop, parse_printable,
+  parse_slot_name, parse_string, slot_flags_name,
 }
-import ./template { Branch, Node, Separator, Slot, Template }
+import ./template { Branch, Contents, Node, Separator, Slot, Template }
 
 // A tag whose keyword has been read.
 data Tag { keyword: Text, offset: Size }
@@ -12,18 +14,40 @@ data Tag { keyword: Text, offset: Size }
 // The tag is the one that ended the block, such as an else. It's none at the end of the source.
 data Block { body: Template, end: Tag? }
 
-type Parser { input: Scanner, scope: Scope, allows_slots: Bool }
+type Parser {
+  input: Scanner,
+  scope: Scope,
+  allows_slots: Bool,
+  // Those that it has met so far, in any branch.
+  slots: Set<Text> = Set(),
+  slot_tests: List<SlotTest> = [],
+}
 
 const blank = ascii_set(" \t")
 const byte_order_mark = "\u{feff}"
 
-pub fn parse_template(source: Str, scope: Scope, allows_slots: Bool = false) -> Template {
-  var parser = Parser { input: scan.new(source), scope, allows_slots }
-  block = parser.parse_block()
-  if block.end is some(tag) {
-    fail parser.input.error_at(tag.offset, "unexpected {tag.keyword}")
+// Parses any template but a file's contents.
+pub fn parse_template(source: Str, scope: Scope) -> Template {
+  var parser = Parser { input: scan.new(source), scope, allows_slots: false }
+  parser.parse_to_end()
+}
+
+pub fn parse_contents(source: Str, scope: Scope) -> Contents {
+  var parser = Parser { input: scan.new(source), scope, allows_slots: true }
+  parser.scope.push(Declared { name: slot_flags_name, kind: :record([]) })
+  body = parser.parse_to_end()
+
+  // This has to wait until the end, since a slot may be below its test.
+  if parser.slot_tests.first_where(tested => not parser.slots.has(tested.slot)) is some(stray) {
+    fail parser.input.error_at(stray.offset, "this file has no slot {stray.slot}")
   }
 
+  Contents { body, tested_slots: parser.slot_tests.map(tested => tested.slot) }
+}
+
+fn Parser.parse_to_end(edit self) -> Template {
+  block = @parse_block()
+  if block.end is some(tag) { fail @input.error_at(tag.offset, "unexpected {tag.keyword}") }
   block.body
 }
 
@@ -36,7 +60,9 @@ fn Parser.parse_block(edit self) -> Block {
     if not text.is_empty() { nodes.push(:text(text)) }
     if @input.is_at_end() { return Block { body: Template { nodes }, end: none } }
     if @input.eat(`{{`) {
-      nodes.push(:value(parse_printable(edit @input, @scope)))
+      value = parse_printable(edit @input, @scope)
+      @slot_tests.append(value.slot_tests())
+      nodes.push(:value(value))
       @input.expect_token(`}}`)
       continue
     }
@@ -66,6 +92,7 @@ fn Parser.parse_if(edit self, opening: Tag) -> Node {
       :literal(:flag(true))
     }
 
+    @slot_tests.append(condition.slot_tests())
     @close_tag(tag)
     block = @parse_block()
     branches.push(Branch { condition, body: block.body })
@@ -114,8 +141,8 @@ fn Parser.parse_slot(edit self, tag: Tag) -> Node {
 
   line = tag_line(@input.text, tag.offset)
     else fail @input.error_at(tag.offset, "a slot needs a line to itself")
-  name = @input.eat_word(name_chars)
-  if name.is_empty() { fail @input.error("expected the slot's name") }
+  name = parse_slot_name(edit @input)
+  @slots.add(name)
   separator = if @input.eat_keyword("separator", name_chars) {
     split_separator(parse_string(edit @input))
   } else {

@@ -4,7 +4,8 @@ import ./template { Piece }
 // In these tests, ¶ stands for LF and § for CR LF.
 fn pieces_of(source: Str) -> List<Piece> {
   var bindings = sample_bindings()
-  parse_template(source.replace("¶", "\n").replace("§", "\r\n"), sample_scope(), true)
+  bindings.push(:record(Map()))  // None of them uses `filled`.
+  parse_contents(source.replace("¶", "\n").replace("§", "\r\n"), sample_scope()).body
     .render(edit bindings)
 }
 

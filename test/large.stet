@@ -214,6 +214,20 @@ fn many_features() {
   verify(files[1].lines is [line] and line.also_from.size == feature_count - 1)
 }
 
+fn heading_in_each_file() {
+  file = FileTemplate {
+    each: ["item in items"],
+    path: `{{ item }}`,
+    contents: "\{% if filled(body) %}\nheading\n\{% endif %}\n\{% slot body %}",
+  }
+
+  snippet = Snippet { ..for_each_item("line"), file: `{{ item }}`, when: "not loop.first" }
+  files =
+    expand("a heading in each file", [Feature { name: "a", files: [file], snippets: [snippet] }])
+  verify(files[0].contents() == "")
+  verify(files.count(found => found.contents() == "heading\nline\n") == item_count - 1)
+}
+
 fn long_line() {
   file = FileTemplate {
     path: "a",
@@ -240,6 +254,7 @@ fn main() {
   many_texts_for_one_key()
   many_overriding_features()
   many_features()
+  heading_in_each_file()
   long_line()
   deep_path()
 }
