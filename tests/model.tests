@@ -3,7 +3,7 @@
 
 import json
 import random { Rng }
-import skeleton { Feature, FileTemplate, Snippet }
+import skeleton { Feature, FileTemplate, SlotAddress, Snippet, SnippetOrigin }
 import ./helpers { expand }
 
 // A file or a snippet that has an @ in it is repeated, and the @ stands for each of the items.
@@ -23,7 +23,18 @@ data Part {
 data Page { path: Text, holes: List<Hole> }
 
 // A slot. Its separator is the mark, and then a line break and the divider if it has one.
-data Hole { name: Text, indent: Text, mark: Text, line_break: Text, divider: Text?, ending: Text }
+data Hole {
+  name: Text,
+  indent: Text,
+  mark: Text,
+  line_break: Text,
+  divider: Text?,
+  ending: Text,
+  if_filled: IfFilled = :nothing,
+}
+
+// What's inside an `if` on whether the slot is filled.
+type IfFilled = nothing | heading | heading_and_slot
 
 // A snippet. If it's picky, it isn't repeated for the item "1".
 data Offer {
@@ -38,6 +49,9 @@ data Offer {
   is_picky: Bool,
   before: List<Text>,
   after: List<Text>,
+  key: Text? = none,
+  overrides: List<Text> = [],
+  has_lost: Bool = false,
 }
 
 type Lines = List<Text>
@@ -48,6 +62,7 @@ data Row { path: Text, text: Text, features: List<Text> }
 type Outcome =
   | project(List<Row>)
   | conflict
+  | no_winner
   | collision
   | file_is_folder
   | repeated_slot
@@ -57,20 +72,23 @@ type Outcome =
 fn model(world: World) -> Outcome {
   chosen = chosen_parts(world.parts).map(part => repeated(part, world.items))
   if chosen.any(a => chosen.any(b => a.conflicts.has(b.name))) { return :conflict }
+  offers = settled(chosen.flat_map(part => part.offers)) else return :no_winner
   pages = chosen.flat_map(part => part.pages)
   paths = pages.map(page => page.path.lower_ascii())
   if paths.any(a => paths.count(b => a == b) > 1) { return :collision }
   if paths.any(a => paths.any(b => b.starts_with("{a}/"))) { return :file_is_folder }
-  slots = pages.flat_map(page => page.holes.map(hole => (page.path, hole.name)))
+  slots = pages.flat_map(page => rendered_holes(page, offers).map(hole => (page.path, hole.name)))
   if slots.any(a => slots.count(b => a == b) > 1) { return :repeated_slot }
-  offers = chosen.flat_map(part => part.offers)
   if offers.any(offer => not slots.has((offer.path, offer.hole))) { return :no_slot }
 
   var rows = List<Row>()
   for part in chosen {
     for page in part.pages {
-      for hole in page.holes {
-        rows.push(Row { path: page.path, text: "heading\n", features: [part.name] })
+      for hole in rendered_holes(page, offers) {
+        if hole.if_filled == :nothing or is_filled(page, hole, offers) {
+          rows.push(Row { path: page.path, text: "heading\n", features: [part.name] })
+        }
+
         here = offers.filter(
           offer => offer.path == page.path and offer.hole == hole.name and offer.lines != []
         )
@@ -105,7 +123,8 @@ fn repeated(part: Part, items: [Text]) -> Part {
     if not is_repeated(offer) { offers.push(offer) }
     for item in items.filter(item => is_repeated(offer) and not (offer.is_picky and item == "1")) {
       lines = offer.lines.map(line => line.replace("@", item))
-      offers.push(Offer { ..offer, path: offer.path.replace("@", item), lines })
+      key = offer.key.map(written => written.replace("@", item))
+      offers.push(Offer { ..offer, path: offer.path.replace("@", item), lines, key })
     }
   }
 
@@ -113,7 +132,47 @@ fn repeated(part: Part, items: [Text]) -> Part {
 }
 
 fn is_repeated(offer: Offer) -> Bool {
-  offer.path.has('@') or offer.lines.any(line => line.has('@'))
+  offer.path.has('@') or offer.lines.any(line => line.has('@')) or offer.key == "@"
+}
+
+// Gives each offer the text that wins its key, or returns none if a key lacks a single winner.
+fn settled(offers: [Offer]) -> List<Offer>? {
+  var outcome = List<Offer>()
+  for offer in offers {
+    rivals = [offer] + offers.filter(other => share_key(offer, other))
+    [lines] = Set.of(rivals.map(rival => rival.lines)).keys().filter(text => wins(text, rivals))
+      else return none
+    outcome.push(Offer { ..offer, lines, has_lost: lines != offer.lines })
+  }
+
+  outcome
+}
+
+fn share_key(a: Offer, b: Offer) -> Bool {
+  [a, b].all(offer => (offer.key else "") != "" and offer.lines != [])
+    and (a.path, a.hole, a.key) == (b.path, b.hole, b.key)
+}
+
+fn wins(text: Lines, rivals: [Offer]) -> Bool {
+  rivals
+    .filter(rival => rival.lines != text)
+    .all(loser => rivals.any(giver => giver.lines == text and is_named_by(loser, giver)))
+}
+
+fn is_named_by(offer: Offer, writer: Offer) -> Bool {
+  writer.overrides.any(label => refers_to(label, writer, offer))
+}
+
+fn rendered_holes(page: Page, offers: [Offer]) -> List<Hole> {
+  page.holes.filter(hole => hole.if_filled != :heading_and_slot or is_filled(page, hole, offers))
+}
+
+fn is_filled(page: Page, hole: Hole, offers: [Offer]) -> Bool {
+  offers.any(
+    offer => (offer.path, offer.hole) == (page.path, hole.name)
+      and not offer.has_lost
+      and shows(offer.lines)
+  )
 }
 
 // Returns a slot's lines, or none if its offers have no order.
@@ -124,7 +183,8 @@ fn filling(path: Text, owner: Text, hole: Hole, offers: [Offer]) -> List<Row>? {
 
   var rows = List<Row>()
   for at, lines in ordered {
-    givers = offers.filter(offer => offer.lines == lines).map(offer => offer.owner)
+    givers =
+      offers.filter(offer => offer.lines == lines and not offer.has_lost).map(offer => offer.owner)
     is_followed = ordered[at + 1..].any(later => shows(later))
     for index, line in lines {
       is_separated = is_followed and shows([line]) and not shows(lines[index + 1..])
@@ -185,6 +245,8 @@ fn actual(world: World) -> Outcome {
   files = expand(world.parts.map(part => as_feature(part)), answers) catch problem {
     return match problem {
       :conflict(_, _) => :conflict
+      :contested_key(slot, key, first, second) if is_best_pair(world, slot, key, first, second) =>
+        :no_winner
       :same_path(_, _) => :collision
       :file_is_folder(_, _) => :file_is_folder
       :repeated_slot(_, _) => :repeated_slot
@@ -199,6 +261,33 @@ fn actual(world: World) -> Outcome {
     text: line.text,
     features: [line.feature] + line.also_from,
   })))
+}
+
+// They're two of the key's copies that differ, and neither names the other unless that can't be
+// had.
+fn is_best_pair(
+  world: World,
+  slot: SlotAddress,
+  key: Text,
+  first: SnippetOrigin,
+  second: SnippetOrigin,
+) -> Bool {
+  rivals = chosen_parts(world.parts)
+    .flat_map(part => repeated(part, world.items).offers)
+    .filter(
+      offer => offer.path == slot.path
+        and offer.hole == slot.name
+        and offer.key == key
+        and offer.lines != []
+    )
+  pairs = rivals.flat_map(a => rivals.filter(b => a.lines != b.lines).map(b => (copy a, copy b)))
+  strangers = pairs.filter(((a, b)) => not is_named_by(a, b) and not is_named_by(b, a))
+  best = if strangers.is_empty() { pairs } else { strangers }
+  settled(rivals) is none and best.any(((a, b)) => as_origin(a) == first and as_origin(b) == second)
+}
+
+fn as_origin(offer: Offer) -> SnippetOrigin {
+  SnippetOrigin { text: offer.lines.join("\n"), features: [offer.owner] }
 }
 
 fn as_feature(part: Part) -> Feature {
@@ -217,7 +306,12 @@ fn as_file(page: Page) -> FileTemplate {
   for hole in page.holes {
     separator = hole.mark + (hole.divider.map(rule => hole.line_break + rule) else "")
     option = if separator == "" { "" } else { "separator {json.quote(separator)}" }
-    contents.add("heading\n{hole.indent}\{% slot {hole.name} {option} %}{hole.ending}")
+    slot = "{hole.indent}\{% slot {hole.name} {option} %}{hole.ending}"
+    contents.add(match hole.if_filled {
+      :nothing => "heading\n{slot}"
+      :heading => "\{% if filled({hole.name}) %}\nheading\n\{% endif %}\n{slot}"
+      :heading_and_slot => "\{% if filled({hole.name}) %}\nheading\n{slot}\{% endif %}\n"
+    })
   }
 
   FileTemplate { path: as_template(page.path), contents, each: loops(page.path.has('@')) }
@@ -235,6 +329,8 @@ fn as_snippet(offer: Offer) -> Snippet {
     name: offer.name,
     before: offer.before,
     after: offer.after,
+    key: offer.key.map(key => as_template(key)),
+    overrides: offer.overrides,
     each: loops(is_repeated(offer)),
     when: if is_repeated(offer) and offer.is_picky { `extra != "1"` } else { "true" },
   }
@@ -292,6 +388,26 @@ fn draw_crowded_world(edit rng: Rng) -> World {
       offer.path = "main"
       offer.hole = "body"
       offer.lines = [draw_one(edit rng, ["0", "1", "x", "y", "@"])]
+    }
+  }
+
+  world
+}
+
+// Many of its offers have keys and overrides, and many of its headings depend on their slots.
+fn draw_keyed_world(edit rng: Rng) -> World {
+  var world = if rng.below(2) == 0 { draw_world(edit rng) } else { draw_crowded_world(edit rng) }
+  labels = names + world.parts.flat_map(part => part.offers.filter_map(offer => label_of(offer)))
+  for edit part in world.parts {
+    for edit page in part.pages {
+      for edit hole in page.holes { hole.if_filled = IfFilled.all[rng.below(3)] }
+    }
+
+    for edit offer in part.offers {
+      if rng.below(4) == 0 { continue }
+      offer.key = draw_one(edit rng, ["k", "k", "k", "K", "@", "x", ""])
+      offer.overrides =
+        draw_some(edit rng, labels.filter(label => label != label_of(offer)), one_in: 2)
     }
   }
 
@@ -402,4 +518,26 @@ test "expansions agree with the model, in worlds where most texts are shared" {
 
   expect outcomes.count(outcome => outcome is :project(_)) > 100
   expect outcomes.count(outcome => outcome is :no_order) > 100
+}
+
+fn overrides_an_offer(world: World) -> Bool {
+  offers = chosen_parts(world.parts).flat_map(part => repeated(part, world.items).offers)
+  settled(offers) is some(outcome) and outcome.any(offer => offer.has_lost)
+}
+
+test "expansions agree with the model, in worlds with keys, overrides and optional headings" {
+  set_time_limit(120s)
+
+  var rng = random.new(3), outcomes = List<Outcome>(), overriding = List<Outcome>()
+  for _ in 0..4000 {
+    world = draw_keyed_world(edit rng)
+    expected = model(world)
+    expect actual(world) == expected
+    outcomes.push(expected)
+    if overrides_an_offer(world) { overriding.push(expected) }
+  }
+
+  expect outcomes.count(outcome => outcome is :no_winner) > 500
+  expect overriding.count(outcome => outcome is :project(_)) > 200
+  expect overriding.count(outcome => outcome is :no_order) > 50
 }
