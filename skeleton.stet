@@ -12,6 +12,7 @@ import ./src/compiled { CompiledFeature, are_named_apart, refer_to_each_other }
 import ./src/compiler { are_compiled, compile }
 import ./src/definition
 import ./src/expansion { render_features }
+import ./src/keys { has_one_text_per_key, overrides_only_as_told }
 import ./src/layout { can_be_saved, caseless, keeps_out_of_git, stays_inside }
 import ./src/output
 import ./src/problem
@@ -68,8 +69,8 @@ pub fn Skeleton.expand(self, given: Answers) -> List<File> fails Problem {
     }
   }
 
-  // Once the answers and the selection are accepted, a project is refused just if its parts don't
-  // fit together, and is otherwise made of exactly those parts.
+  // Once the answers, the selection and the keys are accepted, a project is refused just if its
+  // parts don't fit together, and is otherwise made of exactly those parts.
   claim if answers.complete(@questions, given) returns completed
       and render_features(@features, completed) returns parts {
     succeeds == parts.fits_together()
@@ -77,6 +78,8 @@ pub fn Skeleton.expand(self, given: Answers) -> List<File> fails Problem {
         parts.is_assembled_as(result)
           and parts.loses_no_line(result)
           and parts.credits_no_stranger(result)
+          and has_one_text_per_key(parts.contributions)
+          and overrides_only_as_told(parts.contributions)
       }
   } else {
     fails

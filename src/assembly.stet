@@ -1,15 +1,18 @@
 // Puts a project's rendered files and snippets together, or finds why they don't fit.
 
-import ./draft { Draft, Fillings, credited, entries_reach_file, lines_have_sources }
+import ./draft { Draft, Fillings, credited, entries_reach_file, lines_have_sources, shows_any }
 import ./layout { can_be_saved, check_paths }
 import ./output { File }
 import ./problem { Problem, SlotAddress }
-import ./slots { Contribution, arrange, can_be_ordered, gather, is_arrangement }
+import ./slots {
+  Contribution, arrange, can_be_ordered, gather, have_givers, is_arrangement, is_filled,
+}
 
-// What the selected features' templates came to.
+// What the selected features' templates came to, with the snippets' keys settled.
 pub data Rendering { drafts: List<Draft>, contributions: List<Contribution> }
 
 pub fn assemble(take rendering: Rendering) -> List<File> {
+  proved require have_givers(rendering.contributions)
   claim succeeds == (old rendering).fits_together()
   claim if succeeds { (old rendering).is_assembled_as(result) }
   claim if succeeds { (old rendering).loses_no_line(result) }
@@ -21,6 +24,7 @@ pub fn assemble(take rendering: Rendering) -> List<File> {
   fillings = fill_slots(all_slots(drafts), contributions)
   files = drafts.map(draft => draft.fill(fillings))
   prove whole.is_filled_from(fillings, files)
+  proof filled_is_true_to_slots(whole, fillings, files)
   proof no_line_is_lost(whole, fillings, files)
   proof no_stranger_is_credited(whole, fillings, files)
   files
@@ -79,6 +83,7 @@ fn add_slots(edit slots: Set<SlotAddress>, draft: Draft) {
 }
 
 fn fill_slots(slots: Set<SlotAddress>, take contributions: List<Contribution>) -> Fillings {
+  proved require have_givers(contributions)
   claim succeeds
     == ((every contribution in old contributions { slots.has(contribution.slot) })
       and every slot in slots { can_be_ordered(offered_to(slot, old contributions)) })
@@ -105,16 +110,20 @@ pub spec fn Rendering.fits_together(self) -> Bool {
     }
 }
 
-// The files are the drafts, with an arrangement of each slot's own snippets in its place.
+// The files are the drafts, with an arrangement of each slot's own snippets in its place. That
+// has a line that isn't blank just if the slot counts as filled.
 pub spec fn Rendering.is_assembled_as(self, files: [File]) -> Bool {
-  any fillings: Fillings { @is_filled_from(fillings, files) }
+  any fillings: Fillings {
+    @is_filled_from(fillings, files) and @agrees_on_filled(fillings)
+  }
 }
 
-// Each line of each snippet is in the file that it was meant for, and names the snippet's feature.
+// Each line of each snippet that isn't overridden is in the file that it was meant for, and names
+// the snippet's feature.
 pub spec fn Rendering.loses_no_line(self, files: [File]) -> Bool {
   every contribution in @contributions {
     every text in contribution.lines {
-      any file in files {
+      contribution.is_overridden or any file in files {
         file.path == contribution.slot.path and any line in file.lines {
           line.text.contains(text) and credited(line).features.has(contribution.feature)
         }
@@ -124,12 +133,14 @@ pub spec fn Rendering.loses_no_line(self, files: [File]) -> Bool {
 }
 
 // A line only names its file's feature, or one that sent that file a snippet with the line's text.
+// An overridden snippet doesn't count.
 pub spec fn Rendering.credits_no_stranger(self, files: [File]) -> Bool {
   every file in files {
     every line in file.lines {
       credited(line).features == [file.feature] or every feature in credited(line).features {
         any contribution in @contributions {
           contribution.feature == feature
+            and not contribution.is_overridden
             and contribution.slot.path == file.path
             and any text in contribution.lines { line.text.contains(text) }
         }
@@ -149,12 +160,23 @@ spec fn Rendering.is_filled_from(self, fillings: Fillings, files: [File]) -> Boo
     }
 }
 
+spec fn Rendering.agrees_on_filled(self, fillings: Fillings) -> Bool {
+  every slot, entries in fillings {
+    if @has_slot(slot) { shows_any(entries) == is_filled(slot, @contributions) }
+  }
+}
+
 spec fn Rendering.has_slot(self, slot: SlotAddress) -> Bool {
   any draft in @drafts { draft.has_slot(slot) }
 }
 
 spec fn offered_to(slot: SlotAddress, contributions: [Contribution]) -> List<Contribution> {
   contributions.filter(contribution => contribution.slot == slot)
+}
+
+proof fn filled_is_true_to_slots(parts: Rendering, fillings: Fillings, files: [File]) {
+  require parts.is_filled_from(fillings, files)
+  claim parts.agrees_on_filled(fillings)
 }
 
 proof fn no_line_is_lost(parts: Rendering, fillings: Fillings, files: [File]) {
@@ -173,5 +195,21 @@ proof fn no_stranger_is_credited(parts: Rendering, fillings: Fillings, files: [F
 
   prove every at, draft in parts.drafts { draft.explains_lines(files[at], fillings) } by {
     lines_have_sources(draft, files[at], fillings)
+  }
+
+  // Without this, the proof takes a long search.
+  prove every slot, entries in fillings {
+    if parts.has_slot(slot) {
+      every entry in entries {
+        every feature in entry.features {
+          any giver in parts.contributions {
+            giver.slot == slot
+              and giver.feature == feature
+              and giver.lines == entry.lines
+              and not giver.is_overridden
+          }
+        }
+      }
+    }
   }
 }

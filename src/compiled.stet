@@ -58,6 +58,10 @@ pub fn CompiledFile.render(
 
 // Returns what `filled` comes to for each of these slots, in the file at this path.
 fn slot_flags(path: Str, names: [Text], filled: Set<SlotAddress>) -> Value {
+  claim result is :record(flags) and every name in names {
+    flags.get(name) is some(:flag(flag)) and flag == filled.has(SlotAddress { path, name })
+  }
+
   :record(Map.of(names, name => (name, Value.flag(filled.has(SlotAddress { path, name })))))
 }
 

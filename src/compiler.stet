@@ -148,7 +148,9 @@ fn compile_snippet(
 ) -> CompiledSnippet {
   proved require are_self_ordered(self_ordered, feature)
   claim if succeeds {
-    result.slot == feature.snippets[at].slot and are_constraints_of(result.constraints, feature, at)
+    result.slot == feature.snippets[at].slot
+      and are_constraints_of(result.constraints, feature, at)
+      and is_precedence_of(result.precedence, feature, at)
   }
 
   snippet = feature.snippets[at]
@@ -167,6 +169,8 @@ fn compile_snippet(
 }
 
 fn compile_precedence(feature: Feature, at: Int, names: Names, place: Str) -> Precedence {
+  claim if succeeds { is_precedence_of(result, feature, at) }
+
   snippet = feature.snippets[at]
   if snippet.key is none and not snippet.overrides.is_empty() {
     fail DefinitionError {
@@ -326,6 +330,7 @@ spec fn is_compiled(compiled: CompiledFeature, feature: Feature, names: [Text]) 
     and every at, snippet in feature.snippets {
       compiled.snippets[at].slot == snippet.slot
         and are_constraints_of(compiled.snippets[at].constraints, feature, at)
+        and is_precedence_of(compiled.snippets[at].precedence, feature, at)
     }
 }
 
@@ -338,6 +343,17 @@ spec fn are_constraints_of(constraints: Constraints, feature: Feature, at: Int) 
         == is_meant_by(label, snippet.after, feature.name, at)
       and constraints.awaited.has(:ahead_of(label)) == is_label_of(label, feature, at)
   }
+}
+
+spec fn is_precedence_of(precedence: Precedence, feature: Feature, at: Int) -> Bool {
+  feature.snippets.get(at) is some(snippet)
+    and precedence.overrides == snippet.overrides
+    and precedence.position == at
+    and if snippet.name is some(own) {
+      precedence.names == [feature.name, feature.name + "." + own]
+    } else {
+      precedence.names == [feature.name]
+    }
 }
 
 spec fn is_meant_by(label: Label, written: [Text], feature: Str, at: Int) -> Bool {
@@ -441,4 +457,22 @@ pub proof fn labeled_as_written(
     is_name_of(entry, other_feature, other_at) and not (entry == feature.name and other_at == at)
   claim other.marks.has(:labeled(label)) == is_named
   claim other.awaited.has(:ahead_of(label)) == is_named
+}
+
+// One snippet may override another just if its `overrides` names it, and never its own copies.
+pub proof fn overrides_as_written(
+  own: Precedence,
+  feature: Feature,
+  at: Int,
+  other: Precedence,
+  other_feature: Feature,
+  other_at: Int,
+) {
+  require is_precedence_of(own, feature, at) and is_precedence_of(other, other_feature, other_at)
+  require if feature.name == other_feature.name { identical(feature, other_feature) }
+
+  spec is_itself = feature.name == other_feature.name and at == other_at
+  claim own.names_in_overrides(other)
+    == (not is_itself
+      and any name in feature.snippets[at].overrides { is_name_of(name, other_feature, other_at) })
 }

@@ -194,7 +194,7 @@ spec fn placed_line(
     })
 }
 
-spec fn shows_any(entries: [Entry]) -> Bool {
+pub spec fn shows_any(entries: [Entry]) -> Bool {
   any entry in entries { shows(entry.lines) }
 }
 

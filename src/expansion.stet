@@ -7,28 +7,35 @@ import ./compiled {
 }
 import ./draft { Draft }
 import ./expression { Bindings }
-import ./keys { settle_keys }
+import ./keys {
+  can_be_settled, has_one_text_per_key, is_settlement, overrides_only_as_told, settle_keys,
+}
 import ./problem { FileOrigin, SlotAddress }
 import ./selection { select }
-import ./slots { Contribution, filled_slots }
+import ./slots { Contribution, filled_slots, have_givers }
 
 // The answers have to be complete, and in the order of their questions.
 pub fn render_features(features: [CompiledFeature], answers: Answers) -> Rendering {
   proved require refer_to_each_other(features)
   claim if select(features, answers.values()) returns is_selected {
     bindings = with_selection(answers.values(), features, is_selected)
-    if succeeds {
-      result.contributions == settle_keys(offered_snippets(features, is_selected, bindings))
-        and result.drafts == selected_drafts(
-          features,
-          is_selected,
-          features.size,
-          bindings,
-          filled_slots(result.contributions),
-        )
-    }
+    offered = offered_snippets(features, is_selected, bindings)
+    are_selected_snippets(offered, features, is_selected, bindings)
+      and succeeds == can_be_settled(offered)
+      and if succeeds {
+        filled = filled_slots(result.contributions)
+        is_settlement(result.contributions, offered)
+          and result.drafts
+            == selected_drafts(features, is_selected, features.size, bindings, filled)
+      }
   } else {
     fails
+  }
+
+  claim if succeeds {
+    have_givers(result.contributions)
+      and has_one_text_per_key(result.contributions)
+      and overrides_only_as_told(result.contributions)
   }
 
   values = answers.values()

@@ -1,12 +1,19 @@
 // Decides which text a slot gets for each key.
 
 import ./problem { Problem, SlotAddress, SnippetOrigin }
-import ./slots { Contribution }
+import ./slots { Contribution, have_givers }
 
 data KeyAddress { slot: SlotAddress, key: Text }
 
 // Marks the contributions that are overridden, and gives them the lines that won their keys.
 pub fn settle_keys(take contributions: List<Contribution>) -> List<Contribution> {
+  proved require every contribution in contributions { not contribution.is_overridden }
+  claim succeeds == can_be_settled(old contributions)
+  claim if succeeds { is_settlement(result, old contributions) }
+  claim if succeeds {
+    has_one_text_per_key(result) and overrides_only_as_told(result) and have_givers(result)
+  }
+
   winners = find_winners(contributions)
   for edit contribution in contributions {
     if key_of(contribution) is some(address) and contribution.lines != winners[address] {
@@ -15,6 +22,7 @@ pub fn settle_keys(take contributions: List<Contribution>) -> List<Contribution>
     }
   }
 
+  proof settling_does_no_harm(contributions, old contributions)
   contributions
 }
 
@@ -24,6 +32,16 @@ fn key_of(contribution: Contribution) -> KeyAddress? {
 }
 
 fn find_winners(contributions: [Contribution]) -> Map<KeyAddress, List<Text>> {
+  claim succeeds == can_be_settled(contributions)
+  claim if succeeds {
+    every contribution in contributions {
+      if has_key(contribution) {
+        result.get(KeyAddress { slot: contribution.slot, key: contribution.key }) is some(lines)
+          and is_sole_winner(lines, rivals_of(contribution, contributions))
+      }
+    }
+  }
+
   var winners = Map<KeyAddress, List<Text>>()
   for address, rivals in group_by_key(contributions) {
     winners[address] = sole_winner(rivals) else fail contest(address, rivals)
@@ -33,6 +51,16 @@ fn find_winners(contributions: [Contribution]) -> Map<KeyAddress, List<Text>> {
 }
 
 fn group_by_key(contributions: [Contribution]) -> Map<KeyAddress, List<Contribution>> {
+  claim every address, rivals in result {
+    rivals.size > 0 and rivals == with_key(address, contributions)
+  }
+
+  claim every contribution in contributions {
+    if has_key(contribution) {
+      result.has(KeyAddress { slot: contribution.slot, key: contribution.key })
+    }
+  }
+
   var groups = Map<KeyAddress, List<Contribution>>()
   for contribution in contributions {
     if key_of(contribution) is some(address) {
@@ -45,16 +73,41 @@ fn group_by_key(contributions: [Contribution]) -> Map<KeyAddress, List<Contribut
 
 // Returns the lines that win among one key's contributions, if exactly one text does.
 fn sole_winner(rivals: [Contribution]) -> List<Text>? {
-  others = representatives(rivals)
-  var winner: List<Text>? = none
-  for lines, givers in rivals.group_by(rival => rival.lines) {
-    if others.all(other => other.lines == lines or givers.any(giver => overrides(giver, other))) {
-      if winner is not none { return none }
-      winner = lines
-    }
+  claim if result is some(lines) {
+    is_sole_winner(lines, rivals)
+  } else {
+    every rival in rivals { not is_sole_winner(rival.lines, rivals) }
   }
 
+  [winner] = winning_texts(rivals).keys() else return none
   winner
+}
+
+fn winning_texts(rivals: [Contribution]) -> Set<List<Text>> {
+  claim every lines in result {
+    wins(lines, rivals) and any giver in rivals { giver.lines == lines }
+  }
+
+  claim every rival in rivals { result.has(rival.lines) or not wins(rival.lines, rivals) }
+
+  others = representatives(rivals)
+  by_text = rivals.group_by(rival => rival.lines)
+  var winners = Set<List<Text>>()
+  for lines, givers in by_text {
+    invariant every rival in rivals {
+      _rest.has(rival.lines) or winners.has(rival.lines) or not wins(rival.lines, rivals)
+    }
+
+    is_winner =
+      others.all(other => other.lines == lines or givers.any(giver => overrides(giver, other)))
+    prove is_winner == wins(lines, rivals) by {
+      representatives_decide(lines, givers, others, rivals)
+    }
+
+    if is_winner { winners.add(lines) }
+  }
+
+  winners
 }
 
 fn overrides(contribution: Contribution, other: Contribution) -> Bool {
@@ -64,6 +117,8 @@ fn overrides(contribution: Contribution, other: Contribution) -> Bool {
 // Keeps at most two different texts from each snippet, since a repeated one can have too many
 // copies to compare in pairs. If any of its copies differs from a text, one of those two does.
 fn representatives(rivals: [Contribution]) -> List<Contribution> {
+  claim stand_for(result, rivals)
+
   var kept = List<Contribution>()
   for rival in rivals {
     if not is_represented(rival, kept) { kept.push(rival) }
@@ -110,4 +165,136 @@ fn differing_pair(
 
 fn origin_of(contribution: Contribution) -> SnippetOrigin {
   SnippetOrigin { text: contribution.lines.join("\n"), features: [contribution.feature] }
+}
+
+spec fn has_key(contribution: Contribution) -> Bool {
+  contribution.key.size > 0 and contribution.lines.size > 0
+}
+
+spec fn share_key(a: Contribution, b: Contribution) -> Bool {
+  has_key(a) and has_key(b) and a.slot == b.slot and a.key == b.key
+}
+
+spec fn with_key(address: KeyAddress, contributions: [Contribution]) -> List<Contribution> {
+  contributions.filter(
+    other => has_key(other) and other.slot == address.slot and other.key == address.key
+  )
+}
+
+// They include the contribution itself, if it has a key.
+spec fn rivals_of(contribution: Contribution, contributions: [Contribution]) -> List<Contribution> {
+  with_key(KeyAddress { slot: contribution.slot, key: contribution.key }, contributions)
+}
+
+// Each copy with another text is named in the overrides of some copy that gives this one.
+spec fn wins(lines: [Text], rivals: [Contribution]) -> Bool {
+  every other in rivals {
+    other.lines == lines or any giver in rivals {
+      giver.lines == lines and giver.precedence.names_in_overrides(other.precedence)
+    }
+  }
+}
+
+spec fn is_sole_winner(lines: [Text], rivals: [Contribution]) -> Bool {
+  (any giver in rivals { giver.lines == lines })
+    and wins(lines, rivals)
+    and every other in rivals { other.lines == lines or not wins(other.lines, rivals) }
+}
+
+pub spec fn can_be_settled(offered: [Contribution]) -> Bool {
+  every contribution in offered {
+    rivals = rivals_of(contribution, offered)
+    if has_key(contribution) {
+      any rival in rivals { is_sole_winner(rival.lines, rivals) }
+    }
+  }
+}
+
+// Each contribution has the lines that win its key, and is overridden just if they weren't its own.
+// Nothing else about it changes.
+pub spec fn is_settlement(settled: [Contribution], offered: [Contribution]) -> Bool {
+  settled.size == offered.size
+    and every at, offer in offered { is_outcome(settled[at], offer, offered) }
+}
+
+spec fn is_outcome(outcome: Contribution, offer: Contribution, offered: [Contribution]) -> Bool {
+  outcome
+      == Contribution { ..offer, lines: outcome.lines, is_overridden: outcome.lines != offer.lines }
+    and if has_key(offer) {
+      is_sole_winner(outcome.lines, rivals_of(offer, offered))
+    } else {
+      outcome.lines == offer.lines
+    }
+}
+
+pub spec fn has_one_text_per_key(settled: [Contribution]) -> Bool {
+  every a in settled {
+    every b in settled {
+      if share_key(a, b) { a.lines == b.lines }
+    }
+  }
+}
+
+// Each overridden one is named by one that has its key and stays in its slot.
+pub spec fn overrides_only_as_told(settled: [Contribution]) -> Bool {
+  every loser in settled {
+    not loser.is_overridden or any winner in settled {
+      not winner.is_overridden
+        and share_key(winner, loser)
+        and winner.precedence.names_in_overrides(loser.precedence)
+    }
+  }
+}
+
+// They're some of the rivals. They have each one's text from its snippet, or else two of that
+// snippet's texts.
+spec fn stand_for(kept: [Contribution], rivals: [Contribution]) -> Bool {
+  (every one in kept { rivals.has(one) }) and every rival in rivals { stand_for_one(kept, rival) }
+}
+
+spec fn stand_for_one(kept: [Contribution], rival: Contribution) -> Bool {
+  any one in kept {
+    one.precedence == rival.precedence
+      and (one.lines == rival.lines or any other in kept {
+        other.precedence == rival.precedence and other.lines != one.lines
+      })
+  }
+}
+
+proof fn representatives_decide(
+  lines: [Text],
+  givers: [Contribution],
+  others: [Contribution],
+  rivals: [Contribution],
+) {
+  require stand_for(others, rivals)
+  require givers == rivals.filter(rival => rival.lines == lines)
+  claim wins(lines, rivals) == every other in others {
+    other.lines == lines
+      or any giver in givers { giver.precedence.names_in_overrides(other.precedence) }
+  }
+}
+
+proof fn settling_does_no_harm(settled: [Contribution], offered: [Contribution]) {
+  require is_settlement(settled, offered)
+  claim has_one_text_per_key(settled)
+  claim overrides_only_as_told(settled)
+
+  prove every at, offer in offered {
+    if settled[at].is_overridden {
+      any other, giver in offered {
+        not settled[other].is_overridden
+          and share_key(giver, offer)
+          and giver.precedence.names_in_overrides(offer.precedence)
+      }
+    }
+  } by {
+    prove any giver in rivals_of(offer, offered) {
+      giver.lines == settled[at].lines and giver.precedence.names_in_overrides(offer.precedence)
+    }
+
+    prove every other, giver in offered {
+      if share_key(giver, offer) { settled[other].lines == settled[at].lines }
+    }
+  }
 }

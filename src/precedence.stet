@@ -11,5 +11,11 @@ pub data Precedence {
 
 // As in a `before`, a snippet's own feature only means that feature's other snippets.
 pub fn Precedence.is_over(self, other: Precedence) -> Bool {
+  claim result == @names_in_overrides(other)
+
   self != other and other.names.any(name => @overrides.has(name))
+}
+
+pub spec fn Precedence.names_in_overrides(self, other: Precedence) -> Bool {
+  self != other and any name in @overrides { other.names.has(name) }
 }

@@ -49,6 +49,8 @@ pub fn gather(
 
 // Returns the slots that will get a line that isn't blank. The keys have to have been settled.
 pub fn filled_slots(contributions: [Contribution]) -> Set<SlotAddress> {
+  claim every slot: SlotAddress { result.has(slot) == is_filled(slot, contributions) }
+
   var filled = Set<SlotAddress>()
   for contribution in contributions {
     if contribution.lines.any(line => not line.is_blank()) { filled.add(contribution.slot) }
@@ -59,6 +61,7 @@ pub fn filled_slots(contributions: [Contribution]) -> Set<SlotAddress> {
 
 // Returns what one slot holds, in order.
 pub fn arrange(slot: SlotAddress, contributions: [Contribution]) -> List<Entry> {
+  proved require have_givers(contributions)
   claim if succeeds { is_arrangement(result, contributions) }
   claim succeeds == can_be_ordered(contributions)
 
@@ -100,6 +103,7 @@ pub fn arrange(slot: SlotAddress, contributions: [Contribution]) -> List<Entry> 
 }
 
 fn merge(contributions: [Contribution]) -> List<Entry> {
+  proved require have_givers(contributions)
   claim has_each_once(result, contributions)
   claim every entry in result { is_credited(entry, contributions) }
   claim every entry in result { adds_no_constraint(entry, contributions) }
@@ -108,7 +112,7 @@ fn merge(contributions: [Contribution]) -> List<Entry> {
   for at, contribution in contributions {
     invariant every lines, entry in entries {
       entry.lines == lines
-        and is_credited(entry, contributions)
+        and credits_only_givers(entry, contributions)
         and adds_no_constraint(entry, contributions)
     }
 
@@ -128,7 +132,12 @@ fn merge(contributions: [Contribution]) -> List<Entry> {
 
 fn Entry.absorb(edit self, contribution: Contribution) {
   claim @lines == old @lines
-  claim is_union(@features, old @features, [contribution.feature])
+  claim if contribution.is_overridden {
+    @features == old @features
+  } else {
+    is_union(@features, old @features, [contribution.feature])
+  }
+
   claim is_union(@constraints.marks, old @constraints.marks, contribution.constraints.marks)
   claim is_union(@constraints.awaited, old @constraints.awaited, contribution.constraints.awaited)
 
@@ -139,6 +148,21 @@ fn Entry.absorb(edit self, contribution: Contribution) {
 
 fn Entry.origin(self) -> SnippetOrigin {
   SnippetOrigin { text: @lines.join("\n"), features: @features }
+}
+
+// Each overridden one has the lines of one in its slot that isn't overridden.
+pub spec fn have_givers(contributions: [Contribution]) -> Bool {
+  every loser in contributions {
+    not loser.is_overridden or any giver in contributions {
+      not giver.is_overridden and giver.slot == loser.slot and giver.lines == loser.lines
+    }
+  }
+}
+
+pub spec fn is_filled(slot: SlotAddress, contributions: [Contribution]) -> Bool {
+  any contribution in contributions {
+    contribution.slot == slot and any line in contribution.lines { not line.is_blank() }
+  }
 }
 
 pub spec fn is_arrangement(entries: [Entry], contributions: [Contribution]) -> Bool {
@@ -158,11 +182,19 @@ spec fn has_each_once(entries: [Entry], contributions: [Contribution]) -> Bool {
 
 // The entry has lines and names some features, each of which did contribute those lines.
 spec fn is_credited(entry: Entry, contributions: [Contribution]) -> Bool {
-  entry.lines.size > 0 and entry.features.size > 0 and every feature in entry.features {
-    any contribution in contributions {
-      contribution.feature == feature and contribution.lines == entry.lines
+  entry.features.size > 0 and credits_only_givers(entry, contributions)
+}
+
+spec fn credits_only_givers(entry: Entry, contributions: [Contribution]) -> Bool {
+  entry.lines.size > 0
+    and (any contribution in contributions { contribution.lines == entry.lines })
+    and every feature in entry.features {
+      any contribution in contributions {
+        contribution.feature == feature
+          and contribution.lines == entry.lines
+          and not contribution.is_overridden
+      }
     }
-  }
 }
 
 // No contribution's lines come ahead of those of one that it has to follow.
@@ -265,7 +297,7 @@ spec fn adds_no_constraint(entry: Entry, contributions: [Contribution]) -> Bool 
 
 spec fn Entry.includes(self, contribution: Contribution) -> Bool {
   @lines == contribution.lines
-    and @features.has(contribution.feature)
+    and (contribution.is_overridden or @features.has(contribution.feature))
     and (every mark in contribution.constraints.marks { @constraints.marks.has(mark) })
     and every mark in contribution.constraints.awaited { @constraints.awaited.has(mark) }
 }
