@@ -60,6 +60,8 @@ definition.
 | | `each`, `when` | Repeats it for loops such as `["app in apps", "page in app.pages"]`, where the condition holds. |
 | `Snippet` | `file`, `slot`, `text` | Puts the text in that slot of that file. The file and the text are templates. |
 | | `before`, `after` | Lists of `"web"`, for all of that feature's snippets in the slot, or `"web.listen"`, for the one whose `name` is `listen`. |
+| | `key` | A template for the setting that the text gives. A slot only gets one text for each key. |
+| | `overrides` | The snippets that it replaces if they have its key, named as in `before`. It needs a `key`. |
 | | `each`, `when` | As for a file. |
 
 Identical snippets in a slot merge, and the text belongs to every snippet and feature that gave it.
@@ -76,6 +78,36 @@ A definition and its answers can also be read from JSON, with `json.decode_stric
   "features": [{"name": "web", "files": [{"each": ["page in pages"], "path": "{{ page }}.html"}]}]
 }
 ```
+
+## Sharing a settings file
+Give a snippet a `key` if another feature might set the same thing. Two different texts for one key
+in a slot make `expand` fail with `:contested_key`, unless one overrides the other:
+```stet
+react = Snippet { file: "package.json", slot: "needs", key: "react", text: `"react": "^18"` }
+base = Feature { name: "base", snippets: [react] }
+web = Feature {
+  name: "web",
+  snippets: [Snippet { ..react, text: `"react": "^19"`, overrides: ["base"] }],
+}
+```
+- Keys are compared exactly. A copy whose key or text renders to nothing has no key.
+- A text wins if each copy with another text is named in the `overrides` of some copy that gives
+  this text under that key. Exactly one has to win. Overrides don't chain, so a third feature would
+  name both `base` and `web`.
+- An overridden copy adds no line and gets no credit. Its text still appears if a copy with another
+  key, or with none, gives it too.
+- For ordering, it counts as having given the winning text. So the winner takes its place if that's
+  earlier, keeps its `before` and `after`, and is meant by the entries that name it.
+
+To leave out the heading of an empty section, test the slot with `filled`:
+```text
+{% if filled(needs) %}
+depends_on:
+{% endif %}
+{% slot needs %}
+```
+Keep the slot outside the `if`. One that's inside a false `if` is missing, even for a snippet that
+renders to nothing.
 
 ## Paths
 A path has to suit Linux, macOS and Windows alike, or `expand` fails with `:unsafe_path`. For
@@ -95,6 +127,7 @@ there. Case and invisible characters are ignored, as they are for collisions.
 | `{% for page in pages %}`, `{% endfor %}` | A loop, with `loop.index` (from 1), `loop.first` and `loop.last`. |
 | `{% slot imports %}` | A slot, on a line by itself. Its snippets get that line's indent and ending. |
 | `{% slot scripts separator "," %}` | The same, with a comma after each snippet but the last. |
+| `filled(imports)` | A flag: whether that slot, in this copy of the file, gets a line that isn't blank. Only a file's contents can use it, above or below the slot. |
 | `{% raw %}`, `{% endraw %}` | Text to leave as it is. |
 
 A `{% tag %}` that's alone on its line leaves no line behind.
@@ -125,6 +158,11 @@ Proved of `expand`:
   caseless form (Unicode's, with invisible characters dropped and capitals taken first), and none is
   another's folder. That this form matches what it should beyond ASCII is tested, on each character
   and on a few sequences.
+- **Keys.** A copy is overridden just if another text is the only one that wins its key. No slot
+  gets two texts for one key. Each overridden copy is named in the `overrides` of one that has its
+  key and stays in the slot. Below, it counts as giving the winning text, but never for credit.
+- **Filled slots.** The flag that a file's contents get for one of their slots is true just if the
+  slot ends up with a snippet's line that isn't blank.
 - **Slots.** Each text that isn't empty appears once in the slot that it was sent to. The order
   meets the before and after constraints of every copy of each text, against every other text, apart
   from just those that are set aside because they name a snippet that gives the same text. If a
@@ -135,22 +173,24 @@ Proved of `expand`:
   byte order mark is dropped. Each names just the features that gave that snippet, and any other
   line names the file's feature. `contents()` is just those lines, joined.
 - **Refusals.** With good answers and no conflict, a project is refused just if it breaks a rule on
-  paths or collisions, a file has a slot twice, a snippet has no slot, or a slot has no order that
-  would do.
+  paths or collisions, a file has a slot twice, a snippet has no slot, a key doesn't have exactly
+  one winning text, or a slot has no order that would do.
 
 Proved of `Skeleton.new`, if it accepts a definition: it keeps the questions, each feature's name,
-`requires` and `conflicts`, and each snippet's slot, `before` and `after`. No two questions
-have the same name, and nor do two features. A snippet's `before` and `after` never refer to its own
-copies.
+`requires` and `conflicts`, and each snippet's slot, `before`, `after` and `overrides`. No two
+questions have the same name, and nor do two features. A snippet's `before`, `after` and `overrides`
+never refer to its own copies.
 
 Only tested:
 - Parsing, checking and rendering templates, conditions and `each` loops. That includes which
-  definitions are accepted, and that an answer is never read as a template.
+  definitions are accepted, that `filled(NAME)` reads its own slot's flag, and that an answer is
+  never read as a template.
 - How ties between snippets are broken, and which of a line's features is first.
-- Which `Problem` is reported, and what it says.
+- Which `Problem` is reported, and what it says, such as which two copies it gives for a key.
 
-Whole expansions are compared with a slow model on 4,000 random definitions, answers of random kinds
+Whole expansions are compared with a slow model on 8,000 random definitions, answers of random kinds
 are printed through templates, and random nested blocks are compared with what they should render.
-test/large.stet expands 100,000 files, 300,000 snippets and 1,000 features, each in about a second
-or less. That a checked template only meets values of the right kind is checked at run time. No test
-saves a project, so the rules for Windows and macOS haven't been tried on those systems.
+test/large.stet expands 100,000 files, 300,000 snippets, 150,000 keys and 1,000 features, each in
+about a second or less. That a checked template only meets values of the right kind is checked at
+run time. No test saves a project, so the rules for Windows and macOS haven't been tried on those
+systems.
