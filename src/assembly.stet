@@ -193,11 +193,12 @@ proof fn no_stranger_is_credited(parts: Rendering, fillings: Fillings, files: [F
   require parts.is_filled_from(fillings, files)
   claim parts.credits_no_stranger(files)
 
+  // Each line is its file's own, or comes from one of a slot's entries.
   prove every at, draft in parts.drafts { draft.explains_lines(files[at], fillings) } by {
     lines_have_sources(draft, files[at], fillings)
   }
 
-  // Without this, the proof takes a long search.
+  // An entry only names features that gave it, in copies that weren't overridden.
   prove every slot, entries in fillings {
     if parts.has_slot(slot) {
       every entry in entries {

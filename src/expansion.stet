@@ -100,8 +100,6 @@ fn render_selected_snippets(
 
   var contributions = List<Contribution>()
   for at, feature in features {
-    invariant identical(bindings, old bindings)
-
     if is_selected[at] {
       contributions.append(render_snippets(feature, edit bindings))
     }

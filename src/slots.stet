@@ -302,10 +302,6 @@ spec fn Entry.includes(self, contribution: Contribution) -> Bool {
     and every mark in contribution.constraints.awaited { @constraints.awaited.has(mark) }
 }
 
-spec fn Entry.includes_all(self, contributions: [Contribution]) -> Bool {
-  every source in contributions { source.lines != @lines or @includes(source) }
-}
-
 spec fn is_union<T: Exact + Equal>(whole: [T], first: [T], second: [T]) -> Bool {
   (every item in whole { first.has(item) or second.has(item) })
     and (every item in first { whole.has(item) })
@@ -339,34 +335,6 @@ proof fn merging_keeps_order(
 
   require every at, entry in entries { are_in_effect(constraints[at], entry.constraints) }
   claim agree_on_order(contributions, entries, constraints)
-
-  prove every i in 0..entries.size {
-    every j in 0..entries.size {
-      i == j
-        or must_follow(constraints[i], constraints[j])
-          == has_to_follow(entries[i].lines, entries[j].lines, contributions)
-    }
-  } by {
-    if i != j {
-      pair_keeps_order(contributions, entries[i], constraints[i], entries[j], constraints[j])
-    }
-  }
-}
-
-proof fn pair_keeps_order(
-  contributions: [Contribution],
-  later: Entry,
-  later_kept: Constraints,
-  earlier: Entry,
-  earlier_kept: Constraints,
-) {
-  require later.lines != earlier.lines
-  require later.includes_all(contributions) and adds_no_constraint(later, contributions)
-  require earlier.includes_all(contributions) and adds_no_constraint(earlier, contributions)
-  require are_in_effect(later_kept, later.constraints)
-  require are_in_effect(earlier_kept, earlier.constraints)
-  claim must_follow(later_kept, earlier_kept)
-    == has_to_follow(later.lines, earlier.lines, contributions)
 }
 
 // In any order, each step around the cycle would lead to an earlier place.
