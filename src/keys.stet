@@ -15,15 +15,34 @@ pub fn settle_keys(take contributions: List<Contribution>) -> List<Contribution>
   }
 
   winners = find_winners(contributions)
-  for edit contribution in contributions {
+  if winners.is_empty() { return contributions }
+
+  var settled = List<Contribution>(), losers = Set<Contribution>()
+  for at, contribution in take contributions {
+    invariant every offer in (old contributions)[..at] {
+      has_outcome(settled, offer, old contributions)
+    }
+
+    invariant every outcome in settled { has_offer(outcome, old contributions) }
+    invariant every loser in losers {
+      winners.get(KeyAddress { slot: loser.slot, key: loser.key }) is some(lines)
+        and settled.has(Contribution { ..loser, lines })
+    }
+
     if key_of(contribution) is some(address) and contribution.lines != winners[address] {
-      contribution.lines = winners[address]
-      contribution.is_overridden = true
+      // A repeated snippet may lose one key many times, and the winner may be too long to copy for
+      // each. They only differed in their lines, so the first stands for them all.
+      loser = Contribution { ..contribution, lines: [], is_overridden: true }
+      if losers.add(loser) {
+        settled.push(Contribution { ..loser, lines: winners[address] })
+      }
+    } else {
+      settled.push(contribution)
     }
   }
 
-  proof settling_does_no_harm(contributions, old contributions)
-  contributions
+  proof settling_does_no_harm(settled, old contributions)
+  settled
 }
 
 fn key_of(contribution: Contribution) -> KeyAddress? {
@@ -210,13 +229,22 @@ pub spec fn can_be_settled(offered: [Contribution]) -> Bool {
   }
 }
 
-// Each contribution has the lines that win its key, and is overridden just if they weren't its own.
-// Nothing else about it changes.
+// They're what became of the offered contributions, and nothing else.
 pub spec fn is_settlement(settled: [Contribution], offered: [Contribution]) -> Bool {
-  settled.size == offered.size
-    and every at, offer in offered { is_outcome(settled[at], offer, offered) }
+  (every offer in offered { has_outcome(settled, offer, offered) })
+    and every outcome in settled { has_offer(outcome, offered) }
 }
 
+spec fn has_outcome(settled: [Contribution], offer: Contribution, offered: [Contribution]) -> Bool {
+  any outcome in settled { is_outcome(outcome, offer, offered) }
+}
+
+spec fn has_offer(outcome: Contribution, offered: [Contribution]) -> Bool {
+  any offer in offered { is_outcome(outcome, offer, offered) }
+}
+
+// It has the lines that win its key, and is overridden just if they weren't its own. Nothing else
+// about it changes.
 spec fn is_outcome(outcome: Contribution, offer: Contribution, offered: [Contribution]) -> Bool {
   outcome
       == Contribution { ..offer, lines: outcome.lines, is_overridden: outcome.lines != offer.lines }
@@ -280,21 +308,15 @@ proof fn settling_does_no_harm(settled: [Contribution], offered: [Contribution])
   claim has_one_text_per_key(settled)
   claim overrides_only_as_told(settled)
 
-  prove every at, offer in offered {
-    if settled[at].is_overridden {
-      any other, giver in offered {
-        not settled[other].is_overridden
-          and share_key(giver, offer)
-          and giver.precedence.names_in_overrides(offer.precedence)
+  prove every loser in settled {
+    if loser.is_overridden {
+      any giver in offered {
+        share_key(giver, loser)
+          and giver.lines == loser.lines
+          and giver.precedence.names_in_overrides(loser.precedence)
       }
     }
-  } by {
-    prove any giver in rivals_of(offer, offered) {
-      giver.lines == settled[at].lines and giver.precedence.names_in_overrides(offer.precedence)
-    }
-
-    prove every other, giver in offered {
-      if share_key(giver, offer) { settled[other].lines == settled[at].lines }
-    }
   }
+
+  prove has_one_text_per_key(settled)
 }

@@ -169,6 +169,13 @@ fn many_texts_for_one_key() {
   verify(false)
 }
 
+fn long_winner() {
+  loser = Snippet { ..for_each_item(`{{ item }}`), key: "k" }
+  winner = Snippet { ..loser, each: [], text: `{{ items | join("\n") }}`, overrides: ["base"] }
+  features = [Feature { ..base, snippets: [loser] }, Feature { name: "web", snippets: [winner] }]
+  verify(expand("a long text that overrides many", features)[0].lines.size == item_count)
+}
+
 // Each overrides all of those above it.
 fn many_overriding_features() {
   chain = List.filled_by(feature_count, at => Feature {
@@ -252,6 +259,7 @@ fn main() {
   many_shared_snippets()
   many_keys()
   many_texts_for_one_key()
+  long_winner()
   many_overriding_features()
   many_features()
   heading_in_each_file()
