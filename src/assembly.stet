@@ -193,8 +193,8 @@ proof fn no_stranger_is_credited(parts: Rendering, fillings: Fillings, files: [F
   require parts.is_filled_from(fillings, files)
   claim parts.credits_no_stranger(files)
 
-  // Each line is its file's own, or comes from one of a slot's entries.
   prove every at, draft in parts.drafts { draft.explains_lines(files[at], fillings) } by {
+    // Each line is its file's own, or comes from one of a slot's entries.
     lines_have_sources(draft, files[at], fillings)
   }
 

@@ -24,8 +24,7 @@ pub data CompiledSnippet {
   file: Template,
   slot: Text,
   text: Template,
-  // It's empty if the snippet has no key.
-  key: Template,
+  key: Template?,
   constraints: Constraints,
   precedence: Frozen<Precedence>,
 }
@@ -73,7 +72,7 @@ pub fn CompiledSnippet.render(self, edit bindings: Bindings) -> List<SnippetCopy
     copies.push(SnippetCopy {
       file: @file.render_text(edit inner),
       text: @text.render_text(edit inner),
-      key: @key.render_text(edit inner),
+      key: if @key is some(key) { key.render_text(edit inner) } else { "" },
     })
   })
 

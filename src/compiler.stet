@@ -162,7 +162,7 @@ fn compile_snippet(
     file: compile_template(snippet.file, scope, "{place}.file"),
     slot: snippet.slot,
     text: compile_template(snippet.text, scope, "{place}.text"),
-    key: compile_template(snippet.key else "", scope, "{place}.key"),
+    key: snippet.key.map(key => compile_template(key, scope, "{place}.key")),
     constraints: compile_constraints(feature, at, self_ordered, names, place),
     precedence: Frozen.of(compile_precedence(feature, at, names, place)),
   }
