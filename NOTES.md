@@ -1,7 +1,9 @@
 # Notes
 
 ## Open questions
-None.
+- Should `before` and `after` count in a sorted slot? Its ticket asks for alphabetical order and
+  doesn't mention them, but rule 4 says that they're always met. So they win where the two clash,
+  and a contradiction still stops the expansion. Ignoring them there would mean changing rule 4.
 
 ## Rules that must always hold
 1. No file lands outside my project's folder, whatever I answer.
@@ -11,7 +13,7 @@ None.
 4. Snippets come in an order that meets every before and after, apart from just those that are set
    aside: an entry has no effect for a text that a snippet which it names also gives to that slot of
    that file. An overridden copy counts as giving the winning text. If there's no such order, I get
-   no project.
+   no project. All of this holds in a sorted slot too.
 5. A snippet with no slot to go to is never dropped: I get no project.
 6. Each line names the feature that really wrote it, and never credits an overridden copy.
 7. My answers are only data. One of the wrong type is refused, and none is read as a template.
@@ -20,10 +22,15 @@ None.
 9. No path has any of `<>"|?*`, or a name of over 255 bytes of UTF-8, whatever I answer.
 10. No slot ever gets two different texts for one key. Unless exactly one wins, I get no project.
 11. `filled` always agrees with what's in the slot.
+12. Sorting never adds, drops or changes a snippet, or changes which features are credited for it.
+13. What a sorted slot says doesn't depend on the order in which the features are defined.
 
 ## Other rules
 - Files come out in the order that they're defined. So do a slot's snippets, except that whatever
   has to precede one is moved up ahead of it. A shared text's place is where it's first defined.
+- A sorted slot starts from alphabetical order instead, and what has to precede a snippet is moved
+  up in the same way. So `a`, `m` and `z` come out as `z`, `a`, `m` if `a` goes after `z`.
+- If each branch of an `if` has the same slot, the one that's rendered says whether it's sorted.
 - A constraint on a feature or a snippet that has nothing in the slot has no effect, and orders
   nothing through it. One on a name that isn't defined, or on the snippet's own name, is refused.
 - A snippet may go before or after its own feature, which means that feature's other snippets. If
@@ -34,7 +41,8 @@ None.
 - A merged text belongs to every snippet and feature that gave it. Other texts' constraints on any
   of those apply to it, and it keeps all of their entries that aren't set aside.
 - Snippets are identical if their rendered lines are, whatever their line endings. The line's
-  `feature` is the first of their features to be defined, and `also_from` has the others.
+  `feature` is the first of their features to be defined, and `also_from` has the others, even in
+  a sorted slot.
 - Only an empty key is no key. Its case, whitespace and line endings all tell it from another. A
   snippet whose `key` is `""` may have `overrides`, which then have no effect.
 - A snippet may override its own feature, which means that feature's other snippets, and never its
