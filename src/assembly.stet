@@ -21,7 +21,7 @@ pub fn assemble(take rendering: Rendering) -> List<File> {
   spec whole = rendering
   Rendering { drafts, contributions } = take rendering
   check_paths(drafts.map(draft => draft.origin))
-  fillings = fill_slots(all_slots(drafts), contributions)
+  fillings = fill_slots(all_slots(drafts), sorted_slots(drafts), contributions)
   files = drafts.map(draft => draft.fill(fillings))
   prove whole.is_filled_from(fillings, files)
   proof filled_is_true_to_slots(whole, fillings, files)
@@ -82,7 +82,22 @@ fn add_slots(edit slots: Set<SlotAddress>, draft: Draft) {
   }
 }
 
-fn fill_slots(slots: Set<SlotAddress>, take contributions: List<Contribution>) -> Fillings {
+fn sorted_slots(drafts: [Draft]) -> Set<SlotAddress> {
+  var sorted = Set<SlotAddress>()
+  for draft in drafts {
+    for piece in draft.pieces {
+      if piece is :slot(slot) and slot.is_sorted { sorted.add(draft.address_of(slot)) }
+    }
+  }
+
+  sorted
+}
+
+fn fill_slots(
+  slots: Set<SlotAddress>,
+  sorted: Set<SlotAddress>,
+  take contributions: List<Contribution>,
+) -> Fillings {
   proved require have_givers(contributions)
   claim succeeds
     == ((every contribution in old contributions { slots.has(contribution.slot) })
@@ -96,7 +111,10 @@ fn fill_slots(slots: Set<SlotAddress>, take contributions: List<Contribution>) -
 
   gathered = gather(slots, contributions)
   var fillings = Fillings()
-  for slot in slots { fillings[slot] = arrange(slot, gathered[slot]) }
+  for slot in slots {
+    fillings[slot] = arrange(slot, gathered[slot], sorted.has(slot))
+  }
+
   fillings
 }
 

@@ -59,8 +59,9 @@ pub fn filled_slots(contributions: [Contribution]) -> Set<SlotAddress> {
   filled
 }
 
-// Returns what one slot holds, in order.
-pub fn arrange(slot: SlotAddress, contributions: [Contribution]) -> List<Entry> {
+// Returns what one slot holds, in order. Its texts start out in alphabetical order if it's sorted,
+// and otherwise as they were given. Either way, a before or an after can then move them.
+pub fn arrange(slot: SlotAddress, contributions: [Contribution], is_sorted: Bool) -> List<Entry> {
   proved require have_givers(contributions)
   claim if succeeds { is_arrangement(result, contributions) }
   claim succeeds == can_be_ordered(contributions)
@@ -83,7 +84,8 @@ pub fn arrange(slot: SlotAddress, contributions: [Contribution]) -> List<Entry> 
     }
   }
 
-  entries = merge(contributions)
+  var entries = merge(contributions)
+  if is_sorted { entries.sort_by(entry => alphabetical_key(entry.lines)) }
 
   // An entry has the labels of all the snippets that gave it, so a before or after that refers to
   // one of those names a snippet that gives the same text.
@@ -144,6 +146,12 @@ fn Entry.absorb(edit self, contribution: Contribution) {
   if not contribution.is_overridden { @features.push_unique(contribution.feature) }
   for mark in contribution.constraints.marks { @constraints.marks.push_unique(mark) }
   for mark in contribution.constraints.awaited { @constraints.awaited.push_unique(mark) }
+}
+
+// Different texts never tie, so the order that they were given in can't show through. Comparing
+// UTF-8 by its bytes is the same as comparing its code points.
+fn alphabetical_key(lines: [Text]) -> (List<Text>, [Text]) {
+  (lines.map(line => line.lower_ascii()), lines)
 }
 
 fn Entry.origin(self) -> SnippetOrigin {

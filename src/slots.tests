@@ -14,7 +14,7 @@ fn offer(
 }
 
 fn summary(contributions: [Contribution]) -> Text {
-  arrange(imports, contributions)
+  arrange(imports, contributions, is_sorted: false)
     .map(entry => "{entry.lines[0]}:{entry.features.join("")}")
     .join(" ")
 }

@@ -22,6 +22,7 @@ pub data Branch { condition: Expression, body: Template }
 // The indent and the line ending are those of the slot's own line.
 pub data Slot {
   name: Text,
+  is_sorted: Bool = false,
   separator: Separator = Separator {},
   indent: Text = "",
   line_ending: Text = "\n",

@@ -143,14 +143,23 @@ fn Parser.parse_slot(edit self, tag: Tag) -> Node {
     else fail @input.error_at(tag.offset, "a slot needs a line to itself")
   name = parse_slot_name(edit @input)
   @slots.add(name)
+  var is_sorted = @input.eat_keyword("sorted", name_chars)
   separator = if @input.eat_keyword("separator", name_chars) {
     split_separator(parse_string(edit @input))
   } else {
     Separator {}
   }
 
+  while @input.eat_keyword("sorted", name_chars) {
+    if is_sorted {
+      fail @input.error_at(tag.offset, "this slot says sorted twice")
+    }
+
+    is_sorted = true
+  }
+
   @close_tag(tag)
-  :slot(Slot { name, separator, indent: line.indent, line_ending: line.ending })
+  :slot(Slot { name, is_sorted, separator, indent: line.indent, line_ending: line.ending })
 }
 
 fn split_separator(text: Str) -> Separator {

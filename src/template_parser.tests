@@ -62,6 +62,23 @@ test "a slot keeps its line's indent and ending" {
   expect pieces_of(`[§  {% slot a separator "," %}`) == [:text("[\r\n"), :slot(slot)]
 }
 
+test "a slot can say sorted once, on either side of its separator" {
+  slot = Slot { name: "a", is_sorted: true, separator: Separator { mark: "," } }
+  expect pieces_of(`{% slot a sorted separator "," %}`) == [:slot(slot)]
+  expect pieces_of(`{% slot a separator "," sorted %}`) == [:slot(slot)]
+  for options in [
+    `sorted sorted`,
+    `sorted sorted separator ","`,
+    `sorted separator "," sorted`,
+    `separator "," sorted sorted`,
+  ] {
+    expect mistake_in("\{% slot a {options} %}") == "1:1: this slot says sorted twice"
+  }
+
+  expect pieces_of(`{% slot a sorted_by %}`) fails scan.ParseError { .. }
+  expect pieces_of(`{% slot a separator "," sorted separator ";" %}`) fails scan.ParseError { .. }
+}
+
 test "a slot always starts a new line" {
   expect text_of(`a{% if no %}¶{% else %}¶{% slot b %}¶{% endif %}`) == "a\n<b>"
 }

@@ -45,6 +45,11 @@ pub fn summary(
     Feature { name: "db", snippets: db },
   ]
 
-  lines = expand(features, answers)[0].lines
-  lines.map(line => "{line.text.trim()} ({([line.feature] + line.also_from).join(" ")})").join(", ")
+  with_credits(expand(features, answers)[0])
+}
+
+pub fn with_credits(file: File) -> Text {
+  file.lines
+    .map(line => "{line.text.trim()} ({([line.feature] + line.also_from).join(" ")})")
+    .join(", ")
 }
