@@ -31,7 +31,11 @@ data Hole {
   divider: Text?,
   ending: Text,
   if_filled: IfFilled = :nothing,
+  sorting: Sorting = :unsorted,
 }
+
+// Where a slot says `sorted`, if it does.
+type Sorting = unsorted | before_separator | after_separator
 
 // What's inside an `if` on whether the slot is filled.
 type IfFilled = nothing | heading | heading_and_slot
@@ -177,7 +181,8 @@ fn is_filled(page: Page, hole: Hole, offers: [Offer]) -> Bool {
 
 // Returns a slot's lines, or none if its offers have no order.
 fn filling(path: Text, owner: Text, hole: Hole, offers: [Offer]) -> List<Row>? {
-  texts = Set.of(offers.map(offer => offer.lines)).keys()
+  given = Set.of(offers.map(offer => offer.lines)).keys()
+  texts = if hole.sorting == :unsorted { given } else { alphabetized(given) }
   if not has_order(texts, offers) { return none }
   ordered = Set.of(texts.flat_map(last => with_predecessors(last, texts, offers))).keys()
 
@@ -200,6 +205,40 @@ fn filling(path: Text, owner: Text, hole: Hole, offers: [Offer]) -> List<Row>? {
   }
 
   rows
+}
+
+// A text's place is the number of texts that are ahead of it.
+fn alphabetized(texts: [Lines]) -> List<Lines> {
+  List.filled_by(
+    texts.size,
+    place => texts.first_where(text => texts.count(other => is_ahead(other, text)) == place)
+      else panic("different texts never tie"),
+  )
+}
+
+fn is_ahead(a: Lines, b: Lines) -> Bool {
+  ignoring_case = compare_texts(a, b, keeps_capitals: false)
+  (if ignoring_case != 0 { ignoring_case } else { compare_texts(a, b, keeps_capitals: true) }) < 0
+}
+
+// It's negative if the first comes first, and 0 if they're equal.
+fn compare_texts(a: Lines, b: Lines, keeps_capitals: Bool) -> Int {
+  for at in 0..min(a.size, b.size) {
+    first = code_points(a[at], keeps_capitals)
+    second = code_points(b[at], keeps_capitals)
+    for column in 0..min(first.size, second.size) {
+      if first[column] != second[column] { return first[column] - second[column] }
+    }
+
+    if first.size != second.size { return first.size - second.size }
+  }
+
+  a.size - b.size
+}
+
+fn code_points(line: Str, keeps_capitals: Bool) -> List<Int> {
+  line.char_list()
+    .map(char => if char is 'A'..='Z' and not keeps_capitals { Int(char) + 32 } else { Int(char) })
 }
 
 fn shows(lines: [Text]) -> Bool { lines.join("").trim() != "" }
@@ -306,7 +345,13 @@ fn as_file(page: Page) -> FileTemplate {
   for hole in page.holes {
     separator = hole.mark + (hole.divider.map(rule => hole.line_break + rule) else "")
     option = if separator == "" { "" } else { "separator {json.quote(separator)}" }
-    slot = "{hole.indent}\{% slot {hole.name} {option} %}{hole.ending}"
+    options = match hole.sorting {
+      :unsorted => option
+      :before_separator => "sorted {option}"
+      :after_separator => "{option} sorted"
+    }
+
+    slot = "{hole.indent}\{% slot {hole.name} {options} %}{hole.ending}"
     contents.add(match hole.if_filled {
       :nothing => "heading\n{slot}"
       :heading => "\{% if filled({hole.name}) %}\nheading\n\{% endif %}\n{slot}"
@@ -408,6 +453,45 @@ fn draw_keyed_world(edit rng: Rng) -> World {
       offer.key = draw_one(edit rng, ["k", "k", "k", "K", "@", "x", ""])
       offer.overrides =
         draw_some(edit rng, labels.filter(label => label != label_of(offer)), one_in: 2)
+    }
+  }
+
+  world
+}
+
+// Characters on both sides of the letters and of a line break, and of each length in UTF-8.
+const sample_pieces: List<Text> = [
+  "",
+  "a",
+  "A",
+  "a",
+  "A",
+  "Z",
+  "_",
+  "~",
+  "1",
+  " ",
+  "\t",
+  "é",
+  "É",
+  "\u{ff5e}",
+  "\u{10000}",
+]
+
+// Most of its slots are sorted, and many of its texts are the same for a while.
+fn draw_sorted_world(edit rng: Rng) -> World {
+  var world = if rng.below(2) == 0 { draw_world(edit rng) } else { draw_keyed_world(edit rng) }
+  for edit part in world.parts {
+    for edit page in part.pages {
+      for edit hole in page.holes { hole.sorting = Sorting.all[rng.below(3)] }
+    }
+
+    for edit offer in part.offers {
+      if rng.below(2) == 0 { continue }
+      offer.lines = List.filled_by(
+        1 + rng.below(2),
+        _ => draw_one(edit rng, ["", "x", "X"]) + draw_one(edit rng, sample_pieces),
+      )
     }
   }
 
@@ -540,4 +624,66 @@ test "expansions agree with the model, in worlds with keys, overrides and option
   expect outcomes.count(outcome => outcome is :no_winner) > 500
   expect overriding.count(outcome => outcome is :project(_)) > 200
   expect overriding.count(outcome => outcome is :no_order) > 50
+}
+
+fn with_sorting(take world: World, sorting: Sorting) -> World {
+  for edit part in world.parts {
+    for edit page in part.pages {
+      for edit hole in page.holes { hole.sorting = sorting }
+    }
+  }
+
+  world
+}
+
+fn without_constraints(take world: World) -> World {
+  for edit part in world.parts {
+    for edit offer in part.offers {
+      offer.before = []
+      offer.after = []
+    }
+  }
+
+  world
+}
+
+test "expansions agree with the model, in worlds with sorted slots" {
+  set_time_limit(120s)
+
+  var rng = random.new(4), reordered = 0, constrained = 0
+  for _ in 0..2000 {
+    world = draw_sorted_world(edit rng)
+    expected = model(world)
+    expect actual(world) == expected
+    if expected is not :project(_) { continue }
+    if model(with_sorting(world, :unsorted)) != expected { reordered += 1 }
+    if model(without_constraints(world)) != expected { constrained += 1 }
+  }
+
+  expect reordered > 300 and constrained > 100
+}
+
+// Returns each file's lines without their credits, or none if there's no project.
+fn wording(world: World) -> Map<Text, List<Text>>? {
+  :project(rows) = actual(world) else return none
+  var files = Map<Text, List<Text>>()
+  for row in rows { files.get_or_insert(row.path, []).push(row.text) }
+  files
+}
+
+test "what a sorted slot says doesn't depend on the order of the features" {
+  set_time_limit(120s)
+
+  var rng = random.new(5), would_differ = 0
+  for _ in 0..2000 {
+    world = with_sorting(draw_sorted_world(edit rng), :before_separator)
+    var shuffled = copy world
+    rng.shuffle(edit shuffled.parts)
+    expect wording(shuffled) == wording(world)
+    if wording(with_sorting(shuffled, :unsorted)) != wording(with_sorting(world, :unsorted)) {
+      would_differ += 1
+    }
+  }
+
+  expect would_differ > 200
 }
