@@ -235,6 +235,35 @@ fn heading_in_each_file() {
   verify(files.count(found => found.contents() == "heading\nline\n") == item_count - 1)
 }
 
+// The items go from m299999 down to m100000.
+fn expand_sorted(title: Str, snippets: List<Snippet>) -> Text {
+  file = FileTemplate { path: "main", contents: `{% slot body sorted %}` }
+  definition = Definition {
+    questions: [items_question],
+    features: [Feature { ..base, files: [file], snippets }],
+  }
+
+  items = List.filled_by(200_000, at => Value.text("m{299_999 - at}"))
+  expand_within(10s, title, definition, Answers.of_pairs([("items", :list(items))]))[0].contents()
+}
+
+fn ascending_items(suffix: Str = "") -> Text {
+  List.filled_by(200_000, at => "m{100_000 + at}{suffix}\n").join("")
+}
+
+fn many_sorted_snippets() {
+  verify(expand_sorted("many sorted snippets", [for_each_item(`{{ item }}`)]) == ascending_items())
+}
+
+// The two snippets' texts would alternate, if one didn't have to follow the other.
+fn many_sorted_against_an_after() {
+  snippets = [for_each_item(`{{ item }}a`, after: ["base"]), for_each_item(`{{ item }}b`)]
+  verify(
+    expand_sorted("many sorted against an after", snippets)
+      == ascending_items("b") + ascending_items("a")
+  )
+}
+
 fn long_line() {
   file = FileTemplate {
     path: "a",
@@ -263,6 +292,8 @@ fn main() {
   many_overriding_features()
   many_features()
   heading_in_each_file()
+  many_sorted_snippets()
+  many_sorted_against_an_after()
   long_line()
   deep_path()
 }
