@@ -5,7 +5,8 @@ import ./layout { can_be_saved, check_paths }
 import ./output { File }
 import ./problem { Problem, SlotAddress }
 import ./slots {
-  Contribution, arrange, can_be_ordered, gather, have_givers, is_arrangement, is_filled,
+  Contribution, arrange, can_be_ordered, gather, have_givers, is_alphabetical, is_arrangement,
+  is_filled,
 }
 
 // What the selected features' templates came to, with the snippets' keys settled.
@@ -83,6 +84,10 @@ fn add_slots(edit slots: Set<SlotAddress>, draft: Draft) {
 }
 
 fn sorted_slots(drafts: [Draft]) -> Set<SlotAddress> {
+  claim every slot: SlotAddress {
+    result.has(slot) == any draft in drafts { draft.sorts_slot(slot) }
+  }
+
   var sorted = Set<SlotAddress>()
   for draft in drafts {
     for piece in draft.pieces {
@@ -106,6 +111,9 @@ fn fill_slots(
     every slot in slots {
       result.get(slot) is some(entries)
         and is_arrangement(entries, offered_to(slot, old contributions))
+        and if sorted.has(slot) {
+          is_alphabetical(entries, offered_to(slot, old contributions))
+        }
     }
   }
 
@@ -129,10 +137,11 @@ pub spec fn Rendering.fits_together(self) -> Bool {
 }
 
 // The files are the drafts, with an arrangement of each slot's own snippets in its place. That
-// has a line that isn't blank just if the slot counts as filled.
+// has a line that isn't blank just if the slot counts as filled, and is in alphabetical order if
+// the slot is sorted.
 pub spec fn Rendering.is_assembled_as(self, files: [File]) -> Bool {
   any fillings: Fillings {
-    @is_filled_from(fillings, files) and @agrees_on_filled(fillings)
+    @is_filled_from(fillings, files) and @agrees_on_filled(fillings) and @sorts_as_asked(fillings)
   }
 }
 
@@ -181,6 +190,14 @@ spec fn Rendering.is_filled_from(self, fillings: Fillings, files: [File]) -> Boo
 spec fn Rendering.agrees_on_filled(self, fillings: Fillings) -> Bool {
   every slot, entries in fillings {
     if @has_slot(slot) { shows_any(entries) == is_filled(slot, @contributions) }
+  }
+}
+
+spec fn Rendering.sorts_as_asked(self, fillings: Fillings) -> Bool {
+  every slot, entries in fillings {
+    if any draft in @drafts { draft.sorts_slot(slot) } {
+      is_alphabetical(entries, offered_to(slot, @contributions))
+    }
   }
 }
 

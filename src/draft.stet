@@ -101,6 +101,12 @@ pub spec fn Draft.has_slot(self, address: SlotAddress) -> Bool {
     and any piece in @pieces { piece is :slot(slot) and slot.name == address.name }
 }
 
+pub spec fn Draft.sorts_slot(self, address: SlotAddress) -> Bool {
+  address.path == @origin.path and any piece in @pieces {
+    piece is :slot(slot) and slot.name == address.name and slot.is_sorted
+  }
+}
+
 pub spec fn Draft.repeats_slot(self) -> Bool {
   any i in 0..@pieces.size {
     any j in 0..i {

@@ -50,11 +50,17 @@ pub fn order(items: [Constraints]) -> List<Int> fails Cycle {
     every item in 0..items.size { result.has(item) }
   }
 
-  claim if succeeds { is_in_order(items, result) }
+  claim if succeeds {
+    is_in_order(items, result) and moves_only_blockers(items, result)
+  }
+
   claim if fails Cycle { items: cycle } { is_cycle(items, cycle) }
 
   var sorter = Sorter { pending: index_by_mark(items), is_placed: List.filled(items.size, false) }
   for item in 0..items.size {
+    invariant sorter.is_valid(items) and sorter.skips_only_for_blockers(items)
+    invariant every earlier in 0..item { sorter.is_placed[earlier] }
+
     if not sorter.is_placed[item] { sorter.place_with_blockers(items, item) }
   }
 
@@ -99,7 +105,11 @@ fn add_item(edit pending: Pending, item: Int, marks: [Mark]) {
 // A depth-first search, with a stack of its own so that a long chain can't overflow the real one.
 fn Sorter.place_with_blockers(edit self, items: [Constraints], start: Int) fails Cycle {
   proved require @is_valid(items) and 0 <= start < items.size and not @is_placed[start]
-  claim if succeeds { @is_valid(items) and @is_placed[start] }
+  proved require @skips_only_for_blockers(items) and every item in 0..start { @is_placed[item] }
+  claim if succeeds {
+    @is_valid(items) and @is_placed[start] and @skips_only_for_blockers(items)
+  }
+
   claim if succeeds {
     every item in 0..items.size {
       if (old @is_placed)[item] { @is_placed[item] }
@@ -112,6 +122,10 @@ fn Sorter.place_with_blockers(edit self, items: [Constraints], start: Int) fails
   depths[start] = 0
   while chain.last() is some(item) {
     invariant @is_valid(items) and is_chain(items, chain)
+
+    invariant @skips_only_for_blockers(items) and every earlier in 0..start { @is_placed[earlier] }
+    invariant chain.is_empty() or chain[0] == start
+    invariant chain.size < 2 or needs_reordering(items)
 
     invariant depths.has(start)
     invariant every depth, waiting in chain {
@@ -209,6 +223,24 @@ pub spec fn is_in_order(items: [Constraints], order: [Int]) -> Bool {
   }
 }
 
+// An item only comes ahead of one that was given before it if it may move up.
+pub spec fn moves_only_blockers(items: [Constraints], order: [Int]) -> Bool {
+  every i in 0..order.size {
+    every j in 0..i { order[j] < order[i] or may_move_up(items, order[j]) }
+  }
+}
+
+// Another item has to follow it, and the order that they were given in won't do.
+pub spec fn may_move_up(items: [Constraints], item: Int) -> Bool {
+  needs_reordering(items) and any other in 0..items.size { follows(items, other, item) }
+}
+
+spec fn needs_reordering(items: [Constraints]) -> Bool {
+  any i in 0..items.size {
+    any j in 0..i { follows(items, j, i) }
+  }
+}
+
 pub spec fn is_cycle(items: [Constraints], cycle: [Int]) -> Bool {
   cycle.size > 0 and is_chain(items, cycle) and follows(items, cycle[cycle.size - 1], cycle[0])
 }
@@ -248,4 +280,10 @@ spec fn Sorter.is_valid(self, items: [Constraints]) -> Bool {
     and every item in 0..items.size {
       every mark in items[item].marks { @is_placed[item] or lists(@pending, mark, item) }
     }
+}
+
+spec fn Sorter.skips_only_for_blockers(self, items: [Constraints]) -> Bool {
+  moves_only_blockers(items, @placed) and every item in @placed {
+    may_move_up(items, item) or every earlier in 0..item { @is_placed.get(earlier) == true }
+  }
 }

@@ -1,7 +1,9 @@
 // Decides what goes in each slot: it gathers the contributions, merges the identical ones and puts
 // them in order.
 
-import ./ordering { Constraints, Mark, are_in_effect, is_cycle, must_follow, order }
+import ./ordering {
+  Constraints, Mark, are_in_effect, is_cycle, may_move_up, moves_only_blockers, must_follow, order,
+}
 import ./precedence { Precedence }
 import ./problem { Problem, SlotAddress, SnippetOrigin }
 
@@ -59,12 +61,12 @@ pub fn filled_slots(contributions: [Contribution]) -> Set<SlotAddress> {
   filled
 }
 
-// Returns what one slot holds, in order. Its texts start out in alphabetical order if it's sorted,
-// and otherwise as they were given. Either way, a before or an after can then move them.
+// Returns what one slot holds, in order. A before or an after counts even if the slot is sorted.
 pub fn arrange(slot: SlotAddress, contributions: [Contribution], is_sorted: Bool) -> List<Entry> {
   proved require have_givers(contributions)
   claim if succeeds { is_arrangement(result, contributions) }
   claim succeeds == can_be_ordered(contributions)
+  claim if succeeds and is_sorted { is_alphabetical(result, contributions) }
 
   // Snippets that all go after one thing, or all before it, can share any texts with it.
   claim every mark: Mark {
@@ -84,8 +86,7 @@ pub fn arrange(slot: SlotAddress, contributions: [Contribution], is_sorted: Bool
     }
   }
 
-  var entries = merge(contributions)
-  if is_sorted { entries.sort_by(entry => alphabetical_key(entry.lines)) }
+  entries = starting_order(contributions, is_sorted)
 
   // An entry has the labels of all the snippets that gave it, so a before or after that refers to
   // one of those names a snippet that gives the same text.
@@ -100,8 +101,26 @@ pub fn arrange(slot: SlotAddress, contributions: [Contribution], is_sorted: Bool
   }
 
   arranged = positions.map(at => entries[at])
+  prove has_each_once(arranged, contributions)
+  prove every entry in arranged { arranged.map(other => other.lines).has(entry.lines) }
   prove is_order(arranged.map(entry => entry.lines), contributions)
+  prove if is_sorted { is_alphabetical(arranged, contributions) } by {
+    ordering_keeps_sorting(contributions, entries, constraints, positions)
+  }
+
   arranged
+}
+
+// Returns a slot's entries as they'd be with no before or after.
+fn starting_order(contributions: [Contribution], is_sorted: Bool) -> List<Entry> {
+  proved require have_givers(contributions)
+  claim has_each_once(result, contributions)
+  claim every entry in result { is_credited(entry, contributions) }
+  claim every entry in result { adds_no_constraint(entry, contributions) }
+  claim if is_sorted { is_ascending(result) }
+
+  entries = merge(contributions)
+  if is_sorted { alphabetized(entries) } else { entries }
 }
 
 fn merge(contributions: [Contribution]) -> List<Entry> {
@@ -150,8 +169,25 @@ fn Entry.absorb(edit self, contribution: Contribution) {
 
 // Different texts never tie, so the order that they were given in can't show through. Comparing
 // UTF-8 by its bytes is the same as comparing its code points.
-fn alphabetical_key(lines: [Text]) -> (List<Text>, [Text]) {
-  (lines.map(line => line.lower_ascii()), lines)
+fn alphabetized(entries: [Entry]) -> List<Entry> {
+  claim is_permutation(result, entries)
+  claim every i in 0..result.size {
+    every j in 0..i { not sorts_first(result[i].lines, result[j].lines) }
+  }
+
+  var keyed = entries.map(entry => (in_lowercase(entry.lines), copy entry))
+  keyed.sort_with(((lower_a, a), (lower_b, b)) => {
+    if lower_a == lower_b { a.lines < b.lines } else { lower_a < lower_b }
+  })
+
+  prove every pair in keyed { pair.0 == without_capitals(pair.1.lines) }
+  keyed.map(pair => pair.1)
+}
+
+fn in_lowercase(lines: [Text]) -> List<Text> {
+  claim result == without_capitals(lines)
+
+  lines.map(line => line.lower_ascii())
 }
 
 fn Entry.origin(self) -> SnippetOrigin {
@@ -240,6 +276,50 @@ spec fn is_set_aside(
     match mark {
       :labeled(_) => named.constraints.marks.has(mark) and named.lines == later
       :ahead_of(_) => named.constraints.awaited.has(mark) and named.lines == earlier
+    }
+  }
+}
+
+// A text only comes ahead of one that's alphabetically earlier if another has to follow it, and
+// alphabetical order would break a before or an after.
+pub spec fn is_alphabetical(entries: [Entry], contributions: [Contribution]) -> Bool {
+  every i in 0..entries.size {
+    every j in 0..i {
+      sorts_first(entries[j].lines, entries[i].lines)
+        or (is_awaited(entries[j].lines, contributions) and clashes_with_sorting(contributions))
+    }
+  }
+}
+
+spec fn is_ascending(entries: [Entry]) -> Bool {
+  every i in 0..entries.size {
+    every j in 0..i { sorts_first(entries[j].lines, entries[i].lines) }
+  }
+}
+
+// Lists compare item by item, and texts byte by byte. One that's the start of another comes first.
+spec fn sorts_first(first: [Text], second: [Text]) -> Bool {
+  if without_capitals(first) == without_capitals(second) {
+    first < second
+  } else {
+    without_capitals(first) < without_capitals(second)
+  }
+}
+
+spec fn without_capitals(lines: [Text]) -> List<Text> { lines.map(line => line.lower_ascii()) }
+
+spec fn is_awaited(lines: [Text], contributions: [Contribution]) -> Bool {
+  any other in contributions {
+    other.lines.size > 0 and has_to_follow(other.lines, lines, contributions)
+  }
+}
+
+spec fn clashes_with_sorting(contributions: [Contribution]) -> Bool {
+  any first in contributions {
+    any second in contributions {
+      first.lines.size > 0
+        and sorts_first(first.lines, second.lines)
+        and has_to_follow(first.lines, second.lines, contributions)
     }
   }
 }
@@ -343,6 +423,26 @@ proof fn merging_keeps_order(
 
   require every at, entry in entries { are_in_effect(constraints[at], entry.constraints) }
   claim agree_on_order(contributions, entries, constraints)
+}
+
+proof fn ordering_keeps_sorting(
+  contributions: [Contribution],
+  entries: [Entry],
+  constraints: [Constraints],
+  positions: [Int],
+) {
+  require is_ascending(entries) and every entry in entries { is_credited(entry, contributions) }
+  require agree_on_order(contributions, entries, constraints)
+  require every at in positions { 0 <= at < entries.size }
+  require moves_only_blockers(constraints, positions)
+  claim is_alphabetical(positions.map(at => entries[at]), contributions)
+
+  // A text that's moved up is one that another awaits, and is only moved if there's a clash.
+  prove every at, entry in entries {
+    if may_move_up(constraints, at) {
+      is_awaited(entry.lines, contributions) and clashes_with_sorting(contributions)
+    }
+  }
 }
 
 // In any order, each step around the cycle would lead to an earlier place.
