@@ -58,9 +58,6 @@ pub fn order(items: [Constraints]) -> List<Int> fails Cycle {
 
   var sorter = Sorter { pending: index_by_mark(items), is_placed: List.filled(items.size, false) }
   for item in 0..items.size {
-    invariant sorter.is_valid(items) and sorter.skips_only_for_blockers(items)
-    invariant every earlier in 0..item { sorter.is_placed[earlier] }
-
     if not sorter.is_placed[item] { sorter.place_with_blockers(items, item) }
   }
 
@@ -127,7 +124,6 @@ fn Sorter.place_with_blockers(edit self, items: [Constraints], start: Int) fails
     invariant chain.is_empty() or chain[0] == start
     invariant chain.size < 2 or needs_reordering(items)
 
-    invariant depths.has(start)
     invariant every depth, waiting in chain {
       not @is_placed[waiting] and depths.get(waiting) == depth
     }

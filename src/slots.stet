@@ -103,6 +103,8 @@ pub fn arrange(slot: SlotAddress, contributions: [Contribution], is_sorted: Bool
   arranged = positions.map(at => entries[at])
   prove has_each_once(arranged, contributions)
   prove every entry in arranged { arranged.map(other => other.lines).has(entry.lines) }
+
+  // This is the order that can_be_ordered asks for.
   prove is_order(arranged.map(entry => entry.lines), contributions)
   prove if is_sorted { is_alphabetical(arranged, contributions) } by {
     ordering_keeps_sorting(contributions, entries, constraints, positions)
