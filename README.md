@@ -67,8 +67,8 @@ definition.
 Identical snippets in a slot merge, and the text belongs to every snippet and feature that gave it.
 An entry in `before` or `after` is set aside for a text that a snippet which it names also gives to
 that slot. So if `web`'s imports go after `base`, that doesn't move the ones that `base` gives too,
-and the rest follow all of `base`'s. A shared text's place is where it's first defined, so define
-base features first.
+and the rest follow all of `base`'s. Unless the slot is sorted, a shared text's place is where it's
+first defined, so define base features first.
 
 A definition and its answers can also be read from JSON, with `json.decode_strict<Definition>` and
 `json.decode<Answers>`:
@@ -97,7 +97,8 @@ web = Feature {
 - An overridden copy adds no line and gets no credit. Its text still appears if a copy with another
   key, or with none, gives it too.
 - For ordering, it counts as having given the winning text. So the winner takes its place if that's
-  earlier, keeps its `before` and `after`, and is meant by the entries that name it.
+  earlier, keeps its `before` and `after`, and is meant by the entries that name it. In a sorted
+  slot, the winner is sorted by its own words.
 
 To leave out the heading of an empty section, test the slot with `filled`:
 ```text
@@ -108,6 +109,24 @@ depends_on:
 ```
 Keep the slot outside the `if`. One that's inside a false `if` is missing, even for a snippet that
 renders to nothing.
+
+## Sorted slots
+A slot's snippets come in the order that they're defined. With `{% slot imports sorted %}`, they
+come in alphabetical order of their rendered texts, however the features are ordered.
+- A snippet moves as a whole, and its own lines keep their order.
+- Texts are compared line by line, without their line endings or the slot's indent and separator.
+- Lines are compared character by character, by Unicode code point, with `A` to `Z` read as `a` to
+  `z`. Digits and whitespace are characters like any other.
+- A line that's the start of a longer one comes first. So does a text whose lines are the first
+  lines of a longer one.
+- If two whole texts are equal by that, they're compared again with their capitals left as they are.
+
+So a slot might hold `_x`, `a`, `B`, `b`, `m10`, `m2`, `Z` and `é`, in that order. Separators go by
+the order that comes out.
+
+`before` and `after` still count, and win where they clash with the alphabet: whatever has to
+precede a snippet is moved up ahead of it. That can keep `from __future__ import annotations` at the
+top. Leave them off a snippet that should just be sorted.
 
 ## Paths
 A path has to suit Linux, macOS and Windows alike, or `expand` fails with `:unsafe_path`. For
@@ -127,6 +146,7 @@ there. Case and invisible characters are ignored, as they are for collisions.
 | `{% for page in pages %}`, `{% endfor %}` | A loop, with `loop.index` (from 1), `loop.first` and `loop.last`. |
 | `{% slot imports %}` | A slot, on a line by itself. Its snippets get that line's indent and ending. |
 | `{% slot scripts separator "," %}` | The same, with a comma after each snippet but the last. |
+| `{% slot imports sorted %}` | A slot in [alphabetical order](#sorted-slots). `sorted` can be said once, on either side of a separator, as in `{% slot deps sorted separator "," %}`. |
 | `filled(imports)` | A flag: whether that slot, in this copy of the file, gets a line that isn't blank. Only a file's contents can use it, above or below the slot. |
 | `{% raw %}`, `{% endraw %}` | Text to leave as it is. |
 
@@ -168,6 +188,9 @@ Proved of `expand`:
   from just those that are set aside because they name a snippet that gives the same text. If a
   slot's constraints are all the same `after` on another feature, or all the same `before`, it has
   an order whatever texts are shared.
+- **Sorted slots.** All of that holds for them too. One is in alphabetical order whenever that order
+  meets its before and after constraints. If it doesn't, a text only comes ahead of an
+  alphabetically earlier one if some other text has to follow it.
 - **Lines.** A file has just its own lines and those of its slots' snippets. A snippet's lines get
   the slot's indent, separator and line ending, and are otherwise unchanged, except that a leading
   byte order mark is dropped. Each names just the features that gave that snippet, and any other
@@ -183,14 +206,18 @@ never refer to its own copies.
 
 Only tested:
 - Parsing, checking and rendering templates, conditions and `each` loops. That includes which
-  definitions are accepted, that `filled(NAME)` reads its own slot's flag, and that an answer is
-  never read as a template.
-- How ties between snippets are broken, and which of a line's features is first.
+  definitions are accepted, that `filled(NAME)` reads its own slot's flag, that `sorted` marks its
+  slot, and that an answer is never read as a template.
+- How ties between snippets are broken in a slot that isn't sorted, and which of a line's features
+  is first.
+- The exact order of a sorted slot whose constraints clash with the alphabet, and that it doesn't
+  depend on the order of the features.
 - Which `Problem` is reported, and what it says, such as which two copies it gives for a key.
 
-Whole expansions are compared with a slow model on 8,000 random definitions, answers of random kinds
-are printed through templates, and random nested blocks are compared with what they should render.
-test/large.stet expands 100,000 files, 300,000 snippets, 150,000 keys and 1,000 features, each in
-about a second or less. That a checked template only meets values of the right kind is checked at
-run time. No test saves a project, so the rules for Windows and macOS haven't been tried on those
+Whole expansions are compared with a slow model on 10,000 random definitions, and 2,000 with sorted
+slots are expanded again with their features shuffled. Answers of random kinds are printed through
+templates, and random nested blocks are compared with what they should render. test/large.stet
+expands 100,000 files, 300,000 snippets, 400,000 sorted ones, 150,000 keys and 1,000 features, each
+in about two seconds or less. That a checked template only meets values of the right kind is checked
+at run time. No test saves a project, so the rules for Windows and macOS haven't been tried on those
 systems.
