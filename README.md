@@ -157,44 +157,44 @@ letter follows it. So `snake` gives `b2b_shop` for `B2B Shop`, and `s3_bucket` f
 rule suits every name: `s3URL` becomes `s3url`.
 
 ## What's proved and what's tested
-The proofs cover all of `expand` apart from the template language. They take as given what each
-condition and template comes to, and which copies an `each` makes. They're about calls that return
-or fail, and don't rule out a panic or a call that never ends.
+The proofs don't cover the template language. They start from what each condition, path, text and
+key comes to, and from the copies that an `each` makes. That those match what the author wrote is
+only tested. The proofs also don't rule out a panic, or a call that never ends.
 
 Proved of `expand`:
 - **Answers.** They're accepted just if each has a question and is of its kind, at every depth, and
-  none is missing that has no default. Templates get them as they were given, with the defaults
-  filled in.
+  every question without a default is answered. Templates get them as they were given, with the
+  defaults filled in.
 - **Features.** The selected ones are those whose conditions hold, all that those require, and no
   others. The selection is refused just if it has a conflict. Every copy of a selected feature's
   files and snippets is used, and nothing else is. Each copy of a file is used once, in the order
   that the files are defined.
-- **Paths.** None starts with a slash, or has a backslash, a colon, an ASCII control character or
-  any of `<>"|?*`. No name in one is empty, is over 255 bytes long, ends with a dot or a space, is
-  that of a Windows device, or has the shape of a Windows short name. No name has the caseless form
-  `.git` (see Collisions). Links and files that are already on the disk are up to the program that
-  saves the project.
-- **Collisions.** No two ASCII paths differ only in case. No two paths of any kind have the same
-  caseless form (Unicode's, with invisible characters dropped and capitals taken first), and none is
-  another's folder. That this form matches what it should beyond ASCII is tested, on each character
-  and on a few sequences.
-- **Keys.** A copy is overridden just if another text is the only one that wins its key. No slot
-  gets two texts for one key. Each overridden copy is named in the `overrides` of one that has its
-  key and stays in the slot. Below, it counts as giving the winning text, but never for credit.
-- **Filled slots.** The flag that a file's contents get for one of their slots is true just if the
-  slot ends up with a snippet's line that isn't blank.
+- **Paths.** None leads out of the project's folder: none starts with a slash, or has a backslash, a
+  colon or the name `..`. None has an ASCII control character or any of `<>"|?*`. No name in one is
+  empty, is over 255 bytes long, ends with a dot or a space, is that of a Windows device, or has the
+  shape of a Windows short name. No name is `.git`, compared as for collisions. Links and files that
+  are already on the disk are up to the program that saves the project.
+- **Collisions.** No two files share a path, and no file is another's folder, even if case,
+  invisible characters and the encoding of accents are ignored. Beyond ASCII, that this comparison
+  treats the right characters as the same is only tested.
+- **Keys.** No slot gets two texts for one key. A copy is overridden just if another text is the
+  only one that wins its key. Each overridden copy is named in the `overrides` of one that has its
+  key and stays in the slot. In the rules below, it counts as giving the winning text, but gets no
+  credit.
+- **Filled slots.** A slot is counted as filled just if it ends up with a snippet's line that isn't
+  blank. That `filled(NAME)` gets the answer for the right slot of the right file is only tested.
 - **Slots.** Each text that isn't empty appears once in the slot that it was sent to. The order
-  meets the before and after constraints of every copy of each text, against every other text, apart
-  from just those that are set aside because they name a snippet that gives the same text. If a
-  slot's constraints are all the same `after` on another feature, or all the same `before`, it has
-  an order whatever texts are shared.
-- **Sorted slots.** All of that holds for them too. One is in alphabetical order whenever that order
-  meets its before and after constraints. If it doesn't, a text only comes ahead of an
-  alphabetically earlier one if some other text has to follow it.
-- **Lines.** A file has just its own lines and those of its slots' snippets. A snippet's lines get
-  the slot's indent, separator and line ending, and are otherwise unchanged, except that a leading
-  byte order mark is dropped. Each names just the features that gave that snippet, and any other
-  line names the file's feature. `contents()` is just those lines, joined.
+  meets every `before` and `after`, apart from those that are set aside because they name a snippet
+  that gives the same text. If a slot's only constraint is that some snippets go after one other
+  feature, it has an order whatever texts they share. The same goes for `before`.
+- **Sorted slots.** The rules for slots hold for them too. One is in alphabetical order whenever
+  that order meets its `before` and `after` constraints. If it doesn't, a text only comes ahead of
+  an alphabetically earlier one if some text has to follow it.
+- **Lines.** A file has just its own lines, and those of its slots' snippets and separators. A
+  snippet's lines get the slot's indent (unless they're empty), separator and line ending. They're
+  otherwise unchanged, except that a leading byte order mark is dropped. Each names just the
+  features that gave that snippet, and any other line names the file's feature. `contents()` is just
+  those lines, joined.
 - **Refusals.** With good answers and no conflict, a project is refused just if it breaks a rule on
   paths or collisions, a file has a slot twice, a snippet has no slot, a key doesn't have exactly
   one winning text, or a slot has no order that would do.
@@ -206,8 +206,9 @@ never refer to its own copies.
 
 Only tested:
 - Parsing, checking and rendering templates, conditions and `each` loops. That includes which
-  definitions are accepted, that `filled(NAME)` reads its own slot's flag, that `sorted` marks its
-  slot, and that an answer is never read as a template.
+  definitions are accepted, that a slot gets the indent, separator and `sorted` that were written,
+  and that an answer is never read as a template.
+- That `Skeleton.new` keeps each `when`, `each` and template, including a snippet's `key`.
 - How ties between snippets are broken in a slot that isn't sorted, and which of a line's features
   is first.
 - The exact order of a sorted slot whose constraints clash with the alphabet, and that it doesn't
