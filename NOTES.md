@@ -1,9 +1,7 @@
 # Notes
 
 ## Open questions
-- Should `before` and `after` count in a sorted slot? Its ticket asks for alphabetical order and
-  doesn't mention them, but rule 4 says that they're always met. So they win where the two clash,
-  and a contradiction still stops the expansion. Ignoring them there would mean changing rule 4.
+None.
 
 ## Rules that must always hold
 1. No file lands outside my project's folder, whatever I answer.
