@@ -24,6 +24,7 @@ pub data CompiledSnippet {
   file: Template,
   slot: Text,
   text: Template,
+  text_has_tags: Bool,
   key: Template?,
   constraints: Constraints,
   precedence: Frozen<Precedence>,

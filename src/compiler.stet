@@ -14,7 +14,7 @@ import ./expression_parser {
 import ./ordering { Constraints, Label, Mark, must_follow }
 import ./precedence { Precedence }
 import ./template { Template }
-import ./template_parser { parse_contents, parse_template }
+import ./template_parser { has_tags, parse_contents, parse_template }
 
 const too_deep: Text = "the nesting has reached the limit of {max_nesting}"
 
@@ -162,6 +162,7 @@ fn compile_snippet(
     file: compile_template(snippet.file, scope, "{place}.file"),
     slot: snippet.slot,
     text: compile_template(snippet.text, scope, "{place}.text"),
+    text_has_tags: has_tags(snippet.text),
     key: snippet.key.map(key => compile_template(key, scope, "{place}.key")),
     constraints: compile_constraints(feature, at, self_ordered, names, place),
     precedence: Frozen.of(compile_precedence(feature, at, names, place)),

@@ -246,9 +246,14 @@ spec fn is_contribution_of(
   contribution.slot.path == rendered.file
     and contribution.slot.name == snippet.slot
     and contribution.feature == feature.name
-    and contribution.lines == rendered.text.lines()
+    and contribution.lines == (if is_unused(snippet, rendered) { [] } else { rendered.text.lines() })
     and contribution.constraints == snippet.constraints
     and contribution.key == rendered.key
     and contribution.precedence == snippet.precedence
     and not contribution.is_overridden
+}
+
+// The snippet's text has tags, and they leave this copy with no line that would fill a slot.
+spec fn is_unused(snippet: CompiledSnippet, rendered: SnippetCopy) -> Bool {
+  snippet.text_has_tags and every line in rendered.text.lines() { line.is_blank() }
 }

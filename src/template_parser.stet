@@ -45,6 +45,9 @@ pub fn parse_contents(source: Str, scope: Scope) -> Contents {
   Contents { body, tested_slots: parser.slot_tests.map(tested => tested.slot) }
 }
 
+// A parsed template can't tell this, since a raw block comes out as plain text.
+pub fn has_tags(source: Str) -> Bool { source.contains(`{{`) or source.contains(`{%`) }
+
 fn Parser.parse_to_end(edit self) -> Template {
   block = @parse_block()
   if block.end is some(tag) { fail @input.error_at(tag.offset, "unexpected {tag.keyword}") }

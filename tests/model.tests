@@ -48,6 +48,8 @@ data Offer {
   name: Text?,
   path: Text,
   hole: Text,
+  // Tags that render to nothing, which are written ahead of its lines.
+  tags: Text = "",
   lines: Lines,
   ending: Text,
   is_picky: Bool,
@@ -124,15 +126,21 @@ fn repeated(part: Part, items: [Text]) -> Part {
   }
 
   for offer in part.offers {
-    if not is_repeated(offer) { offers.push(offer) }
+    if not is_repeated(offer) { offers.push(Offer { ..offer, lines: rendered(offer, "") }) }
     for item in items.filter(item => is_repeated(offer) and not (offer.is_picky and item == "1")) {
-      lines = offer.lines.map(line => line.replace("@", item))
+      lines = rendered(offer, item)
       key = offer.key.map(written => written.replace("@", item))
       offers.push(Offer { ..offer, path: offer.path.replace("@", item), lines, key })
     }
   }
 
   Part { ..part, pages, offers }
+}
+
+fn rendered(offer: Offer, item: Text) -> Lines {
+  has_tags = offer.tags != "" or offer.lines.any(line => line.has('@'))
+  lines = offer.lines.map(line => line.replace("@", item))
+  if has_tags and not shows(lines) { [] } else { lines }
 }
 
 fn is_repeated(offer: Offer) -> Bool {
@@ -241,7 +249,7 @@ fn code_points(line: Str, keeps_capitals: Bool) -> List<Int> {
     .map(char => if char is 'A'..='Z' and not keeps_capitals { Int(char) + 32 } else { Int(char) })
 }
 
-fn shows(lines: [Text]) -> Bool { lines.join("").trim() != "" }
+fn shows(lines: [Text]) -> Bool { lines.join("").replace("\u{a0}", "").trim() != "" }
 
 fn must_precede(first: Lines, second: Lines, offers: [Offer]) -> Bool {
   firsts = offers.filter(offer => offer.lines == first)
@@ -370,7 +378,7 @@ fn as_snippet(offer: Offer) -> Snippet {
   Snippet {
     file: as_template(offer.path),
     slot: offer.hole,
-    text: as_template(if lacks_ending { text.trim_suffix("\n") } else { text }),
+    text: offer.tags + as_template(if lacks_ending { text.trim_suffix("\n") } else { text }),
     name: offer.name,
     before: offer.before,
     after: offer.after,
@@ -453,6 +461,32 @@ fn draw_keyed_world(edit rng: Rng) -> World {
       offer.key = draw_one(edit rng, ["k", "k", "k", "K", "@", "x", ""])
       offer.overrides =
         draw_some(edit rng, labels.filter(label => label != label_of(offer)), one_in: 2)
+    }
+  }
+
+  world
+}
+
+const idle_tags: List<Text> = [
+  `{{ "" }}`,
+  `{% if false %}x{% endif %}`,
+  `{% for service in services %}x{% endfor %}`,
+  `{% raw %}{% endraw %}`,
+  "\{% if false %}\nx\n\{% endif %}\n",
+]
+
+// Many of its offers are blank, and many have tags.
+fn draw_blank_world(edit rng: Rng) -> World {
+  var world = draw_keyed_world(edit rng)
+
+  // A no-break space is a blank item that a path can still end with.
+  world.items.append(draw_some(edit rng, ["\u{a0}"], one_in: 2))
+  for edit part in world.parts {
+    for edit offer in part.offers {
+      if rng.below(2) == 0 { offer.tags = draw_one(edit rng, idle_tags) }
+      if rng.below(2) == 0 {
+        offer.lines = List.filled_by(1 + rng.below(2), _ => draw_one(edit rng, ["", " \t"]))
+      }
     }
   }
 
@@ -624,6 +658,30 @@ test "expansions agree with the model, in worlds with keys, overrides and option
   expect outcomes.count(outcome => outcome is :no_winner) > 500
   expect overriding.count(outcome => outcome is :project(_)) > 200
   expect overriding.count(outcome => outcome is :no_order) > 50
+}
+
+fn without_idle_tags(take world: World) -> World {
+  for edit part in world.parts {
+    for edit offer in part.offers { offer.tags = "" }
+  }
+
+  world
+}
+
+test "expansions agree with the model, in worlds where tags leave many snippets blank" {
+  set_time_limit(120s)
+
+  var rng = random.new(6), changed = 0, rescued = 0
+  for _ in 0..2000 {
+    world = draw_blank_world(edit rng)
+    expected = model(world)
+    expect actual(world) == expected
+    untagged = model(without_idle_tags(world))
+    if expected is not :project(_) or untagged == expected { continue }
+    if untagged is :project(_) { changed += 1 } else { rescued += 1 }
+  }
+
+  expect changed > 100 and rescued > 100
 }
 
 fn with_sorting(take world: World, sorting: Sorting) -> World {
