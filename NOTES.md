@@ -7,7 +7,8 @@ None.
 1. No file lands outside my project's folder, whatever I answer.
 2. No file overwrites another, even on a disk that ignores case.
 3. Every snippet reaches its slot, and appears there once, however many features contribute it. One
-   is left out only if one that's in that slot has its key and names it in `overrides`.
+   is left out only if it renders to nothing, or if one that's in that slot has its key and names it
+   in `overrides`.
 4. Snippets come in an order that meets every before and after, apart from just those that are set
    aside: an entry has no effect for a text that a snippet which it names also gives to that slot of
    that file. An overridden copy counts as giving the winning text. If there's no such order, I get
@@ -22,6 +23,7 @@ None.
 11. `filled` always agrees with what's in the slot.
 12. Sorting never adds, drops or changes a snippet, or changes which features are credited for it.
 13. What a sorted slot says doesn't depend on the order in which the features are defined.
+14. A snippet whose tags leave it blank never changes a slot or contradicts its order.
 
 ## Other rules
 - Files come out in the order that they're defined. So do a slot's snippets, except that whatever
@@ -45,7 +47,8 @@ None.
   snippet whose `key` is `""` may have `overrides`, which then have no effect.
 - A snippet may override its own feature, which means that feature's other snippets, and never its
   own copies. An entry in `overrides` is never set aside.
-- A text that's only blank keeps its key, so it can override a line, and leave `filled` false.
+- A text that's written blank, with no tag, keeps its key. So it can override a line, and leave
+  `filled` false.
 - A key with no winner is reported ahead of any problem with a path or a slot, since a file's
   contents can depend on the winner. Each of the problem's two texts names just its copy's feature.
 - `filled` is false for a slot that this copy of the file leaves out.
@@ -57,7 +60,8 @@ None.
 - A separator goes after a snippet's last line that isn't blank, if a later snippet has such a line
   too. If it has a line break, the lines after that are credited to the slot's feature, and aren't
   indented. Each break becomes the slot's own line ending.
-- A snippet that renders to nothing adds no line and no constraint, but its slot has to exist.
+- A line is blank if it has only Unicode's whitespace, U+200B to U+200D, U+2060 and U+FEFF.
+- `{% raw %}` is a tag like any other, so a snippet that's a blank raw block renders to nothing.
 - A slot is missing if its feature wasn't selected, or its `if` was false. A snippet that's optional
   says so, as in `when: "selected.docker"`.
 - A snippet names its file by its exact path, and its slot by its exact name, including case. It

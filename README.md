@@ -70,6 +70,11 @@ that slot. So if `web`'s imports go after `base`, that doesn't move the ones tha
 and the rest follow all of `base`'s. Unless the slot is sorted, a shared text's place is where it's
 first defined, so define base features first.
 
+A copy of a snippet that renders to nothing adds no line, key, credit or constraint, but its slot has
+to exist. If the text has any `{{ }}` or `{% %}`, a copy that has only blank lines counts as
+rendering to nothing. So `{% if new %}react 19{% endif %}` does nothing unless `new` holds, even with
+a line break after it. To add just a blank line, write it with no tag.
+
 A definition and its answers can also be read from JSON, with `json.decode_strict<Definition>` and
 `json.decode<Answers>`:
 ```json
@@ -177,6 +182,9 @@ Proved of `expand`:
 - **Collisions.** No two files share a path, and no file is another's folder, even if case,
   invisible characters and the encoding of accents are ignored. Beyond ASCII, that this comparison
   treats the right characters as the same is only tested.
+- **Blank copies.** A copy has the lines that it rendered, unless its text has tags and those lines
+  are all blank. Then it's empty, and the rules below give it no line, key, credit or constraint.
+  Whether a text has tags is only tested.
 - **Keys.** No slot gets two texts for one key. A copy is overridden just if another text is the
   only one that wins its key. Each overridden copy is named in the `overrides` of one that has its
   key and stays in the slot. In the rules below, it counts as giving the winning text, but gets no

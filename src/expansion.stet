@@ -151,7 +151,7 @@ fn render_snippets(feature: CompiledFeature, edit bindings: Bindings) -> List<Co
       contributions.push(Contribution {
         slot: SlotAddress { path: rendered.file, name: snippet.slot },
         feature: feature.name,
-        lines: rendered.text.lines().map(line => copy line),
+        lines: lines_of(snippet, rendered.text),
         constraints: snippet.constraints,
         key: rendered.key,
         precedence: snippet.precedence,
@@ -160,6 +160,13 @@ fn render_snippets(feature: CompiledFeature, edit bindings: Bindings) -> List<Co
   }
 
   contributions
+}
+
+// A text that's read from a file ends with a line break, which is left even if its `if` is false.
+fn lines_of(snippet: CompiledSnippet, text: Str) -> List<Text> {
+  lines = text.lines()
+  if snippet.text_has_tags and lines.all(line => line.is_blank()) { return [] }
+  lines.map(line => copy line)
 }
 
 // They're every copy of the selected features' snippets, and nothing else.
@@ -246,7 +253,8 @@ spec fn is_contribution_of(
   contribution.slot.path == rendered.file
     and contribution.slot.name == snippet.slot
     and contribution.feature == feature.name
-    and contribution.lines == (if is_unused(snippet, rendered) { [] } else { rendered.text.lines() })
+    and contribution.lines
+      == (if is_unused(snippet, rendered) { [] } else { rendered.text.lines() })
     and contribution.constraints == snippet.constraints
     and contribution.key == rendered.key
     and contribution.precedence == snippet.precedence
