@@ -157,6 +157,11 @@ there. Case and invisible characters are ignored, as they are for collisions.
 
 A `{% tag %}` that's alone on its line leaves no line behind.
 
+`and` and `or` always give a flag. So a `{{ }}` is refused if its whole value is one of those with a
+text or a list on some side, even inside parentheses or another `and` or `or`. For
+`{{ dir or "src" }}`, write `{% if dir %}{{ dir }}{% else %}src{% endif %}`. A `not` or a comparison
+counts as a flag, whatever is inside it.
+
 In `snake`, `kebab`, `camel` and `pascal`, a capital after a digit starts a word only if a small
 letter follows it. So `snake` gives `b2b_shop` for `B2B Shop`, and `s3_bucket` for `S3Bucket`. No
 rule suits every name: `s3URL` becomes `s3url`.

@@ -17,7 +17,9 @@ pub type Scope = List<Declared>
 // Only a file's contents have this in scope. No author can write it, so it hides no question.
 pub const slot_flags_name = "filled()"
 
-data Typed { expression: Expression, kind: Kind, offset: Size }
+// A fallback is an `and` or an `or` with a text, a list or another fallback on some side. It comes
+// to a flag, though an author who knows Jinja would expect one of its sides.
+data Typed { expression: Expression, kind: Kind, offset: Size, is_fallback: Bool = false }
 
 pub const name_chars = ascii_set_where(c => c is 'a'..='z' | 'A'..='Z' | '0'..='9' | '_')
 
@@ -32,6 +34,13 @@ pub fn parse_printable(edit input: Scanner, scope: Scope) -> Expression {
   typed = parse_or(edit input, scope)
   if not is_scalar(typed.kind) {
     fail input.error_at(typed.offset, "can't print {typed.kind}")
+  }
+
+  if typed.is_fallback {
+    fail input.error_at(
+      typed.offset,
+      `this would only print true or false, so use {% if %} to choose a text`,
+    )
   }
 
   typed.expression
@@ -88,9 +97,14 @@ fn parse_or(edit input: Scanner, scope: Scope) -> Typed {
   if not input.eat_keyword("or", name_chars) { return first }
 
   var terms: List<Expression> = [as_condition(first, input)]
+  var is_fallback = makes_fallback(first)
   loop {
-    terms.push(as_condition(parse_and(edit input, scope), input))
-    if not input.eat_keyword("or", name_chars) { return flag(:any_of(terms), first.offset) }
+    side = parse_and(edit input, scope)
+    if makes_fallback(side) { is_fallback = true }
+    terms.push(as_condition(side, input))
+    if not input.eat_keyword("or", name_chars) {
+      return Typed { expression: :any_of(terms), kind: :flag, offset: first.offset, is_fallback }
+    }
   }
 }
 
@@ -99,11 +113,18 @@ fn parse_and(edit input: Scanner, scope: Scope) -> Typed {
   if not input.eat_keyword("and", name_chars) { return first }
 
   var terms: List<Expression> = [as_condition(first, input)]
+  var is_fallback = makes_fallback(first)
   loop {
-    terms.push(as_condition(parse_not(edit input, scope), input))
-    if not input.eat_keyword("and", name_chars) { return flag(:all_of(terms), first.offset) }
+    side = parse_not(edit input, scope)
+    if makes_fallback(side) { is_fallback = true }
+    terms.push(as_condition(side, input))
+    if not input.eat_keyword("and", name_chars) {
+      return Typed { expression: :all_of(terms), kind: :flag, offset: first.offset, is_fallback }
+    }
   }
 }
+
+fn makes_fallback(side: Typed) -> Bool { side.kind is not :flag or side.is_fallback }
 
 fn parse_not(edit input: Scanner, scope: Scope) -> Typed {
   max_depth max_nesting

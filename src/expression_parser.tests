@@ -7,6 +7,13 @@ fn value_of(source: Str) -> Text {
   parsed.print(sample_bindings())
 }
 
+fn is_true(source: Str) -> Bool {
+  var input = scan.new(source)
+  parsed = parse_condition(edit input, sample_scope())
+  input.expect_end()
+  parsed.holds(sample_bindings())
+}
+
 fn mistake_in(source: Str) -> Text {
   value_of(source) catch scan.ParseError(error) { "{error.column}: {error.message}" }
 }
@@ -40,8 +47,8 @@ test "not binds tighter than and, and that tighter than or" {
 }
 
 test "a text or a list holds unless it's empty" {
-  expect value_of("name and tags") == "true"
-  expect value_of(`"" or nothing`) == "false"
+  expect is_true("name and tags")
+  expect not is_true(`"" or nothing`)
 }
 
 test "a wrong name or kind is found even where it wouldn't be evaluated" {
@@ -83,7 +90,7 @@ test "whatever the parser accepts can be evaluated without a panic" {
   var accepted = 0
   for left in terms {
     for right in terms {
-      _ = value_of("{left} {operator} {right}") catch scan.ParseError(_) { continue }
+      _ = is_true("{left} {operator} {right}") catch scan.ParseError(_) { continue }
       accepted += 1
     }
   }

@@ -54,7 +54,7 @@ test "it's a flag like any other, below its slot or inside a loop" {
   (source, expected) = each(
     (`{{ filled ( needs ) }} {{ filled(2nd) }}`, "true false"),
     (`{{ filled(needs) != filled(2nd) }}`, "true"),
-    (`{{ name and (filled(2nd) or not filled(needs)) }}`, "false"),
+    (`{{ name != "" and (filled(2nd) or not filled(needs)) }}`, "false"),
     (`{% if filled(2nd) %}1{% elif filled(needs) %}2{% endif %}`, "2"),
     (
       `{% for x in extras %}{% if filled(needs) %}{{ x }}{{ loop.index }}{% endif %}{% endfor %}`,
