@@ -106,3 +106,27 @@ test "a mistake in overrides is found before there are any answers" {
     Feature { name: "a", snippets: [Snippet { ..keyed("x", ["a.x"]), name: "x" }] },
   ]) == "a.snippets[0].overrides: a.x overrides itself"
 }
+
+fn mistake_between(base: List<Snippet>, web: List<Snippet>, when: Text = "true") -> Text? {
+  mistake_in([
+    Feature { name: "base", snippets: base },
+    Feature { name: "web", when, snippets: web },
+  ])
+}
+
+test "an entry in overrides is refused if nothing that it names has a key" {
+  base = [Snippet { ..plain("react 18"), name: "react" }]
+  entry = each("base.react", "base", "web")
+  expect mistake_between(base, [keyed("react 19", [entry])], each("true", "false"))
+    == "web.snippets[0].overrides: {entry} names no other snippet that has a key"
+  expect mistake_between([], [keyed("react 19", ["base"])])
+    == "web.snippets[0].overrides: base names no other snippet that has a key"
+}
+
+test "any key that's written will do, but only for the entries that name its snippet" {
+  other = Snippet { file: "other", slot: "end", text: "x", key: each("x", ""), when: "false" }
+  base = [Snippet { ..plain("react 18"), name: "react" }, other]
+  expect mistake_between(base, [keyed("react 19", ["base", "web"]), other]) is none
+  expect mistake_between(base, [keyed("react 19", ["base", "base.react"])])
+    == "web.snippets[0].overrides: base.react names no other snippet that has a key"
+}
