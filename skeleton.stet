@@ -9,7 +9,7 @@ pub module
 import ./src/answers
 import ./src/assembly { assemble }
 import ./src/compiled { CompiledFeature, are_named_apart, refer_to_each_other }
-import ./src/compiler { are_compiled, compile }
+import ./src/compiler { are_compiled, compile, have_no_idle_override }
 import ./src/definition
 import ./src/expansion { render_features }
 import ./src/keys { has_one_text_per_key, overrides_only_as_told }
@@ -51,6 +51,7 @@ pub type Skeleton { pub readonly questions: List<Question>, features: List<Compi
 pub fn Skeleton.new(source: Definition) -> Skeleton fails DefinitionError {
   claim if succeeds { identical(result.questions, source.questions) }
   claim if succeeds { are_compiled(result.features, source.features) }
+  claim if succeeds { have_no_idle_override(source.features) }
 
   Skeleton { questions: source.questions, features: compile(source) }
 }

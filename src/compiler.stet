@@ -21,6 +21,7 @@ const too_deep: Text = "the nesting has reached the limit of {max_nesting}"
 pub fn compile(definition: Definition) -> List<CompiledFeature> {
   claim if succeeds { refer_to_each_other(result) }
   claim if succeeds { are_compiled(result, definition.features) }
+  claim if succeeds { have_no_idle_override(definition.features) }
   claim if succeeds {
     have_distinct_names(definition.questions) and are_named_apart(result)
   }
@@ -43,6 +44,9 @@ pub fn compile(definition: Definition) -> List<CompiledFeature> {
 // What a feature can refer to. Its own condition sees only the answers, since it decides the
 // selection, and its templates see the whole scope.
 data Names { answers: Scope, scope: Scope, features: Set<Text>, snippets: Set<Text> }
+
+// A feature's position in the definition, and a snippet's position in that feature.
+data SnippetId { feature_at: Int, at: Int }
 
 fn declare(question: Question) -> Declared {
   if not is_free_name(question.name) {
@@ -377,6 +381,26 @@ spec fn is_name_of(name: Str, feature: Feature, at: Int) -> Bool {
     or (feature.snippets.get(at) is some(snippet)
       and snippet.name is some(own)
       and name == feature.name + "." + own)
+}
+
+// Each entry in a snippet's `overrides` names some other snippet that has a key.
+pub spec fn have_no_idle_override(features: [Feature]) -> Bool {
+  every feature_at, feature in features {
+    every at, snippet in feature.snippets {
+      every entry in snippet.overrides {
+        any other: SnippetId {
+          other != SnippetId { feature_at, at } and names_keyed_snippet(entry, other, features)
+        }
+      }
+    }
+  }
+}
+
+spec fn names_keyed_snippet(name: Str, id: SnippetId, features: [Feature]) -> Bool {
+  features.get(id.feature_at) is some(feature)
+    and feature.snippets.get(id.at) is some(snippet)
+    and snippet.key is not none
+    and is_name_of(name, feature, id.at)
 }
 
 spec fn is_self_ordered(feature: Feature, at: Int) -> Bool {

@@ -3,7 +3,7 @@
 
 import json
 import random { Rng }
-import skeleton { Feature, FileTemplate, SlotAddress, Snippet, SnippetOrigin }
+import skeleton { DefinitionError, Feature, FileTemplate, SlotAddress, Snippet, SnippetOrigin }
 import ./helpers { expand }
 
 // A file or a snippet that has an @ in it is repeated, and the @ stands for each of the items.
@@ -67,6 +67,7 @@ data Row { path: Text, text: Text, features: List<Text> }
 
 type Outcome =
   | project(List<Row>)
+  | idle_override
   | conflict
   | no_winner
   | collision
@@ -76,6 +77,11 @@ type Outcome =
   | no_order
 
 fn model(world: World) -> Outcome {
+  written = world.parts.flat_map(part => part.offers)
+  if written.any(offer => offer.overrides.any(label => is_idle(label, offer, written))) {
+    return :idle_override
+  }
+
   chosen = chosen_parts(world.parts).map(part => repeated(part, world.items))
   if chosen.any(a => chosen.any(b => a.conflicts.has(b.name))) { return :conflict }
   offers = settled(chosen.flat_map(part => part.offers)) else return :no_winner
@@ -104,6 +110,10 @@ fn model(world: World) -> Outcome {
   }
 
   :project(rows)
+}
+
+fn is_idle(label: Text, writer: Offer, written: [Offer]) -> Bool {
+  not written.any(other => refers_to(label, writer, other) and other.key is not none)
 }
 
 fn chosen_parts(parts: [Part]) -> List<Part> {
@@ -291,6 +301,7 @@ fn actual(world: World) -> Outcome {
   answers = json.object().raw("extras", json.encode(world.items)).finish()
   files = expand(world.parts.map(part => as_feature(part)), answers) catch problem {
     return match problem {
+      DefinitionError(error) if error.reason.ends_with("that has a key") => :idle_override
       :conflict(_, _) => :conflict
       :contested_key(slot, key, first, second) if is_best_pair(world, slot, key, first, second) =>
         :no_winner
@@ -447,8 +458,30 @@ fn draw_crowded_world(edit rng: Rng) -> World {
   world
 }
 
-// Many of its offers have keys and overrides, and many of its headings depend on their slots.
 fn draw_keyed_world(edit rng: Rng) -> World {
+  without_idle_overrides(draw_careless_world(edit rng))
+}
+
+// Removes all but the first few of the entries that would have the definition refused.
+fn without_idle_overrides(take world: World, kept: Int = 0) -> World {
+  written = world.parts.flat_map(part => part.offers)
+  var seen = 0
+  for edit part in world.parts {
+    for edit offer in part.offers {
+      offer.overrides = offer.overrides.filter(label => {
+        if not is_idle(label, offer, written) { return true }
+        seen += 1
+        seen <= kept
+      })
+    }
+  }
+
+  world
+}
+
+// Many of its offers have keys and overrides, which may name anything. Many of its headings depend
+// on their slots.
+fn draw_careless_world(edit rng: Rng) -> World {
   var world = if rng.below(2) == 0 { draw_world(edit rng) } else { draw_crowded_world(edit rng) }
   labels = names + world.parts.flat_map(part => part.offers.filter_map(offer => label_of(offer)))
   for edit part in world.parts {
@@ -658,6 +691,20 @@ test "expansions agree with the model, in worlds with keys, overrides and option
   expect outcomes.count(outcome => outcome is :no_winner) > 500
   expect overriding.count(outcome => outcome is :project(_)) > 200
   expect overriding.count(outcome => outcome is :no_order) > 50
+}
+
+test "expansions agree with the model, in worlds that may have one idle override" {
+  set_time_limit(120s)
+
+  var rng = random.new(7), refused = 0
+  for _ in 0..1000 {
+    world = without_idle_overrides(draw_careless_world(edit rng), kept: 1)
+    expected = model(world)
+    expect actual(world) == expected
+    if expected is :idle_override { refused += 1 }
+  }
+
+  expect 100 < refused < 900
 }
 
 fn without_idle_tags(take world: World) -> World {
