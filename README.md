@@ -96,6 +96,8 @@ web = Feature {
 }
 ```
 - Keys are compared exactly. A copy whose key or text renders to nothing has no key.
+- `Skeleton.new` refuses an entry in `overrides` if none of the snippets that it names has a `key`.
+  That goes by what's written, whatever the answers, files or slots, and a `key` of `""` counts.
 - A text wins if each copy with another text is named in the `overrides` of some copy that gives
   this text under that key. Exactly one has to win. Overrides don't chain, so a third feature would
   name both `base` and `web`.
@@ -215,7 +217,7 @@ Proved of `expand`:
 Proved of `Skeleton.new`, if it accepts a definition: it keeps the questions, each feature's name,
 `requires` and `conflicts`, and each snippet's slot, `before`, `after` and `overrides`. No two
 questions have the same name, and nor do two features. A snippet's `before`, `after` and `overrides`
-never refer to its own copies.
+never refer to its own copies. Each entry in its `overrides` names another snippet that has a `key`.
 
 Only tested:
 - Parsing, checking and rendering templates, conditions and `each` loops. That includes which

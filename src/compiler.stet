@@ -38,7 +38,9 @@ pub fn compile(definition: Definition) -> List<CompiledFeature> {
     snippets: Set.of(definition.features.flat_map(feature => snippet_labels(feature))),
   }
 
-  definition.features.map(feature => compile_feature(feature, names))
+  compiled = definition.features.map(feature => compile_feature(feature, names))
+  check_overrides(definition.features)
+  compiled
 }
 
 // What a feature can refer to. Its own condition sees only the answers, since it decides the
@@ -259,6 +261,62 @@ fn check_labels(labels: [Text], names: Names, place: Str) {
   }
 }
 
+// An override only replaces a snippet that has its key, so one that names no key would leave both
+// texts in the slot.
+fn check_overrides(features: [Feature]) {
+  claim succeeds == have_no_idle_override(features)
+
+  keyed = keyed_snippets(features)
+  for feature_at, feature in features {
+    invariant every done in 0..feature_at {
+      every at, snippet in features[done].snippets {
+        has_no_idle_entry(snippet, SnippetId { feature_at: done, at }, features)
+      }
+    }
+
+    for at, snippet in feature.snippets {
+      invariant every done in 0..at {
+        has_no_idle_entry(feature.snippets[done], SnippetId { feature_at, at: done }, features)
+      }
+
+      own = SnippetId { feature_at, at }
+      for entry in snippet.overrides {
+        has_target = keyed.get(entry) is some(named) and named.any(other => other != own)
+        prove has_target == names_another_key(entry, own, features)
+        if not has_target {
+          fail DefinitionError {
+            place: "{feature.name}.snippets[{at}].overrides",
+            reason: "{entry} names no other snippet that has a key",
+          }
+        }
+      }
+    }
+  }
+}
+
+// Returns the snippets that have a key, under each FEATURE and FEATURE.NAME that names some.
+fn keyed_snippets(features: [Feature]) -> Map<Text, List<SnippetId>> {
+  claim lists_keyed_snippets(result, features, features.size, 0)
+
+  var keyed = Map<Text, List<SnippetId>>()
+  for feature_at, feature in features {
+    invariant lists_keyed_snippets(keyed, features, feature_at, 0)
+
+    for at, snippet in feature.snippets {
+      invariant lists_keyed_snippets(keyed, features, feature_at, at)
+
+      if snippet.key is none { continue }
+      id = SnippetId { feature_at, at }
+      keyed.get_or_insert(feature.name, []).push(id)
+      if snippet_label(snippet, feature.name) is some(label) {
+        keyed.get_or_insert(label, []).push(id)
+      }
+    }
+  }
+
+  keyed
+}
+
 fn snippet_labels(feature: Feature) -> List<Text> {
   feature.snippets.filter_map(snippet => snippet_label(snippet, feature.name))
 }
@@ -387,13 +445,33 @@ spec fn is_name_of(name: Str, feature: Feature, at: Int) -> Bool {
 pub spec fn have_no_idle_override(features: [Feature]) -> Bool {
   every feature_at, feature in features {
     every at, snippet in feature.snippets {
-      every entry in snippet.overrides {
-        any other: SnippetId {
-          other != SnippetId { feature_at, at } and names_keyed_snippet(entry, other, features)
-        }
-      }
+      has_no_idle_entry(snippet, SnippetId { feature_at, at }, features)
     }
   }
+}
+
+// Each name has just the keyed snippets that it names, among those ahead of this position.
+spec fn lists_keyed_snippets(
+  keyed: Map<Text, List<SnippetId>>,
+  features: [Feature],
+  feature_at: Int,
+  at: Int,
+) -> Bool {
+  every name: Text {
+    every id: SnippetId {
+      is_ahead = id.feature_at < feature_at or (id.feature_at == feature_at and id.at < at)
+      (keyed.get(name) is some(named) and named.has(id))
+        == (is_ahead and names_keyed_snippet(name, id, features))
+    }
+  }
+}
+
+spec fn has_no_idle_entry(snippet: Snippet, own: SnippetId, features: [Feature]) -> Bool {
+  every entry in snippet.overrides { names_another_key(entry, own, features) }
+}
+
+spec fn names_another_key(name: Str, own: SnippetId, features: [Feature]) -> Bool {
+  any other: SnippetId { other != own and names_keyed_snippet(name, other, features) }
 }
 
 spec fn names_keyed_snippet(name: Str, id: SnippetId, features: [Feature]) -> Bool {

@@ -697,14 +697,14 @@ test "expansions agree with the model, in worlds that may have one idle override
   set_time_limit(120s)
 
   var rng = random.new(7), refused = 0
-  for _ in 0..1000 {
-    world = without_idle_overrides(draw_careless_world(edit rng), kept: 1)
+  for run in 0..2000 {
+    world = without_idle_overrides(draw_careless_world(edit rng), kept: run % 2)
     expected = model(world)
     expect actual(world) == expected
     if expected is :idle_override { refused += 1 }
   }
 
-  expect 100 < refused < 900
+  expect 200 < refused < 1800
 }
 
 fn without_idle_tags(take world: World) -> World {

@@ -11,6 +11,9 @@ fn keyed(text: Text, overrides: List<Text> = [], key: Text = "k") -> Snippet {
 
 fn repeated(snippet: Snippet) -> Snippet { Snippet { ..snippet, each: ["extra in extras"] } }
 
+// It's never in the slot, but its key lets an override name its feature.
+const absent = Snippet { ..keyed("absent"), when: "false" }
+
 // Returns the slot's summary, or the two copies that the problem gives.
 fn outcome(base: List<Snippet>, web: List<Snippet>, db: List<Snippet> = []) -> Text {
   summary(base, web, db, `{"extras":["a","b","c"]}`) catch problem {
@@ -38,7 +41,7 @@ test "overrides don't chain" {
   web = [keyed("B", ["base"])]
   expect outcome(base, web, [keyed("C", ["web"])]) == `"A" (from base) against "C" (from db)`
   expect outcome(base, web, [keyed("C", ["base", "web"])]) == "C (db)"
-  expect outcome(base, [], [keyed("C", ["base", "web"])]) == "C (db)"
+  expect outcome(base, [absent], [keyed("C", ["base", "web"])]) == "C (db)"
 }
 
 test "the copies that give a text under its key pool their overrides" {
@@ -92,8 +95,8 @@ test "the winner keeps an overridden copy's before and after" {
 test "a snippet can override its feature's other snippets, but not its own copies" {
   copies = repeated(keyed(`{{ extra }}`, ["base"]))
   expect outcome([keyed("A"), keyed("B", ["base"])], []) == "B (base)"
-  expect outcome([copies], []) == `"a" (from base) against "b" (from base)`
-  expect outcome([copies], [keyed("c", ["base"])]) == "c (base web)"
+  expect outcome([copies, absent], []) == `"a" (from base) against "b" (from base)`
+  expect outcome([copies, absent], [keyed("c", ["base"])]) == "c (base web)"
 }
 
 test "a mistake in overrides is found before there are any answers" {
