@@ -73,6 +73,28 @@ test "an invisible character doesn't make a path different" {
   expect expand(features, `{"name":".git\u200cignore"}`) fails :same_path(_, _)
 }
 
+test "an invisible character doesn't make a path safe, and the problem gives the path with it" {
+  path = each(
+    "..◌/x",
+    ".◌/x",
+    ".git.◌/config",
+    "◌",
+    "◌/etc",
+    "a/◌/b",
+    "a ◌",
+    "a◌ux.c",
+    "n".repeat(253) + "◌",
+  ).replace("◌", "\u{200c}")
+  expect expand([with_file("base", path)]) fails :unsafe_path(_, _)
+  message = paths_of(expand([with_file("base", path)]))[0] catch problem { "{problem}" }
+  expect message.starts_with("the path \"{path}\" of feature base ")
+}
+
+test "a safe path keeps its invisible characters" {
+  path = each("a\u{200c}b.txt", "\u{200c}.env", "\u{2764}\u{fe0f}.md")
+  expect paths_of(expand([with_file("base", path)])) == [path]
+}
+
 test "a file can't be reached by its short name on Windows" {
   features = [with_file("git", ".gitignore"), with_file("web", `{{ name }}`)]
   expect expand(features, `{"name":"GITIGN~1"}`) fails :unsafe_path(_, :short_name)
