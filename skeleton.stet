@@ -13,7 +13,7 @@ import ./src/compiler { are_compiled, compile, have_no_idle_override }
 import ./src/definition
 import ./src/expansion { render_features }
 import ./src/keys { has_one_text_per_key, overrides_only_as_told }
-import ./src/layout { can_be_saved, caseless, keeps_out_of_git, stays_inside }
+import ./src/layout { can_be_saved, caseless, keeps_out_of_git, stays_inside, visible_part }
 import ./src/output
 import ./src/problem
 
@@ -62,6 +62,12 @@ pub fn Skeleton.expand(self, given: Answers) -> List<File> fails Problem {
   claim if succeeds { can_be_saved(result.map(file => file.path)) }
   claim if succeeds {
     every file in result { stays_inside(file.path) and keeps_out_of_git(file.path) }
+  }
+
+  claim if succeeds {
+    every file in result {
+      stays_inside(visible_part(file.path)) and keeps_out_of_git(visible_part(file.path))
+    }
   }
 
   claim if succeeds {

@@ -102,7 +102,7 @@ fn check_folders(files: [FileOrigin], positions: Map<Text, Int>) {
 }
 
 fn path_fault(path: Str) -> PathFault? {
-  claim (result is none) == (stays_inside(path) and is_portable(path) and keeps_out_of_git(path))
+  claim (result is none) == (is_safe(path) and is_safe(visible_part(path)))
 
   if path.starts_with("/") { return :absolute }
 
@@ -174,11 +174,18 @@ fn is_git(name: Str) -> Bool {
 }
 
 pub spec fn can_be_saved(paths: [Text]) -> Bool {
-  (every path in paths {
-    stays_inside(path) and is_portable(path) and keeps_out_of_git(path)
-  })
+  (every path in paths { is_safe(path) and is_safe(visible_part(path)) })
     and are_distinct(paths)
     and has_no_file_as_folder(paths)
+}
+
+spec fn is_safe(path: Str) -> Bool {
+  stays_inside(path) and is_portable(path) and keeps_out_of_git(path)
+}
+
+// What a disk that skips invisible characters takes the path for.
+pub spec fn visible_part(path: Str) -> Text {
+  Text.from_chars(path.char_list().filter(char => not unicode.is_default_ignorable(char)))
 }
 
 // The path doesn't start at a root or a drive, can't be cut short by a NUL, and only goes down.
@@ -250,8 +257,7 @@ spec fn has_no_file_as_folder(paths: [Text]) -> Bool {
 // taken before the folding. It's kept apart from path_key, so that a weaker key can't weaken the
 // claims with it.
 pub spec fn caseless(path: Str) -> [u8] {
-  visible = Text.from_chars(path.char_list().filter(char => not unicode.is_default_ignorable(char)))
-  unicode.nfd(unicode.fold_full(unicode.upper(unicode.nfd(visible))))
+  unicode.nfd(unicode.fold_full(unicode.upper(unicode.nfd(visible_part(path)))))
 }
 
 spec fn is_index(positions: Map<Text, Int>, files: [FileOrigin]) -> Bool {

@@ -146,16 +146,35 @@ test "every character has the same key as its other cases and encodings" {
 test "no invisible character tells two files apart, or a file from a folder" {
   set_time_limit(120s)
 
-  invisible = List
-    .filled_by(0xe1000, code => code)
-    .filter_map(code => Char.of(u32(code)))
-    .filter(char => is_skipped_by_hfs(char) or unicode.is_default_ignorable(char))
-  for char in invisible {
+  for char in invisible_chars() {
     for path in ["{char}É", "E{char}\u{301}", "é{char}"] {
       expect check_all(["é", path]) fails :same_path(_, _)
       expect check_all(["é", "{path}/a"]) fails :file_is_folder(_, _)
     }
   }
+}
+
+test "no invisible character makes a path safe, wherever it's put" {
+  set_time_limit(120s)
+
+  // Each breaks a rule that one more visible character could get it past.
+  paths = ["", "/a", "a//b", "../a", "a.", "a ", "aux", "a~1", ".git", "a.\u{200c}"]
+  for char in invisible_chars() {
+    for path in paths {
+      for at in 0..=path.char_count() {
+        var chars = path.char_list()
+        chars.insert(at, char)
+        expect path_fault(Text.from_chars(chars)) is not none
+      }
+    }
+  }
+}
+
+fn invisible_chars() -> List<Char> {
+  List
+    .filled_by(0xe1000, code => code)
+    .filter_map(code => Char.of(u32(code)))
+    .filter(char => is_skipped_by_hfs(char) or unicode.is_default_ignorable(char))
 }
 
 fn is_skipped_by_hfs(char: Char) -> Bool {
