@@ -24,6 +24,7 @@ None.
 12. Sorting never adds, drops or changes a snippet, or changes which features are credited for it.
 13. What a sorted slot says doesn't depend on the order in which the features are defined.
 14. A snippet whose tags leave it blank never changes a slot or contradicts its order.
+15. Adding invisible characters never makes an unsafe path safe.
 
 ## Other rules
 - Files come out in the order that they're defined. So do a slot's snippets, except that whatever
@@ -77,7 +78,7 @@ None.
 - Two files can't share a path even if their contents are equal, and no file can be another's folder.
   `Src/a` and `src/b` are allowed, since neither overwrites the other.
 - Paths are also the same if they differ only in how accents are encoded, or in invisible characters
-  such as U+200C. A path that collides with no other may have those.
+  such as U+200C. A path that's safe, and collides with no other, may have those.
 - An answer to no question is refused, and none is converted to another kind.
 - In an `each`, `loop.index`, `loop.first` and `loop.last` count the items that `when` leaves out.
 - `snake`, `kebab`, `camel` and `pascal` keep just letters and digits, with their combining marks.

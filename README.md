@@ -143,6 +143,9 @@ whole path has no limit on its length here, since that depends on where it's sav
 No file or folder can be named `.git`, even in an author's own path, since git runs commands from
 there. Case and invisible characters are ignored, as they are for collisions.
 
+Some disks skip invisible characters such as U+200C, so a path has to be safe both with and without
+them. They're Unicode's default ignorable code points. A path that's accepted keeps them.
+
 ## Templates
 | Write | For |
 |-|-|
@@ -184,8 +187,9 @@ Proved of `expand`:
 - **Paths.** None leads out of the project's folder: none starts with a slash, or has a backslash, a
   colon or the name `..`. None has an ASCII control character or any of `<>"|?*`. No name in one is
   empty, is over 255 bytes long, ends with a dot or a space, is that of a Windows device, or has the
-  shape of a Windows short name. No name is `.git`, compared as for collisions. Links and files that
-  are already on the disk are up to the program that saves the project.
+  shape of a Windows short name. No name is `.git`, compared as for collisions. All of that also
+  holds with the path's invisible characters taken out. Links and files that are already on the disk
+  are up to the program that saves the project.
 - **Collisions.** No two files share a path, and no file is another's folder, even if case,
   invisible characters and the encoding of accents are ignored. Beyond ASCII, that this comparison
   treats the right characters as the same is only tested.

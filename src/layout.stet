@@ -33,6 +33,7 @@ fn path_key(path: Str) -> Text {
 }
 
 fn without_invisibles(path: Str) -> Text {
+  claim result == visible_part(path)
   claim if path.bytes.is_ascii() { result == path }
 
   visible = Text.from_chars(path.char_list().filter(char => not unicode.is_default_ignorable(char)))
@@ -101,8 +102,17 @@ fn check_folders(files: [FileOrigin], positions: Map<Text, Int>) {
   }
 }
 
+// Some disks skip invisible characters and others count them, so a path has to be safe both ways.
 fn path_fault(path: Str) -> PathFault? {
   claim (result is none) == (is_safe(path) and is_safe(visible_part(path)))
+
+  if literal_fault(path) is some(fault) { return fault }
+  visible = without_invisibles(path)
+  if visible == path { none } else { literal_fault(visible) }
+}
+
+fn literal_fault(path: Str) -> PathFault? {
+  claim (result is none) == is_safe(path)
 
   if path.starts_with("/") { return :absolute }
 
