@@ -183,6 +183,7 @@ fn is_skipped_by_hfs(char: Char) -> Bool {
 
 test "paths that differ in more than that are both accepted" {
   check_all(["e", "é", "è", "2", "²", "a b", "a  b", "a-b", "a_b", "ab", "a/b", "b", "ｂ"])
+  check_all(["\u{3b1}", "\u{1fb3}", "\u{1fb4}", "ά", "αιι", "ια", "ία", "ιά"])
 }
 
 test "a file can't also be a folder, whichever comes first" {

@@ -68,6 +68,16 @@ test "two features or two repetitions can't share a path" {
   ) fails :same_path(_, _)
 }
 
+test "a name collides with its capitals, even if it has a mark after an iota subscript" {
+  name = each("\u{1fb3}\u{34f}\u{301}", "\u{1fb3}\u{200c}\u{301}", "\u{1fb3}\u{301}", "\u{1fb4}")
+  answers = "\{\"name\":\"{name}\"}"
+  small = with_file("base", `{{ name }}`)
+  expect expand([small, with_file("web", `{{ name | upper }}`)], answers) fails :same_path(_, _)
+  expect expand([small, with_file("web", `{{ name | upper }}/x`)], answers) fails :file_is_folder(
+    _, _,
+  )
+}
+
 test "an invisible character doesn't make a path different" {
   features = [with_file("git", ".gitignore"), with_file("web", `{{ name }}`)]
   expect expand(features, `{"name":".git\u200cignore"}`) fails :same_path(_, _)
