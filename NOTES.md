@@ -25,6 +25,7 @@ None.
 13. What a sorted slot says doesn't depend on the order in which the features are defined.
 14. A snippet whose tags leave it blank never changes a slot or contradicts its order.
 15. Adding invisible characters never makes an unsafe path safe.
+16. No two files have paths that differ only in case, in any alphabet.
 
 ## Other rules
 - Files come out in the order that they're defined. So do a slot's snippets, except that whatever

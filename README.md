@@ -146,6 +146,11 @@ there. Case and invisible characters are ignored, as they are for collisions.
 Some disks skip invisible characters such as U+200C, so a path has to be safe both with and without
 them. They're Unicode's default ignorable code points. A path that's accepted keeps them.
 
+Two paths collide if they're equal in capitals or by Unicode's case folding, or differ only in
+invisible characters or in how accents are encoded. That goes for a file and a folder too. One limit
+follows from that: paths also collide if they differ only in which side of a Greek iota a mark is on.
+So `άι` and `αί` can't both be used, since they're what two encodings of `ᾴ` fold to.
+
 ## Templates
 | Write | For |
 |-|-|

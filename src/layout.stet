@@ -7,6 +7,9 @@ import ./problem { FileOrigin, PathFault, Problem }
 // Most disks can't save a longer name. A whole path's limit depends on where it's saved.
 const max_name_bytes = 255
 
+const iota = "\u{3b9}"
+const iota_subscript = "\u{345}"
+
 // Fails unless every file has a place of its own under the root.
 pub fn check_paths(files: [FileOrigin]) {
   claim succeeds == can_be_saved(files.map(file => file.path))
@@ -19,17 +22,30 @@ pub fn check_paths(files: [FileOrigin]) {
 }
 
 // Two paths have the same key if they differ only in case, in how their accents are encoded, or in
-// invisible characters, which some disks skip. Some systems compare by folding and others by
-// capitals, which disagree on the dotless i.
+// invisible characters, which some disks skip.
 fn path_key(path: Str) -> Text {
   claim result == caseless(path)
   claim if path.bytes.is_ascii() { result == path.lower_ascii() }
 
-  decomposed = unicode.nfd(without_invisibles(path))
-  capitals = unicode.upper(decomposed)
+  with_sorted_marks(without_case(without_invisibles(path)))
+}
+
+// Some systems compare by folding and others by capitals, which disagree on the dotless i.
+fn without_case(path: Str) -> Text {
+  claim if path.bytes.is_ascii() { result == path.lower_ascii() }
+
+  capitals = unicode.upper(unicode.nfd(path))
   folded = unicode.fold_full(capitals)
   prove if path.bytes.is_ascii() { folded == capitals.lower_ascii() }
-  unicode.nfd(folded)
+  folded
+}
+
+// An iota subscript sorts after its letter's other marks. But a change of case makes it a letter,
+// which stays where it was written. So every iota is sorted as a subscript.
+fn with_sorted_marks(folded: Str) -> Text {
+  claim if folded.bytes.is_ascii() { result == folded }
+
+  unicode.nfd(folded.replace(iota, iota_subscript))
 }
 
 fn without_invisibles(path: Str) -> Text {
@@ -264,10 +280,12 @@ spec fn has_no_file_as_folder(paths: [Text]) -> Bool {
 }
 
 // Unicode's canonical caseless form (its definition D145) of the visible characters, with capitals
-// taken before the folding. It's kept apart from path_key, so that a weaker key can't weaken the
-// claims with it.
+// taken before the folding, and each iota as a subscript. It's kept apart from path_key, so that a
+// weaker key can't weaken the claims with it.
 pub spec fn caseless(path: Str) -> [u8] {
-  unicode.nfd(unicode.fold_full(unicode.upper(unicode.nfd(visible_part(path)))))
+  unicode.nfd(
+    unicode.fold_full(unicode.upper(unicode.nfd(visible_part(path)))).replace("ι", "\u{345}")
+  )
 }
 
 spec fn is_index(positions: Map<Text, Int>, files: [FileOrigin]) -> Bool {

@@ -113,6 +113,8 @@ test "paths that differ only in case or encoding are the same" {
     // The iota subscript turns into a letter in capitals, so the marks have to be sorted first.
     ("α\u{345}\u{301}", "α\u{301}\u{345}"),
     ("ᾳ\u{301}", "ᾴ"),
+    // Those two fold to these, so it can't matter which side of an iota a mark is on.
+    ("αι\u{301}", "α\u{301}ι"),
   )
 
   expect check_all([first, "other", second]) fails Problem.same_path(
