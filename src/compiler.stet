@@ -282,7 +282,6 @@ fn check_overrides(features: [Feature]) {
       own = SnippetId { feature_at, at }
       for entry in snippet.overrides {
         has_target = keyed.get(entry) is some(named) and named.any(other => other != own)
-        prove has_target == names_another_key(entry, own, features)
         if not has_target {
           fail DefinitionError {
             place: "{feature.name}.snippets[{at}].overrides",
@@ -300,8 +299,6 @@ fn keyed_snippets(features: [Feature]) -> Map<Text, List<SnippetId>> {
 
   var keyed = Map<Text, List<SnippetId>>()
   for feature_at, feature in features {
-    invariant lists_keyed_snippets(keyed, features, feature_at, 0)
-
     for at, snippet in feature.snippets {
       invariant lists_keyed_snippets(keyed, features, feature_at, at)
 

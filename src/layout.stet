@@ -34,10 +34,7 @@ fn path_key(path: Str) -> Text {
 fn without_case(path: Str) -> Text {
   claim if path.bytes.is_ascii() { result == path.lower_ascii() }
 
-  capitals = unicode.upper(unicode.nfd(path))
-  folded = unicode.fold_full(capitals)
-  prove if path.bytes.is_ascii() { folded == capitals.lower_ascii() }
-  folded
+  unicode.fold_full(unicode.upper(unicode.nfd(path)))
 }
 
 // An iota subscript sorts after its letter's other marks. But a change of case makes it a letter,
@@ -54,7 +51,6 @@ fn without_invisibles(path: Str) -> Text {
 
   visible = Text.from_chars(path.char_list().filter(char => not unicode.is_default_ignorable(char)))
   prove if path.bytes.is_ascii() { visible == path } by {
-    ascii_has_ascii_chars(path)
     prove every char in path.char_list() { not unicode.is_default_ignorable(char) }
     prove utf8_chars(visible) == utf8_chars(path)
     unicode.utf8_round_trips_text(path)
@@ -303,11 +299,4 @@ proof fn only_neighbors_nest(texts: [[u8]]) {
   claim every outer in texts {
     every inner in texts { inner == outer or not inner.starts_with(outer) }
   }
-}
-
-proof fn ascii_has_ascii_chars(text: [u8]) {
-  require text.is_ascii()
-  claim every code in utf8_chars(text) { code < 128 }
-
-  if text.size > 0 { ascii_has_ascii_chars(text[1..]) }
 }
