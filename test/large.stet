@@ -66,6 +66,12 @@ fn many_files() {
   verify(expand("many files", [Feature { name: "a", files: [file] }]).size == item_count)
 }
 
+// Each path is checked twice, and has marks that its key has to sort.
+fn many_greek_files() {
+  file = FileTemplate { each: ["item in items"], path: "\u{1fb3}\u{200c}\u{301}/\{\{ item }}" }
+  verify(expand("many Greek files", [Feature { name: "a", files: [file] }]).size == item_count)
+}
+
 fn menu_in_each_file() {
   file = FileTemplate {
     each: ["group in groups", "item in group.items"],
@@ -176,6 +182,14 @@ fn long_winner() {
   verify(expand("a long text that overrides many", features)[0].lines.size == item_count)
 }
 
+// Each names all the others, which have to be searched for one with a key.
+fn many_unused_overrides() {
+  kept = Snippet { file: "main", slot: "body", text: "kept", key: "k" }
+  unused = Snippet { ..kept, text: "\{% if false %}x\{% endif %}\n", overrides: ["base"] }
+  snippets = List.filled(item_count, unused) + [kept]
+  verify(expand("many unused overrides", [Feature { ..base, snippets }])[0].contents() == "kept\n")
+}
+
 // Each overrides all of those above it.
 fn many_overriding_features() {
   chain = List.filled_by(feature_count, at => Feature {
@@ -282,6 +296,7 @@ fn deep_path() {
 
 fn main() {
   many_files()
+  many_greek_files()
   menu_in_each_file()
   unread_items()
   many_snippets()
@@ -289,6 +304,7 @@ fn main() {
   many_keys()
   many_texts_for_one_key()
   long_winner()
+  many_unused_overrides()
   many_overriding_features()
   many_features()
   heading_in_each_file()
