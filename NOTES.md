@@ -1,7 +1,8 @@
 # Notes
 
 ## Open questions
-None.
+- Should `İzmir` and `izmir` collide? In Turkish they differ only in case, but they aren't equal in
+  Unicode's default capitals or case folding, which rule 16 goes by. So both are accepted.
 
 ## Rules that must always hold
 1. No file lands outside my project's folder, whatever I answer.
@@ -25,7 +26,8 @@ None.
 13. What a sorted slot says doesn't depend on the order in which the features are defined.
 14. A snippet whose tags leave it blank never changes a slot or contradicts its order.
 15. Adding invisible characters never makes an unsafe path safe.
-16. No two files have paths that differ only in case, in any alphabet.
+16. No two files have paths that differ only in case, in any alphabet. That means paths that are
+    equal in capitals, or by Unicode's case folding.
 
 ## Other rules
 - Files come out in the order that they're defined. So do a slot's snippets, except that whatever

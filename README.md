@@ -70,10 +70,10 @@ that slot. So if `web`'s imports go after `base`, that doesn't move the ones tha
 and the rest follow all of `base`'s. Unless the slot is sorted, a shared text's place is where it's
 first defined, so define base features first.
 
-A copy of a snippet that renders to nothing adds no line, key, credit or constraint, but its slot has
-to exist. If the text has any `{{ }}` or `{% %}`, a copy that has only blank lines counts as
-rendering to nothing. So `{% if new %}react 19{% endif %}` does nothing unless `new` holds, even with
-a line break after it. To add just a blank line, write it with no tag.
+A copy of a snippet that renders to nothing adds no line, key, credit or constraint, but its slot
+has to exist. If the text has any `{{ }}` or `{% %}`, a copy that has only blank lines counts as
+rendering to nothing. So `{% if new %}react 19{% endif %}` does nothing unless `new` holds, even
+with a line break after it. To add just a blank line, write it with no tag.
 
 A definition and its answers can also be read from JSON, with `json.decode_strict<Definition>` and
 `json.decode<Answers>`:
@@ -148,8 +148,8 @@ them. They're Unicode's default ignorable code points. A path that's accepted ke
 
 Two paths collide if they're equal in capitals or by Unicode's case folding, or differ only in
 invisible characters or in how accents are encoded. That goes for a file and a folder too. One limit
-follows from that: paths also collide if they differ only in which side of a Greek iota a mark is on.
-So `άι` and `αί` can't both be used, since they're what two encodings of `ᾴ` fold to.
+follows from that: paths also collide if they differ only in which side of a Greek iota a mark is
+on. So `Μάιος` and `Μαίος` can't both be used, since two encodings of `ᾴ` fold to `άι` and `αί`.
 
 ## Templates
 | Write | For |
@@ -239,10 +239,11 @@ Only tested:
   depend on the order of the features.
 - Which `Problem` is reported, and what it says, such as which two copies it gives for a key.
 
-Whole expansions are compared with a slow model on 10,000 random definitions, and 2,000 with sorted
+Whole expansions are compared with a slow model on 14,000 random definitions, and 2,000 with sorted
 slots are expanded again with their features shuffled. Answers of random kinds are printed through
-templates, and random nested blocks are compared with what they should render. test/large.stet
-expands 100,000 files, 300,000 snippets, 400,000 sorted ones, 150,000 keys and 1,000 features, each
-in about two seconds or less. That a checked template only meets values of the right kind is checked
-at run time. No test saves a project, so the rules for Windows and macOS haven't been tried on those
-systems.
+templates, and random nested blocks and expressions are compared with what they should render. Each
+character is compared with its other cases as a path, alone and beside marks, and each invisible one
+is put into unsafe paths. test/large.stet expands 100,000 files, 300,000 snippets, 400,000 sorted
+ones, 150,000 keys and 1,000 features, each in about two seconds or less. That a checked template
+only meets values of the right kind is checked at run time. No test saves a project, so the rules
+for Windows and macOS haven't been tried on those systems.

@@ -1,4 +1,6 @@
 # Reviews
+The second review's bug has since been fixed, and so have the faults in questions 1, 8, 10 and 13.
+The owner has chosen to leave the others as built.
 
 ## 2027-01-08, at 6bc8200
 No bug was found.
