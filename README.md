@@ -150,6 +150,8 @@ Two paths collide if they're equal in capitals or by Unicode's case folding, or 
 invisible characters or in how accents are encoded. That goes for a file and a folder too. One limit
 follows from that: paths also collide if they differ only in which side of a Greek iota a mark is
 on. So `Μάιος` and `Μαίος` can't both be used, since two encodings of `ᾴ` fold to `άι` and `αί`.
+Case goes by Unicode's defaults, and not by one language's rules. So `İzmir` and `izmir` are both
+accepted, though they differ only in case in Turkish.
 
 ## Templates
 | Write | For |
