@@ -1,25 +1,20 @@
 // A copy that its tags leave blank counts as rendering to nothing.
 
 import skeleton { SlotAddress, Snippet }
-import ./helpers { summary }
+import ./helpers { for_each_extra, keyed, snippet, summary }
 
 // With these answers, `{% if extras %}` holds. By default it doesn't.
 const wanted = `{"extras":["a"]}`
-
-fn plain(text: Text) -> Snippet { Snippet { file: "main", slot: "body", text } }
-
-fn react(text: Text, overrides: List<Text> = []) -> Snippet {
-  Snippet { ..plain(text), key: "react", overrides }
-}
 
 // It has a final line break, as a text that's read from a file does.
 fn optional(text: Str) -> Text { "\{% if extras %}{text}\{% endif %}\n" }
 
 test "an override that isn't used leaves the line that it would replace" {
-  base = [react("react 18")]
-  expect summary(base, [react(optional("react 19"), ["base"])]) == "react 18 (base)"
-  expect summary(base, [react(optional("react 19"))]) == "react 18 (base)"
-  expect summary(base, [react(optional("react 19"), ["base"])], answers: wanted) == "react 19 (web)"
+  base = [keyed("react 18")]
+  expect summary(base, [keyed(optional("react 19"), overrides: ["base"])]) == "react 18 (base)"
+  expect summary(base, [keyed(optional("react 19"))]) == "react 18 (base)"
+  expect summary(base, [keyed(optional("react 19"), overrides: ["base"])], answers: wanted)
+    == "react 19 (web)"
 }
 
 test "any tag counts, and so does any whitespace that leaves a slot unfilled" {
@@ -31,35 +26,32 @@ test "any tag counts, and so does any whitespace that leaves a slot unfilled" {
     "\u{feff}\u{a0}\{\{ name }}\u{200b}\n\t\u{3000}\n",
   )
 
-  expect summary([react("react 18")], [react(text, ["base"])], answers: `{"name":""}`)
+  expect summary([keyed("react 18")], [keyed(text, overrides: ["base"])], answers: `{"name":""}`)
     == "react 18 (base)"
 }
 
 test "a text that's written blank, with no tag, still overrides" {
-  expect summary([react("react 18")], [react("\n", ["base"])]) == " (web)"
+  expect summary([keyed("react 18")], [keyed("\n", overrides: ["base"])]) == " (web)"
 }
 
 test "it's only a tag in the text that counts" {
-  blank = Snippet { ..react("\n", ["base"]), file: `{{ "main" }}`, key: `{{ "react" }}` }
-  expect summary([react("react 18")], [blank]) == " (web)"
+  blank = Snippet { ..keyed("\n", overrides: ["base"]), file: `{{ "main" }}`, key: `{{ "k" }}` }
+  expect summary([keyed("react 18")], [blank]) == " (web)"
 }
 
 test "snippets that aren't used can't contradict each other" {
-  web = [
-    Snippet { ..plain(optional("a")), before: ["base"] },
-    Snippet { ..plain(optional("b")), after: ["base"] },
-  ]
+  web = [snippet(optional("a"), before: ["base"]), snippet(optional("b"), after: ["base"])]
 
-  expect summary([plain("run()")], web) == "run() (base)"
-  expect summary([plain("run()")], web, answers: wanted) == "a (web), run() (base), b (web)"
+  expect summary([snippet("run()")], web) == "run() (base)"
+  expect summary([snippet("run()")], web, answers: wanted) == "a (web), run() (base), b (web)"
 }
 
 test "a snippet that isn't used gets no credit for another's blank line" {
-  expect summary([plain("\n")], [plain(optional("a"))]) == " (base)"
+  expect summary([snippet("\n")], [snippet(optional("a"))]) == " (base)"
 }
 
 test "a snippet that isn't used still needs its slot" {
-  stray = Snippet { ..plain(optional("a")), slot: "gone" }
+  stray = Snippet { ..snippet(optional("a")), slot: "gone" }
   expect summary([], [stray], answers: each(`{}`, wanted)) fails :missing_slot(
     SlotAddress { path: "main", name: "gone" },
     "web",
@@ -67,6 +59,6 @@ test "a snippet that isn't used still needs its slot" {
 }
 
 test "each copy is judged by itself, and one that shows something keeps its blank lines" {
-  spaced = Snippet { ..plain("\n\{\{ extra }}\n\n"), each: ["extra in extras"] }
+  spaced = for_each_extra(snippet("\n\{\{ extra }}\n\n"))
   expect summary([], [spaced], answers: `{"extras":["","a"," \n"]}`) == " (web), a (web),  (web)"
 }

@@ -2,7 +2,7 @@
 
 import random { Rng }
 import skeleton { Answers, Definition, Feature, FileTemplate, Question, Skeleton, Snippet }
-import ./helpers { mistake_in, with_file }
+import ./helpers { keyed, mistake_in, snippet, with_file, with_snippets }
 
 const questions: List<Question> = [
   Question { name: "dir", default: :text("app") },
@@ -29,13 +29,12 @@ test "an and or an or of a text or a list can't be printed, in any template" {
     `{{ a or (b and dir) }}`,
   )
 
-  snippet = Snippet { file: "main", slot: "body", text: "x" }
   (feature, place) = each(
     (with_file("base", value), "files[0].path"),
     (with_file("base", "main", value), "files[0].contents"),
-    (Feature { name: "base", snippets: [Snippet { ..snippet, file: value }] }, "snippets[0].file"),
-    (Feature { name: "base", snippets: [Snippet { ..snippet, text: value }] }, "snippets[0].text"),
-    (Feature { name: "base", snippets: [Snippet { ..snippet, key: value }] }, "snippets[0].key"),
+    (with_snippets("base", [Snippet { ..snippet("x"), file: value }]), "snippets[0].file"),
+    (with_snippets("base", [snippet(value)]), "snippets[0].text"),
+    (with_snippets("base", [keyed("x", key: value)]), "snippets[0].key"),
   )
 
   expect mistake_in([feature], questions) == "base.{place}: line 1, column 4: {advice}"

@@ -1,24 +1,14 @@
 // `filled(NAME)` says whether a file's slot ends up with a line that isn't blank.
 
 import skeleton { Answers, Definition, Feature, FileTemplate, Line, Question, Skeleton, Snippet }
-import ./helpers { expand, mistake_in, with_file }
+import ./helpers { expand, main_file, mistake_in, with_extras, with_file }
 
-const section: List<Text> = [
-  `{% if filled(needs) %}`,
-  "depends_on:",
-  `{% endif %}`,
-  `{% slot needs %}`,
-]
+const section = "\{% if filled(needs) %}\ndepends_on:\n\{% endif %}\n\{% slot needs %}"
 
 fn need(text: Text, file: Text = "main") -> Snippet { Snippet { file, slot: "needs", text } }
 
-fn main_of(lines: [Text], snippets: List<Snippet> = []) -> Text {
-  features = [with_file("base", "main", lines.join("\n")), Feature { name: "web", snippets }]
-  expand(features, `{"extras":["a","b"]}`)[0].contents()
-}
-
 test "a heading only appears in the copies of a file whose slot shows something" {
-  file = FileTemplate { each: ["app in extras"], path: `{{ app }}`, contents: section.join("\n") }
+  file = FileTemplate { each: ["app in extras"], path: `{{ app }}`, contents: section }
   base = Feature { name: "base", files: [file] }
   answers = `{"extras":["a","b"]}`
   files = expand([base, Feature { name: "web", snippets: [need("- db", "a")] }], answers)
@@ -31,23 +21,29 @@ test "a heading only appears in the copies of a file whose slot shows something"
 }
 
 test "a comma can depend on the slot that follows it" {
-  lines: List<Text> = [`"a": 1{% if filled(more) %},{% endif %}`, `{% slot more separator "," %}`]
-  expect main_of(lines) == "\"a\": 1\n"
+  template = [`"a": 1{% if filled(more) %},{% endif %}`, `{% slot more separator "," %}`].join("\n")
+  expect main_file(template: template).contents() == "\"a\": 1\n"
   more = [`"b": 2`, `"c": 3`].map(text => Snippet { file: "main", slot: "more", text })
-  expect main_of(lines, more) == "\"a\": 1,\n\"b\": 2,\n\"c\": 3\n"
+  expect main_file(web: more, template: template).contents() == "\"a\": 1,\n\"b\": 2,\n\"c\": 3\n"
 }
 
 test "only a line that isn't blank fills a slot" {
-  lines: List<Text> = [`{{ filled(needs) }}`, `{% slot needs %}`]
-  expect main_of(lines, [need(each("", " \t", "\r\n\n", "\u{feff}"))]).starts_with("false")
-  expect main_of(lines, [need(" "), need("\nx\n\n")]).starts_with("true")
+  template = [`{{ filled(needs) }}`, `{% slot needs %}`].join("\n")
+  expect main_file(web: [need(each("", " \t", "\r\n\n", "\u{feff}"))], template: template)
+    .contents()
+    .starts_with("false")
+  expect main_file(web: [need(" "), need("\nx\n\n")], template: template)
+    .contents()
+    .starts_with("true")
 }
 
 test "it goes by the text that wins a key" {
   loser = Snippet { ..need("- db"), key: "k" }
   winner = Snippet { ..loser, overrides: ["web"] }
-  expect main_of(section, [loser, Snippet { ..winner, text: "\n" }]) == "\n"
-  expect main_of(section, [Snippet { ..loser, text: "\n" }, winner]) == "depends_on:\n- db\n"
+  expect main_file(web: [loser, Snippet { ..winner, text: "\n" }], template: section).contents()
+    == "\n"
+  expect main_file(web: [Snippet { ..loser, text: "\n" }, winner], template: section).contents()
+    == "depends_on:\n- db\n"
 }
 
 test "it's a flag like any other, below its slot or inside a loop" {
@@ -62,18 +58,18 @@ test "it's a flag like any other, below its slot or inside a loop" {
     ),
   )
 
-  expect main_of([`{% slot needs %}`, `{% slot 2nd %}`, source], [need("x")]) == "x\n{expected}"
+  template = [`{% slot needs %}`, `{% slot 2nd %}`, source].join("\n")
+  file = main_file(web: [need("x")], answers: with_extras(["a", "b"]), template: template)
+  expect file.contents() == "x\n{expected}"
 }
 
 test "a slot inside a false if is still missing" {
-  inside: List<Text> = [`{% if filled(needs) %}`, "depends_on:", `{% slot needs %}`, `{% endif %}`]
-  expect main_of(inside) == ""
-  expect main_of(inside, [need("- db")]) == "depends_on:\n- db\n"
-  expect main_of(inside, [need(each("", "\n"))]) fails :missing_slot(_, "web")
-  expect main_of(
-    [`{% if not filled(needs) %}`, `{% slot needs %}`, `{% endif %}`],
-    [need("- db")],
-  ) fails :missing_slot(_, "web")
+  template = [`{% if filled(needs) %}`, "depends_on:", `{% slot needs %}`, `{% endif %}`].join("\n")
+  expect main_file(template: template).contents() == ""
+  expect main_file(web: [need("- db")], template: template).contents() == "depends_on:\n- db\n"
+  expect main_file(web: [need(each("", "\n"))], template: template) fails :missing_slot(_, "web")
+  negated = [`{% if not filled(needs) %}`, `{% slot needs %}`, `{% endif %}`].join("\n")
+  expect main_file(web: [need("- db")], template: negated) fails :missing_slot(_, "web")
 }
 
 test "a question or a loop's item can still be named filled" {

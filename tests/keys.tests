@@ -1,13 +1,7 @@
 // A slot only gets one text for each key.
 
 import skeleton { Feature, SlotAddress, Snippet, SnippetOrigin }
-import ./helpers { expand, mistake_in, summary }
-
-fn keyed(text: Text, key: Text? = "k") -> Snippet {
-  Snippet { file: "main", slot: "body", text, key }
-}
-
-fn repeated(snippet: Snippet) -> Snippet { Snippet { ..snippet, each: ["extra in extras"] } }
+import ./helpers { for_each_extra, keyed, mistake_in, snippet, summary }
 
 test "two texts for one key stop the expansion" {
   base = [keyed("react 18", "react")]
@@ -23,7 +17,7 @@ test "two texts for one key stop the expansion" {
 }
 
 test "identical texts merge, whatever their keys and line endings" {
-  expect summary([keyed("A")], [keyed("A\r\n", each("k", "other"))], [keyed("A", none)])
+  expect summary([keyed("A")], [keyed("A\r\n", each("k", "other"))], [snippet("A")])
     == "A (base web db)"
 }
 
@@ -46,9 +40,9 @@ test "a copy whose key or text renders to nothing has no key" {
 
 test "a key is rendered for each copy" {
   answers = `{"extras":["a","b","a"]}`
-  expect summary([repeated(keyed(`{{ extra }}`, `{{ extra }}`))], [], answers: answers)
+  expect summary([for_each_extra(keyed(`{{ extra }}`, `{{ extra }}`))], [], answers: answers)
     == "a (base), b (base)"
-  expect summary([repeated(keyed(`{{ extra }}`))], [], answers: answers) fails :contested_key(
+  expect summary([for_each_extra(keyed(`{{ extra }}`))], [], answers: answers) fails :contested_key(
     _,
     "k",
     _,

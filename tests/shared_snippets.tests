@@ -1,15 +1,7 @@
 // A before or after has no effect for a text that a snippet which it names also gives.
 
 import skeleton { Snippet, SnippetOrigin }
-import ./helpers { summary }
-
-fn snippet(text: Text, before: List<Text> = [], after: List<Text> = []) -> Snippet {
-  Snippet { file: "main", slot: "body", text, before, after }
-}
-
-fn repeated(before: List<Text> = [], after: List<Text> = []) -> Snippet {
-  Snippet { ..snippet(`{{ extra }}`, before, after), each: ["extra in extras"] }
-}
+import ./helpers { for_each_extra, snippet, summary }
 
 test "shared imports merge, and the others go before or after them" {
   base = [snippet("import os"), snippet("import sys")]
@@ -52,8 +44,11 @@ test "a contradiction that remains stops the expansion" {
 test "it's decided for each copy of a repeated snippet" {
   base = Snippet { ..snippet(`{{ service.name }}`), each: ["service in services"] }
   answers = `{"services":[{"name":"os"},{"name":"re"},{"name":"sys"}],"extras":["sys","json","os"]}`
-  expect summary([base], [repeated(before: ["base"])], answers: answers)
-    == "json (web), os (base web), re (base), sys (base web)"
+  expect summary(
+    [base],
+    [for_each_extra(snippet(`{{ extra }}`, before: ["base"]))],
+    answers: answers,
+  ) == "json (web), os (base web), re (base), sys (base web)"
 }
 
 test "the same text in another slot or another file sets nothing aside" {
@@ -64,7 +59,7 @@ test "the same text in another slot or another file sets nothing aside" {
 }
 
 test "an entry on a snippet's own feature is set aside only by that feature's other snippets" {
-  late = repeated(after: ["web"])
+  late = for_each_extra(snippet(`{{ extra }}`, after: ["web"]))
   answers = `{"extras":["X","X","Z"]}`
   expect summary([snippet("X")], [late, snippet("Y")], answers: answers)
     == "Y (web), X (base web), Z (web)"

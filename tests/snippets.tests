@@ -1,28 +1,21 @@
 import skeleton { Feature, FileTemplate, Line, SlotAddress, Snippet }
-import ./helpers { expand, mistake_in, with_file }
-
-const base = with_file("base", "main", "top\n  \{% slot body %}\nend\n")
-
-fn snippet(text: Text, before: List<Text> = [], after: List<Text> = []) -> Snippet {
-  Snippet { file: "main", slot: "body", text, before, after }
+import ./helpers {
+  expand, for_each_extra, main_file, mistake_in, snippet, with_file, with_snippets,
 }
 
-fn adding(name: Text, snippets: List<Snippet>) -> Feature { Feature { name, snippets } }
-
-fn main_of(features: [Feature], answers: Str = `{}`) -> Text {
-  expand(features, answers)[0].contents()
-}
+const framed = "top\n  \{% slot body %}\nend\n"
+const base = with_file("base", "main", framed)
 
 test "a slot that gets nothing leaves nothing" {
-  unselected = Feature { ..adding("a", [snippet("x")]), when: "false" }
-  expect main_of([base, unselected, adding("b", [snippet("")])]) == "top\nend\n"
+  unselected = Feature { ..with_snippets("a", [snippet("x")]), when: "false" }
+  expect expand([base, unselected, with_snippets("b", [snippet("")])])[0].contents() == "top\nend\n"
 }
 
 test "a snippet is indented like its slot, and its lines name every feature that gave it" {
   files = expand([
-    adding("a", [snippet("My App\n\n y")]),
+    with_snippets("a", [snippet("My App\n\n y")]),
     base,
-    adding("b", [snippet("\{\{name}}\r\n\r\n y\r\n")]),
+    with_snippets("b", [snippet("\{\{name}}\r\n\r\n y\r\n")]),
   ])
   shared = ["  My App\n", "\n", "   y\n"].map(text => Line { text, feature: "a", also_from: ["b"] })
   expect files[0].lines
@@ -32,85 +25,88 @@ test "a snippet is indented like its slot, and its lines name every feature that
 }
 
 test "snippets that only share some lines are both kept whole" {
-  expect main_of([base, adding("a", [snippet("x\n}"), snippet("X\n}")])])
+  expect main_file([snippet("x\n}"), snippet("X\n}")], template: framed).contents()
     == "top\n  x\n  }\n  X\n  }\nend\n"
 }
 
 test "a separator goes between snippets, and lines end as the slot's does" {
-  list = with_file("base", "main", "[\r\n\{% slot body separator \",\" %}\r\n]")
-  expect main_of([list, adding("a", [snippet("[1,\n2]\n\n"), snippet("3"), snippet("\n")])])
+  list = "[\r\n\{% slot body separator \",\" %}\r\n]"
+  expect main_file([snippet("[1,\n2]\n\n"), snippet("3"), snippet("\n")], template: list).contents()
     == "[\r\n[1,\r\n2],\r\n\r\n3\r\n\r\n]"
 }
 
 test "a separator's further lines are lines of their own, from the slot's feature" {
-  spaced = with_file("base", "main", `{% slot body separator ";\n\n# --" %}`)
-  lines = expand([spaced, adding("a", [snippet("x"), snippet("y")])])[0].lines
+  spaced = `{% slot body separator ";\n\n# --" %}`
+  lines = main_file(web: [snippet("x"), snippet("y")], template: spaced).lines
   expect lines == [
-    Line { text: "x;\n", feature: "a" },
-    Line { text: "\n", feature: "base" },
-    Line { text: "# --\n", feature: "base" },
-    Line { text: "y\n", feature: "a" },
+    Line { text: "x;\n", feature: "web" },
+    Line { text: "\n", feature: "main" },
+    Line { text: "# --\n", feature: "main" },
+    Line { text: "y\n", feature: "web" },
   ]
 }
 
 test "a separator's line breaks end as the slot's line does" {
-  spaced = with_file("base", "main", `{% slot body separator ",\n" %}` + "\r\n")
-  expect main_of([spaced, adding("a", [snippet("x"), snippet("y")])]) == "x,\r\n\r\ny\r\n"
+  spaced = `{% slot body separator ",\n" %}` + "\r\n"
+  expect main_file([snippet("x"), snippet("y")], template: spaced).contents() == "x,\r\n\r\ny\r\n"
 }
 
 test "a snippet's whitespace is kept, and tells it from another" {
   texts: List<Text> = ["x", "x ", " x", "x\t", " ", "\n", "x\n \nx"]
-  expect main_of([base, adding("a", texts.map(text => snippet(text)))])
+  expect main_file(texts.map(text => snippet(text)), template: framed).contents()
     == "top\n  x\n  x \n   x\n  x\t\n   \n\n  x\n   \n  x\nend\n"
 }
 
 test "a snippet loses its byte order mark, which would land inside the file" {
-  expect main_of([base, adding("a", [snippet("\u{feff}x"), snippet("x")])]) == "top\n  x\nend\n"
+  expect main_file([snippet("\u{feff}x"), snippet("x")], template: framed).contents()
+    == "top\n  x\nend\n"
 }
 
 test "a byte order mark doesn't keep a snippet from merging" {
   marked = snippet("\u{feff}\{% if name %}\nx\n\{% endif %}\n")
-  expect main_of([base, adding("a", [snippet("x"), marked])]) == "top\n  x\nend\n"
+  expect main_file([snippet("x"), marked], template: framed).contents() == "top\n  x\nend\n"
 }
 
 test "slots whose names differ in case are different slots" {
-  shouted = adding("a", [Snippet { ..snippet("x"), slot: "Body" }])
+  shouted = with_snippets("a", [Snippet { ..snippet("x"), slot: "Body" }])
   expect expand([base, shouted]) fails :missing_slot(SlotAddress { name: "Body", .. }, "a")
   both = with_file("base", "main", "\{% slot body %}\n-\n\{% slot Body %}\n")
-  expect main_of([both, shouted]) == "-\nx\n"
+  expect expand([both, shouted])[0].contents() == "-\nx\n"
 }
 
 test "a constraint names a whole feature, or one of its snippets" {
-  web = adding("web", [snippet("1"), Snippet { ..snippet("2"), name: "listen" }])
-  expect main_of([base, adding("a", [snippet("x", after: ["web"])]), web])
+  web = [snippet("1"), Snippet { ..snippet("2"), name: "listen" }]
+  expect main_file([snippet("x", after: ["web"])], web, template: framed).contents()
     == "top\n  1\n  2\n  x\nend\n"
-  expect main_of([base, web, adding("a", [snippet("x", before: ["web.listen"])])])
+  expect main_file([], web, [snippet("x", before: ["web.listen"])], template: framed).contents()
     == "top\n  1\n  x\n  2\nend\n"
 }
 
 test "a repeated snippet can go before or after its feature's other snippets" {
-  route = Snippet { ..snippet(`{{ extra }}`), each: ["extra in extras"] }
+  route = for_each_extra(snippet(`{{ extra }}`))
   answers = `{"extras":["a","b"]}`
-  late = adding("web", [Snippet { ..route, after: ["web"] }, snippet("x")])
-  expect main_of([base, late], answers) == "top\n  x\n  a\n  b\nend\n"
-  early = adding("web", [snippet("x"), Snippet { ..route, before: ["web"] }])
-  expect main_of([base, early], answers) == "top\n  a\n  b\n  x\nend\n"
+  late = [Snippet { ..route, after: ["web"] }, snippet("x")]
+  expect main_file(web: late, answers: answers, template: framed).contents()
+    == "top\n  x\n  a\n  b\nend\n"
+  early = [snippet("x"), Snippet { ..route, before: ["web"] }]
+  expect main_file(web: early, answers: answers, template: framed).contents()
+    == "top\n  a\n  b\n  x\nend\n"
 }
 
 test "two snippets can't each go after the rest of their feature" {
-  web = adding("web", [snippet("x", after: ["web"]), snippet("y", after: ["web"])])
+  web = with_snippets("web", [snippet("x", after: ["web"]), snippet("y", after: ["web"])])
   expect expand([base, web]) fails :contradictory_order(_, [_, _])
 }
 
 test "a contradiction stops the expansion, unless one side isn't selected" {
   features = [
     base,
-    adding("a", [snippet("x", before: ["b"])]),
-    Feature { ..adding("b", [snippet("y", before: ["a"])]), when: "extras" },
+    with_snippets("a", [snippet("x", before: ["b"])]),
+    Feature { ..with_snippets("b", [snippet("y", before: ["a"])]), when: "extras" },
   ]
 
-  expect main_of(features) == "top\n  x\nend\n"
-  expect main_of(features, `{"extras":["b"]}`) fails :contradictory_order(
+  expect expand(features)[0].contents() == "top\n  x\nend\n"
+  expect expand(features, `{"extras":["b"]}`) fails :contradictory_order(
     SlotAddress { path: "main", name: "body" },
     [_, _],
   )
@@ -124,7 +120,7 @@ test "a contribution to a missing slot stops the expansion, even if it's empty" 
     Feature { ..base, when: "false" },
   )
 
-  expect expand([owner, adding("a", [snippet(each("x", ""))])]) fails :missing_slot(
+  expect expand([owner, with_snippets("a", [snippet(each("x", ""))])]) fails :missing_slot(
     SlotAddress { path: "main", name: "body" },
     "a",
   )
@@ -132,7 +128,7 @@ test "a contribution to a missing slot stops the expansion, even if it's empty" 
 
 test "a snippet can be left out when its slot's feature is" {
   optional = Snippet { ..snippet("x"), when: "selected.base" }
-  expect expand([Feature { ..base, when: "false" }, adding("a", [optional])]) == []
+  expect expand([Feature { ..base, when: "false" }, with_snippets("a", [optional])]) == []
 }
 
 test "a repeated snippet can go to repeated files" {
@@ -160,21 +156,21 @@ test "a file can't have one slot twice, but each branch of an if may have it" {
     "a",
   )
   either = "\{% if name %}\n\{% slot body %}\n\{% else %}\n\{% slot body %}\n\{% endif %}"
-  expect main_of([with_file("a", "main", either), adding("b", [snippet("x")])]) == "x\n"
+  expect main_file([snippet("x")], template: either).contents() == "x\n"
 }
 
 test "an answer can't forge a slot" {
-  features = [with_file("base", "main", `{{ name }}`), adding("a", [snippet("x")])]
+  features = [with_file("base", "main", `{{ name }}`), with_snippets("a", [snippet("x")])]
   expect expand(features, `{"name":"{% slot body %}"}`) fails :missing_slot(_, "a")
 }
 
 test "a mistake in a snippet is found before there are any answers" {
-  expect mistake_in([adding("a", [snippet("x", before: ["bsae"])])])
+  expect mistake_in([with_snippets("a", [snippet("x", before: ["bsae"])])])
     == "a.snippets[0].before: unknown feature or snippet bsae"
-  expect mistake_in([base, adding("a", [snippet("x", after: ["base.x"])])])
+  expect mistake_in([base, with_snippets("a", [snippet("x", after: ["base.x"])])])
     == "a.snippets[0].after: unknown feature or snippet base.x"
-  expect mistake_in([adding("a", [Snippet { ..snippet("x", after: ["a.x"]), name: "x" }])])
+  expect mistake_in([with_snippets("a", [Snippet { ..snippet("x", after: ["a.x"]), name: "x" }])])
     == "a.snippets[0]: a.x is ordered against itself"
-  expect mistake_in([adding("a", List.filled(2, Snippet { ..snippet("x"), name: "x" }))])
+  expect mistake_in([with_snippets("a", List.filled(2, Snippet { ..snippet("x"), name: "x" }))])
     == "a.snippets: x is defined twice"
 }

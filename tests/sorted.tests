@@ -1,35 +1,21 @@
 // The order of a slot that says `sorted`.
 
-import json
-import skeleton { Feature, File, FileTemplate, Snippet }
-import ./helpers { expand, mistake_in, with_credits, with_file }
+import skeleton { Feature, FileTemplate, Snippet }
+import ./helpers {
+  expand, for_each_extra, keyed, main_file, mistake_in, snippet, with_credits, with_extras,
+  with_file,
+}
 
 const sorted_slot = `{% slot body sorted %}`
 
-fn plain(text: Text) -> Snippet { Snippet { file: "main", slot: "body", text } }
-
 fn snippets(texts: [Text], slot: Text = "body") -> List<Snippet> {
-  texts.map(text => Snippet { ..plain(text), slot })
-}
-
-fn main_file(
-  base: List<Snippet>,
-  web: List<Snippet> = [],
-  contents: Str = sorted_slot,
-  extras: List<Text> = [],
-) -> File {
-  features = [
-    Feature { ..with_file("base", "main", contents), snippets: base },
-    Feature { name: "web", snippets: web },
-  ]
-
-  expand(features, json.object().raw("extras", json.encode(extras)).finish())[0]
+  texts.map(text => Snippet { ..snippet(text), slot })
 }
 
 // Returns what the slot says when these answers each give it a snippet.
 fn sorted_answers(extras: List<Text>) -> Text {
-  main_file([Snippet { ..plain(`{{ extra }}`), each: ["extra in extras"] }], extras: extras)
-    .contents()
+  base = [for_each_extra(snippet(`{{ extra }}`))]
+  main_file(base, answers: with_extras(extras), template: sorted_slot).contents()
 }
 
 test "a sorted slot keeps its credits, and the slot beside it keeps its order" {
@@ -38,7 +24,7 @@ test "a sorted slot keeps its credits, and the slot beside it keeps its order" {
   file = main_file(
     snippets(base) + snippets(base, "end"),
     snippets(web) + snippets(web, "end"),
-    "{sorted_slot}\n\{% slot end %}",
+    template: "{sorted_slot}\n\{% slot end %}",
   )
 
   expect with_credits(file)
@@ -48,13 +34,17 @@ test "a sorted slot keeps its credits, and the slot beside it keeps its order" {
 
 test "separators go by the order that comes out" {
   slot = each(`  {% slot body sorted separator "," %}`, `  {% slot body separator "," sorted %}`)
-  file = main_file([plain(`"zod": "3"`)], snippets([`"react-dom": "19"`, `"react": "19"`]), slot)
+  file = main_file(
+    [snippet(`"zod": "3"`)],
+    snippets([`"react-dom": "19"`, `"react": "19"`]),
+    template: slot,
+  )
   expect file.contents().lines() == [`  "react": "19",`, `  "react-dom": "19",`, `  "zod": "3"`]
 }
 
 test "a separator and line endings aren't compared" {
   slot = "\{% slot body sorted separator \",\" %}\r\n"
-  expect main_file(snippets(["a!", "a\t\n", "a\r\n"]), [], slot).contents()
+  expect main_file(snippets(["a!", "a\t\n", "a\r\n"]), template: slot).contents()
     == "a,\r\na\t,\r\na!\r\n"
 }
 
@@ -66,7 +56,7 @@ test "characters go by their code points, with A to Z read as a to z" {
 }
 
 test "a snippet moves as a whole, and is compared line by line" {
-  expect main_file(snippets(["b c", "b\na", "A\nz", "b", "a\ny"])).contents()
+  expect main_file(snippets(["b c", "b\na", "A\nz", "b", "a\ny"]), template: sorted_slot).contents()
     == ["a\ny\n", "A\nz\n", "b\n", "b\na\n", "b c\n"].join("")
 
   // A tab's code point is below a line break's.
@@ -79,15 +69,15 @@ test "capitals only decide between texts that are otherwise equal" {
 }
 
 test "a text that wins a key is sorted by its own words" {
-  base = [Snippet { ..plain("a = 1"), key: "k" }, plain("m = 1")]
-  web = [Snippet { ..plain("z = 1"), key: "k", overrides: ["base"] }]
-  expect with_credits(main_file(base, web)) == "m = 1 (base), z = 1 (web)"
+  base = [keyed("a = 1"), snippet("m = 1")]
+  web = [keyed("z = 1", overrides: ["base"])]
+  expect with_credits(main_file(base, web, template: sorted_slot)) == "m = 1 (base), z = 1 (web)"
 }
 
 test "a slot that's named sorted has to say so too" {
   base = snippets(["b", "a"], "sorted")
-  expect main_file(base, [], `{% slot sorted %}`).contents() == "b\na\n"
-  expect main_file(base, [], `{% slot sorted sorted %}`).contents() == "a\nb\n"
+  expect main_file(base, template: `{% slot sorted %}`).contents() == "b\na\n"
+  expect main_file(base, template: `{% slot sorted sorted %}`).contents() == "a\nb\n"
 }
 
 test "saying sorted twice is found before there are any answers" {
@@ -96,35 +86,36 @@ test "saying sorted twice is found before there are any answers" {
 }
 
 test "each copy of a file is sorted just if the slot that it renders says so" {
-  each_extra: List<Text> = ["extra in extras"]
   file = FileTemplate {
-    each: each_extra,
+    each: ["extra in extras"],
     path: `{{ extra }}`,
     contents: "\{% if loop.first %}\n{sorted_slot}\n\{% else %}\n\{% slot body %}\n\{% endif %}",
   }
 
-  given =
-    snippets(["b", "a"]).map(snippet => Snippet { ..snippet, each: each_extra, file: file.path })
+  given = ["b", "a"].map(text => Snippet { ..for_each_extra(snippet(text)), file: file.path })
   files = expand([Feature { name: "base", files: [file], snippets: given }], `{"extras":["x","y"]}`)
   expect files.map(found => found.contents()) == ["a\nb\n", "b\na\n"]
 }
 
 test "a before or an after outranks alphabetical order" {
-  future = Snippet { ..plain("z"), before: ["base"] }
-  expect main_file(snippets(["m", "a"]), [future]).contents() == "z\na\nm\n"
-  late = Snippet { ..plain("a"), after: ["base"] }
-  expect main_file(snippets(["z", "y"]), [plain("m"), late]).contents() == "y\nz\na\nm\n"
+  future = snippet("z", before: ["base"])
+  expect main_file(snippets(["m", "a"]), [future], template: sorted_slot).contents() == "z\na\nm\n"
+  late = snippet("a", after: ["base"])
+  expect main_file(snippets(["z", "y"]), [snippet("m"), late], template: sorted_slot).contents()
+    == "y\nz\na\nm\n"
 }
 
 test "a before or an after moves nothing if it's met already, or is set aside" {
   base = snippets(["m", "a"])
-  expect main_file(base, [Snippet { ..plain("z"), after: ["base"] }, plain("b")]).contents()
+  expect main_file(base, [snippet("z", after: ["base"]), snippet("b")], template: sorted_slot)
+      .contents()
     == "a\nb\nm\nz\n"
-  expect main_file(base, [Snippet { ..plain("a"), after: ["base"] }]).contents() == "a\nm\n"
+  expect main_file(base, [snippet("a", after: ["base"])], template: sorted_slot).contents()
+    == "a\nm\n"
 }
 
 test "a contradiction in a sorted slot stops the expansion" {
-  base = [Snippet { ..plain("a"), before: ["web"] }]
-  web = [Snippet { ..plain("b"), before: ["base"] }]
-  expect main_file(base, web) fails :contradictory_order(_, [_, _])
+  base = [snippet("a", before: ["web"])]
+  web = [snippet("b", before: ["base"])]
+  expect main_file(base, web, template: sorted_slot) fails :contradictory_order(_, [_, _])
 }
