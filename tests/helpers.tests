@@ -16,6 +16,8 @@ pub const questions: List<Question> = [
   },
 ]
 
+pub const sorted_slot = `{% slot body sorted %}`
+
 pub fn expand(features: [Feature], answers: Str = `{}`) -> List<File> {
   Skeleton.new(Definition { questions, features }).expand(json.decode<Answers>(answers))
 }

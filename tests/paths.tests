@@ -72,3 +72,23 @@ test "a file can't be reached by its short name on Windows" {
   features = [with_file("git", ".gitignore"), with_file("web", `{{ name }}`)]
   expect expand(features, `{"name":"GITIGN~1"}`) fails :unsafe_path(_, :short_name)
 }
+
+test "a path with two faults gets one reason" {
+  expect expand([with_file("base", "/a:b")]) fails :unsafe_path(_, :absolute)
+  expect expand([with_file("base", "../a:b")]) fails :unsafe_path(_, :bad_character)
+  expect expand([with_file("base", each("a?/..", "../aux"))]) fails :unsafe_path(_, :dot_name)
+  expect expand([with_file("base", "aux/..")]) fails :unsafe_path(_, :device_name)
+  expect expand([with_file("base", ".git/" + "n".repeat(256))]) fails :unsafe_path(_, :long_name)
+  path = each(".git/a?", "..\u{200c}/a?", "n".repeat(256) + "/a?")
+  expect expand([with_file("base", path)]) fails :unsafe_path(_, :reserved_character)
+}
+
+test "case goes by Unicode's defaults, and .hg and ~ are ordinary names" {
+  paths: List<Text> = ["İzmir", "izmir", ".hg/hgrc", "~/x"]
+  files = paths.map(path => FileTemplate { path })
+  expect paths_of(expand([Feature { name: "base", files }])) == paths
+}
+
+test "paths collide if they differ only in which side of an iota a mark is on" {
+  expect expand([with_file("a", "Μάιος"), with_file("b", "Μαίος")]) fails :same_path(_, _)
+}

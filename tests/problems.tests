@@ -1,5 +1,7 @@
+// Which problem is reported, and what it says.
+
 import skeleton { Feature, Snippet }
-import ./helpers { expand, with_file }
+import ./helpers { expand, keyed, mistake_in, snippet, with_file, with_snippets }
 
 fn message_of(features: [Feature], answers: Str = `{}`) -> Text {
   _ = expand(features, answers) catch problem { return "{problem}" }
@@ -36,4 +38,28 @@ test "an unsafe path's message gives the path, the feature and the reason" {
   long = "n".repeat(256)
   expect message_of(features, "\{\"name\":\"{long}\"}")
     == "the path \"{long}\" of feature b has a name of over 255 bytes"
+}
+
+test "a key's problem is reported first, then a path's, then a slot's, and then an order's" {
+  slot = with_file("main", "main", `{% slot body %}`)
+  outside = with_file("outside", "../x")
+  cycle: List<Snippet> = [snippet("p", after: ["base"]), snippet("q", after: ["base"])]
+  with_stray = cycle + [Snippet { ..snippet("x"), slot: "gone" }]
+  with_rivals = with_stray + [keyed("A"), keyed("B")]
+  expect expand([slot, outside, with_snippets("base", with_rivals)]) fails :contested_key(
+    _, _, _, _,
+  )
+  expect expand([slot, outside, with_snippets("base", with_stray)]) fails :unsafe_path(_, _)
+  expect expand([slot, with_snippets("base", with_stray)]) fails :missing_slot(_, _)
+  expect expand([slot, with_snippets("base", cycle)]) fails :contradictory_order(_, _)
+}
+
+test "an override that names no key is reported after a later feature's mistakes" {
+  base = with_snippets("base", [keyed("A", overrides: ["web"])])
+  expect mistake_in([base, with_snippets("web", [snippet(`{{ nmae }}`, after: ["bsae"])])])
+    == "web.snippets[0].text: line 1, column 4: unknown name nmae"
+  expect mistake_in([base, with_snippets("web", [snippet("B", after: ["bsae"])])])
+    == "web.snippets[0].after: unknown feature or snippet bsae"
+  expect mistake_in([base, with_snippets("web", [snippet("B")])])
+    == "base.snippets[0].overrides: web names no other snippet that has a key"
 }

@@ -2,11 +2,9 @@
 
 import skeleton { Feature, FileTemplate, Snippet }
 import ./helpers {
-  expand, for_each_extra, keyed, main_file, mistake_in, snippet, with_credits, with_extras,
-  with_file,
+  expand, for_each_extra, keyed, main_file, mistake_in, snippet, sorted_slot, with_credits,
+  with_extras, with_file,
 }
-
-const sorted_slot = `{% slot body sorted %}`
 
 fn snippets(texts: [Text], slot: Text = "body") -> List<Snippet> {
   texts.map(text => Snippet { ..snippet(text), slot })
