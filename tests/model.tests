@@ -3,27 +3,26 @@
 
 import json
 import random { Rng }
-import skeleton { DefinitionError, Feature, FileTemplate, SlotAddress, Snippet, SnippetOrigin }
+import skeleton { DefinitionError, SlotAddress, SnippetOrigin }
 import ./helpers { expand }
 
 // A file or a snippet that has an @ in it is repeated, and the @ stands for each of the items.
-data World { parts: List<Part>, items: List<Text> }
+data World { features: List<Feature>, items: List<Text> }
 
-// A feature.
-data Part {
+data Feature {
   name: Text,
   is_wanted: Bool,
   requires: List<Text>,
   conflicts: List<Text>,
-  pages: List<Page>,
-  offers: List<Offer>,
+  files: List<File>,
+  snippets: List<Snippet>,
 }
 
-// A file, which has a heading above each slot.
-data Page { path: Text, holes: List<Hole> }
+// It has a heading above each slot.
+data File { path: Text, slots: List<Slot> }
 
-// A slot. Its separator is the mark, and then a line break and the divider if it has one.
-data Hole {
+// Its separator is the mark, and then a line break and the divider if it has one.
+data Slot {
   name: Text,
   indent: Text,
   mark: Text,
@@ -40,14 +39,14 @@ type Sorting = unsorted | before_separator | after_separator
 // What's inside an `if` on whether the slot is filled.
 type IfFilled = nothing | heading | heading_and_slot
 
-// A snippet. If it's picky, it isn't repeated for the item "1".
-data Offer {
+// If it's picky, it isn't repeated for the item "1".
+data Snippet {
   owner: Text,
-  // Its place among its owner's offers, which all of its copies share.
+  // Its place among its owner's snippets, which all of its copies share.
   position: Int,
   name: Text?,
   path: Text,
-  hole: Text,
+  slot: Text,
   // Tags that render to nothing, which are written ahead of its lines.
   tags: Text = "",
   lines: Lines,
@@ -77,34 +76,36 @@ type Outcome =
   | no_order
 
 fn model(world: World) -> Outcome {
-  written = world.parts.flat_map(part => part.offers)
-  if written.any(offer => offer.overrides.any(label => is_idle(label, offer, written))) {
+  written = world.features.flat_map(feature => feature.snippets)
+  if written.any(
+    snippet => snippet.overrides.any(reference => is_idle(reference, snippet, written))
+  ) {
     return :idle_override
   }
 
-  chosen = chosen_parts(world.parts).map(part => repeated(part, world.items))
+  chosen = chosen_features(world.features).map(feature => with_copies(feature, world.items))
   if chosen.any(a => chosen.any(b => a.conflicts.has(b.name))) { return :conflict }
-  offers = settled(chosen.flat_map(part => part.offers)) else return :no_winner
-  pages = chosen.flat_map(part => part.pages)
-  paths = pages.map(page => page.path.lower_ascii())
+  snippets = settled(chosen.flat_map(feature => feature.snippets)) else return :no_winner
+  files = chosen.flat_map(feature => feature.files)
+  paths = files.map(file => file.path.lower_ascii())
   if paths.any(a => paths.count(b => a == b) > 1) { return :collision }
   if paths.any(a => paths.any(b => b.starts_with("{a}/"))) { return :file_is_folder }
-  slots = pages.flat_map(page => rendered_holes(page, offers).map(hole => (page.path, hole.name)))
+  slots = files.flat_map(file => rendered_slots(file, snippets).map(slot => (file.path, slot.name)))
   if slots.any(a => slots.count(b => a == b) > 1) { return :repeated_slot }
-  if offers.any(offer => not slots.has((offer.path, offer.hole))) { return :no_slot }
+  if snippets.any(snippet => not slots.has((snippet.path, snippet.slot))) { return :no_slot }
 
   var rows = List<Row>()
-  for part in chosen {
-    for page in part.pages {
-      for hole in rendered_holes(page, offers) {
-        if hole.if_filled == :nothing or is_filled(page, hole, offers) {
-          rows.push(Row { path: page.path, text: "heading\n", features: [part.name] })
+  for feature in chosen {
+    for file in feature.files {
+      for slot in rendered_slots(file, snippets) {
+        if slot.if_filled == :nothing or is_filled(file, slot, snippets) {
+          rows.push(Row { path: file.path, text: "heading\n", features: [feature.name] })
         }
 
-        here = offers.filter(
-          offer => offer.path == page.path and offer.hole == hole.name and offer.lines != []
+        here = snippets.filter(
+          snippet => snippet.path == file.path and snippet.slot == slot.name and snippet.lines != []
         )
-        rows.append(filling(page.path, part.name, hole, here) else return :no_order)
+        rows.append(slot_rows(file.path, feature.name, slot, here) else return :no_order)
       }
     }
   }
@@ -112,112 +113,121 @@ fn model(world: World) -> Outcome {
   :project(rows)
 }
 
-fn is_idle(label: Text, writer: Offer, written: [Offer]) -> Bool {
-  not written.any(other => refers_to(label, writer, other) and other.key is not none)
+// An override is idle if it names no other snippet that has a key.
+fn is_idle(reference: Text, writer: Snippet, written: [Snippet]) -> Bool {
+  not written.any(other => refers_to(reference, writer, other) and other.key is not none)
 }
 
-fn chosen_parts(parts: [Part]) -> List<Part> {
-  var chosen = List<Part>()
-  for _ in parts {
-    chosen =
-      parts.filter(part => part.is_wanted or chosen.any(other => other.requires.has(part.name)))
+fn chosen_features(features: [Feature]) -> List<Feature> {
+  var chosen = List<Feature>()
+  for _ in features {
+    chosen = features.filter(
+      feature => feature.is_wanted or chosen.any(other => other.requires.has(feature.name))
+    )
   }
 
   chosen
 }
 
-fn repeated(part: Part, items: [Text]) -> Part {
-  var pages = List<Page>(), offers = List<Offer>()
-  for page in part.pages {
-    if not page.path.has('@') { pages.push(page) }
-    for item in items.filter(_ => page.path.has('@')) {
-      pages.push(Page { ..page, path: page.path.replace("@", item) })
+// Replaces its files and snippets with their copies.
+fn with_copies(feature: Feature, items: [Text]) -> Feature {
+  var files = List<File>(), snippets = List<Snippet>()
+  for file in feature.files {
+    if not file.path.has('@') { files.push(file) }
+    for item in items.filter(_ => file.path.has('@')) {
+      files.push(File { ..file, path: file.path.replace("@", item) })
     }
   }
 
-  for offer in part.offers {
-    if not is_repeated(offer) { offers.push(Offer { ..offer, lines: rendered(offer, "") }) }
-    for item in items.filter(item => is_repeated(offer) and not (offer.is_picky and item == "1")) {
-      lines = rendered(offer, item)
-      key = offer.key.map(written => written.replace("@", item))
-      offers.push(Offer { ..offer, path: offer.path.replace("@", item), lines, key })
+  for snippet in feature.snippets {
+    if not is_repeated(snippet) {
+      snippets.push(Snippet { ..snippet, lines: rendered(snippet, "") })
+    }
+
+    for item in items.filter(
+      item => is_repeated(snippet) and not (snippet.is_picky and item == "1")
+    ) {
+      lines = rendered(snippet, item)
+      key = snippet.key.map(written => written.replace("@", item))
+      snippets.push(Snippet { ..snippet, path: snippet.path.replace("@", item), lines, key })
     }
   }
 
-  Part { ..part, pages, offers }
+  Feature { ..feature, files, snippets }
 }
 
-fn rendered(offer: Offer, item: Text) -> Lines {
-  has_tags = offer.tags != "" or offer.lines.any(line => line.has('@'))
-  lines = offer.lines.map(line => line.replace("@", item))
+fn rendered(snippet: Snippet, item: Text) -> Lines {
+  has_tags = snippet.tags != "" or snippet.lines.any(line => line.has('@'))
+  lines = snippet.lines.map(line => line.replace("@", item))
   if has_tags and not shows(lines) { [] } else { lines }
 }
 
-fn is_repeated(offer: Offer) -> Bool {
-  offer.path.has('@') or offer.lines.any(line => line.has('@')) or offer.key == "@"
+fn is_repeated(snippet: Snippet) -> Bool {
+  snippet.path.has('@') or snippet.lines.any(line => line.has('@')) or snippet.key == "@"
 }
 
-// Gives each offer the text that wins its key, or returns none if a key lacks a single winner.
-fn settled(offers: [Offer]) -> List<Offer>? {
-  var outcome = List<Offer>()
-  for offer in offers {
-    rivals = [offer] + offers.filter(other => share_key(offer, other))
+// Gives each snippet the text that wins its key, or returns none if a key lacks a single winner.
+fn settled(snippets: [Snippet]) -> List<Snippet>? {
+  var outcome = List<Snippet>()
+  for snippet in snippets {
+    rivals = [snippet] + snippets.filter(other => share_key(snippet, other))
     [lines] = Set.of(rivals.map(rival => rival.lines)).keys().filter(text => wins(text, rivals))
       else return none
-    outcome.push(Offer { ..offer, lines, has_lost: lines != offer.lines })
+    outcome.push(Snippet { ..snippet, lines, has_lost: lines != snippet.lines })
   }
 
   outcome
 }
 
-fn share_key(a: Offer, b: Offer) -> Bool {
-  [a, b].all(offer => (offer.key else "") != "" and offer.lines != [])
-    and (a.path, a.hole, a.key) == (b.path, b.hole, b.key)
+fn share_key(a: Snippet, b: Snippet) -> Bool {
+  [a, b].all(snippet => (snippet.key else "") != "" and snippet.lines != [])
+    and (a.path, a.slot, a.key) == (b.path, b.slot, b.key)
 }
 
-fn wins(text: Lines, rivals: [Offer]) -> Bool {
+fn wins(text: Lines, rivals: [Snippet]) -> Bool {
   rivals
     .filter(rival => rival.lines != text)
     .all(loser => rivals.any(giver => giver.lines == text and is_named_by(loser, giver)))
 }
 
-fn is_named_by(offer: Offer, writer: Offer) -> Bool {
-  writer.overrides.any(label => refers_to(label, writer, offer))
+fn is_named_by(snippet: Snippet, writer: Snippet) -> Bool {
+  writer.overrides.any(reference => refers_to(reference, writer, snippet))
 }
 
-fn rendered_holes(page: Page, offers: [Offer]) -> List<Hole> {
-  page.holes.filter(hole => hole.if_filled != :heading_and_slot or is_filled(page, hole, offers))
+fn rendered_slots(file: File, snippets: [Snippet]) -> List<Slot> {
+  file.slots.filter(slot => slot.if_filled != :heading_and_slot or is_filled(file, slot, snippets))
 }
 
-fn is_filled(page: Page, hole: Hole, offers: [Offer]) -> Bool {
-  offers.any(
-    offer => (offer.path, offer.hole) == (page.path, hole.name)
-      and not offer.has_lost
-      and shows(offer.lines)
+fn is_filled(file: File, slot: Slot, snippets: [Snippet]) -> Bool {
+  snippets.any(
+    snippet => (snippet.path, snippet.slot) == (file.path, slot.name)
+      and not snippet.has_lost
+      and shows(snippet.lines)
   )
 }
 
-// Returns a slot's lines, or none if its offers have no order.
-fn filling(path: Text, owner: Text, hole: Hole, offers: [Offer]) -> List<Row>? {
-  given = Set.of(offers.map(offer => offer.lines)).keys()
-  texts = if hole.sorting == :unsorted { given } else { alphabetized(given) }
-  if not has_order(texts, offers) { return none }
-  ordered = Set.of(texts.flat_map(last => with_predecessors(last, texts, offers))).keys()
+// Returns a slot's lines, or none if its snippets have no order.
+fn slot_rows(path: Text, owner: Text, slot: Slot, snippets: [Snippet]) -> List<Row>? {
+  given = Set.of(snippets.map(snippet => snippet.lines)).keys()
+  texts = if slot.sorting == :unsorted { given } else { alphabetized(given) }
+  if not has_order(texts, snippets) { return none }
+  ordered = Set.of(texts.flat_map(last => with_predecessors(last, texts, snippets))).keys()
 
   var rows = List<Row>()
   for at, lines in ordered {
-    givers =
-      offers.filter(offer => offer.lines == lines and not offer.has_lost).map(offer => offer.owner)
+    givers = snippets
+      .filter(snippet => snippet.lines == lines and not snippet.has_lost)
+      .map(snippet => snippet.owner)
     is_followed = ordered[at + 1..].any(later => shows(later))
     for index, line in lines {
       is_separated = is_followed and shows([line]) and not shows(lines[index + 1..])
-      divider = if is_separated { hole.divider } else { none }
-      indent = if line == "" { "" } else { hole.indent }
-      mark = if is_separated { hole.mark } else { "" }
-      text = "{indent}{line}{mark}{hole.ending}"
+      divider = if is_separated { slot.divider } else { none }
+      indent = if line == "" { "" } else { slot.indent }
+      mark = if is_separated { slot.mark } else { "" }
+      text = "{indent}{line}{mark}{slot.ending}"
       rows.push(Row { path, text, features: Set.of(givers).keys() })
       if divider is some(rule) {
-        rows.push(Row { path, text: rule + hole.ending, features: [owner] })
+        rows.push(Row { path, text: rule + slot.ending, features: [owner] })
       }
     }
   }
@@ -261,50 +271,52 @@ fn code_points(line: Str, keeps_capitals: Bool) -> List<Int> {
 
 fn shows(lines: [Text]) -> Bool { lines.join("").replace("\u{a0}", "").trim() != "" }
 
-fn must_precede(first: Lines, second: Lines, offers: [Offer]) -> Bool {
-  firsts = offers.filter(offer => offer.lines == first)
-  seconds = offers.filter(offer => offer.lines == second)
-  first != second and firsts.any(a => seconds.any(b => is_put_ahead(a, b, offers)))
+fn must_precede(first: Lines, second: Lines, snippets: [Snippet]) -> Bool {
+  firsts = snippets.filter(snippet => snippet.lines == first)
+  seconds = snippets.filter(snippet => snippet.lines == second)
+  first != second and firsts.any(a => seconds.any(b => is_put_ahead(a, b, snippets)))
 }
 
-fn is_put_ahead(first: Offer, second: Offer, offers: [Offer]) -> Bool {
-  first.before.any(label => refers_to(label, first, second) and has_effect(label, first, offers))
+fn is_put_ahead(first: Snippet, second: Snippet, snippets: [Snippet]) -> Bool {
+  first.before.any(
+    reference => refers_to(reference, first, second) and has_effect(reference, first, snippets)
+  )
     or second.after.any(
-      label => refers_to(label, second, first) and has_effect(label, second, offers)
+      reference => refers_to(reference, second, first) and has_effect(reference, second, snippets)
     )
 }
 
-// A label has no effect for a text that an offer which it refers to also gives.
-fn has_effect(label: Text, writer: Offer, offers: [Offer]) -> Bool {
-  not offers.any(other => refers_to(label, writer, other) and other.lines == writer.lines)
+// A reference has no effect for a text that a snippet which it refers to also gives.
+fn has_effect(reference: Text, writer: Snippet, snippets: [Snippet]) -> Bool {
+  not snippets.any(other => refers_to(reference, writer, other) and other.lines == writer.lines)
 }
 
-// A label in the writer's before or after never means the writer's own copies.
-fn refers_to(label: Text, writer: Offer, other: Offer) -> Bool {
+// A reference in the writer's before or after never means the writer's own copies.
+fn refers_to(reference: Text, writer: Snippet, other: Snippet) -> Bool {
   are_copies = writer.owner == other.owner and writer.position == other.position
-  not are_copies and (label == other.owner or label == label_of(other))
+  not are_copies and (reference == other.owner or reference == full_name(other))
 }
 
 // Placing a text that waits for no other can't rule an order out, so it only tries the first.
-fn has_order(texts: [Lines], offers: [Offer]) -> Bool {
-  first = texts.first_where(text => not texts.any(other => must_precede(other, text, offers)))
+fn has_order(texts: [Lines], snippets: [Snippet]) -> Bool {
+  first = texts.first_where(text => not texts.any(other => must_precede(other, text, snippets)))
     else return texts.is_empty()
-  has_order(texts.filter(text => text != first), offers)
+  has_order(texts.filter(text => text != first), snippets)
 }
 
-fn with_predecessors(last: Lines, texts: [Lines], offers: [Offer]) -> List<Lines> {
-  earlier = texts.filter(text => must_precede(text, last, offers))
-  earlier.flat_map(text => with_predecessors(text, texts, offers)) + [last]
+fn with_predecessors(last: Lines, texts: [Lines], snippets: [Snippet]) -> List<Lines> {
+  earlier = texts.filter(text => must_precede(text, last, snippets))
+  earlier.flat_map(text => with_predecessors(text, texts, snippets)) + [last]
 }
 
 fn actual(world: World) -> Outcome {
   answers = json.object().raw("extras", json.encode(world.items)).finish()
-  files = expand(world.parts.map(part => as_feature(part)), answers) catch problem {
+  files = expand(world.features.map(feature => as_feature(feature)), answers) catch problem {
     return match problem {
       DefinitionError(error) if error.reason.ends_with("that has a key") => :idle_override
       :conflict(_, _) => :conflict
-      :contested_key(slot, key, first, second) if is_best_pair(world, slot, key, first, second) =>
-        :no_winner
+      :contested_key(address, key, first, second)
+        if is_best_pair(world, address, key, first, second) => :no_winner
       :same_path(_, _) => :collision
       :file_is_folder(_, _) => :file_is_folder
       :repeated_slot(_, _) => :repeated_slot
@@ -325,18 +337,18 @@ fn actual(world: World) -> Outcome {
 // had.
 fn is_best_pair(
   world: World,
-  slot: SlotAddress,
+  address: SlotAddress,
   key: Text,
   first: SnippetOrigin,
   second: SnippetOrigin,
 ) -> Bool {
-  rivals = chosen_parts(world.parts)
-    .flat_map(part => repeated(part, world.items).offers)
+  rivals = chosen_features(world.features)
+    .flat_map(feature => with_copies(feature, world.items).snippets)
     .filter(
-      offer => offer.path == slot.path
-        and offer.hole == slot.name
-        and offer.key == key
-        and offer.lines != []
+      snippet => snippet.path == address.path
+        and snippet.slot == address.name
+        and snippet.key == key
+        and snippet.lines != []
     )
   pairs = rivals.flat_map(a => rivals.filter(b => a.lines != b.lines).map(b => (copy a, copy b)))
   strangers = pairs.filter(((a, b)) => not is_named_by(a, b) and not is_named_by(b, a))
@@ -344,59 +356,59 @@ fn is_best_pair(
   settled(rivals) is none and best.any(((a, b)) => as_origin(a) == first and as_origin(b) == second)
 }
 
-fn as_origin(offer: Offer) -> SnippetOrigin {
-  SnippetOrigin { text: offer.lines.join("\n"), features: [offer.owner] }
+fn as_origin(snippet: Snippet) -> SnippetOrigin {
+  SnippetOrigin { text: snippet.lines.join("\n"), features: [snippet.owner] }
 }
 
-fn as_feature(part: Part) -> Feature {
-  Feature {
-    name: part.name,
-    when: "{part.is_wanted}",
-    requires: part.requires,
-    conflicts: part.conflicts,
-    files: part.pages.map(page => as_file(page)),
-    snippets: part.offers.map(offer => as_snippet(offer)),
+fn as_feature(feature: Feature) -> skeleton.Feature {
+  skeleton.Feature {
+    name: feature.name,
+    when: "{feature.is_wanted}",
+    requires: feature.requires,
+    conflicts: feature.conflicts,
+    files: feature.files.map(file => as_file(file)),
+    snippets: feature.snippets.map(snippet => as_snippet(snippet)),
   }
 }
 
-fn as_file(page: Page) -> FileTemplate {
+fn as_file(file: File) -> skeleton.FileTemplate {
   var contents = ""
-  for hole in page.holes {
-    separator = hole.mark + (hole.divider.map(rule => hole.line_break + rule) else "")
+  for slot in file.slots {
+    separator = slot.mark + (slot.divider.map(rule => slot.line_break + rule) else "")
     option = if separator == "" { "" } else { "separator {json.quote(separator)}" }
-    options = match hole.sorting {
+    options = match slot.sorting {
       :unsorted => option
       :before_separator => "sorted {option}"
       :after_separator => "{option} sorted"
     }
 
-    slot = "{hole.indent}\{% slot {hole.name} {options} %}{hole.ending}"
-    contents.add(match hole.if_filled {
-      :nothing => "heading\n{slot}"
-      :heading => "\{% if filled({hole.name}) %}\nheading\n\{% endif %}\n{slot}"
-      :heading_and_slot => "\{% if filled({hole.name}) %}\nheading\n{slot}\{% endif %}\n"
+    slot_line = "{slot.indent}\{% slot {slot.name} {options} %}{slot.ending}"
+    contents.add(match slot.if_filled {
+      :nothing => "heading\n{slot_line}"
+      :heading => "\{% if filled({slot.name}) %}\nheading\n\{% endif %}\n{slot_line}"
+      :heading_and_slot => "\{% if filled({slot.name}) %}\nheading\n{slot_line}\{% endif %}\n"
     })
   }
 
-  FileTemplate { path: as_template(page.path), contents, each: loops(page.path.has('@')) }
+  skeleton.FileTemplate { path: as_template(file.path), contents, each: loops(file.path.has('@')) }
 }
 
-fn as_snippet(offer: Offer) -> Snippet {
+fn as_snippet(snippet: Snippet) -> skeleton.Snippet {
   // An empty last line has to have an ending, or it wouldn't be a line.
-  lacks_ending = offer.ending == "" and offer.lines.last() is some(last) and last != ""
-  ending = if offer.ending == "" { "\n" } else { offer.ending }
-  text = offer.lines.map(line => line + ending).join("")
-  Snippet {
-    file: as_template(offer.path),
-    slot: offer.hole,
-    text: offer.tags + as_template(if lacks_ending { text.trim_suffix("\n") } else { text }),
-    name: offer.name,
-    before: offer.before,
-    after: offer.after,
-    key: offer.key.map(key => as_template(key)),
-    overrides: offer.overrides,
-    each: loops(is_repeated(offer)),
-    when: if is_repeated(offer) and offer.is_picky { `extra != "1"` } else { "true" },
+  lacks_ending = snippet.ending == "" and snippet.lines.last() is some(last) and last != ""
+  ending = if snippet.ending == "" { "\n" } else { snippet.ending }
+  text = snippet.lines.map(line => line + ending).join("")
+  skeleton.Snippet {
+    file: as_template(snippet.path),
+    slot: snippet.slot,
+    text: snippet.tags + as_template(if lacks_ending { text.trim_suffix("\n") } else { text }),
+    name: snippet.name,
+    before: snippet.before,
+    after: snippet.after,
+    key: snippet.key.map(key => as_template(key)),
+    overrides: snippet.overrides,
+    each: loops(is_repeated(snippet)),
+    when: if is_repeated(snippet) and snippet.is_picky { `extra != "1"` } else { "true" },
   }
 }
 
@@ -406,7 +418,7 @@ fn loops(is_repeated: Bool) -> List<Text> {
   if is_repeated { ["extra in extras"] } else { [] }
 }
 
-const names: List<Text> = ["a", "b", "c", "d"]
+const feature_names: List<Text> = ["a", "b", "c", "d"]
 
 // Many of these differ only in their whitespace or their case, or equal a repeated one.
 const sample_texts: List<Lines> = [
@@ -427,31 +439,32 @@ const sample_texts: List<Lines> = [
 ]
 
 fn draw_world(edit rng: Rng) -> World {
-  var parts = names.map(name => draw_part(edit rng, name))
-  labels = names + parts.flat_map(part => part.offers.filter_map(offer => label_of(offer)))
-  for edit part in parts {
-    for edit offer in part.offers {
-      others = labels.filter(label => label != label_of(offer))
-      offer.before = draw_some(edit rng, others, one_in: 14)
-      offer.after = draw_some(edit rng, others, one_in: 14)
+  var features = feature_names.map(name => draw_feature(edit rng, name))
+  references = feature_names
+    + features.flat_map(feature => feature.snippets.filter_map(snippet => full_name(snippet)))
+  for edit feature in features {
+    for edit snippet in feature.snippets {
+      others = references.filter(reference => reference != full_name(snippet))
+      snippet.before = draw_some(edit rng, others, one_in: 14)
+      snippet.after = draw_some(edit rng, others, one_in: 14)
     }
   }
 
   World {
-    parts,
+    features,
     items: draw_some(edit rng, ["1", "x", "0"], one_in: 2) + draw_some(edit rng, ["X"], one_in: 25),
   }
 }
 
-// All of its offers go to one slot and give one of a few texts, so most texts are shared.
+// All of its snippets go to one slot and give one of a few texts, so most texts are shared.
 fn draw_crowded_world(edit rng: Rng) -> World {
   var world = draw_world(edit rng)
-  for edit part in world.parts {
-    part.is_wanted = true
-    for edit offer in part.offers {
-      offer.path = "main"
-      offer.hole = "body"
-      offer.lines = [draw_one(edit rng, ["0", "1", "x", "y", "@"])]
+  for edit feature in world.features {
+    feature.is_wanted = true
+    for edit snippet in feature.snippets {
+      snippet.path = "main"
+      snippet.slot = "body"
+      snippet.lines = [draw_one(edit rng, ["0", "1", "x", "y", "@"])]
     }
   }
 
@@ -464,12 +477,12 @@ fn draw_keyed_world(edit rng: Rng) -> World {
 
 // Removes all but the first few of the entries that would have the definition refused.
 fn without_idle_overrides(take world: World, kept: Int = 0) -> World {
-  written = world.parts.flat_map(part => part.offers)
+  written = world.features.flat_map(feature => feature.snippets)
   var seen = 0
-  for edit part in world.parts {
-    for edit offer in part.offers {
-      offer.overrides = offer.overrides.filter(label => {
-        if not is_idle(label, offer, written) { return true }
+  for edit feature in world.features {
+    for edit snippet in feature.snippets {
+      snippet.overrides = snippet.overrides.filter(reference => {
+        if not is_idle(reference, snippet, written) { return true }
         seen += 1
         seen <= kept
       })
@@ -479,28 +492,32 @@ fn without_idle_overrides(take world: World, kept: Int = 0) -> World {
   world
 }
 
-// Many of its offers have keys and overrides, which may name anything. Many of its headings depend
-// on their slots.
+// Many of its snippets have keys and overrides, which may name anything. Many of its headings
+// depend on their slots.
 fn draw_careless_world(edit rng: Rng) -> World {
   var world = if rng.below(2) == 0 { draw_world(edit rng) } else { draw_crowded_world(edit rng) }
-  labels = names + world.parts.flat_map(part => part.offers.filter_map(offer => label_of(offer)))
-  for edit part in world.parts {
-    for edit page in part.pages {
-      for edit hole in page.holes { hole.if_filled = IfFilled.all[rng.below(3)] }
+  references = feature_names
+    + world.features.flat_map(feature => feature.snippets.filter_map(snippet => full_name(snippet)))
+  for edit feature in world.features {
+    for edit file in feature.files {
+      for edit slot in file.slots { slot.if_filled = IfFilled.all[rng.below(3)] }
     }
 
-    for edit offer in part.offers {
+    for edit snippet in feature.snippets {
       if rng.below(4) == 0 { continue }
-      offer.key = draw_one(edit rng, ["k", "k", "k", "K", "@", "x", ""])
-      offer.overrides =
-        draw_some(edit rng, labels.filter(label => label != label_of(offer)), one_in: 2)
+      snippet.key = draw_one(edit rng, ["k", "k", "k", "K", "@", "x", ""])
+      snippet.overrides = draw_some(
+        edit rng,
+        references.filter(reference => reference != full_name(snippet)),
+        one_in: 2,
+      )
     }
   }
 
   world
 }
 
-const idle_tags: List<Text> = [
+const empty_tags: List<Text> = [
   `{{ "" }}`,
   `{% if false %}x{% endif %}`,
   `{% for service in services %}x{% endfor %}`,
@@ -508,17 +525,17 @@ const idle_tags: List<Text> = [
   "\{% if false %}\nx\n\{% endif %}\n",
 ]
 
-// Many of its offers are blank, and many have tags.
+// Many of its snippets are blank, and many have tags.
 fn draw_blank_world(edit rng: Rng) -> World {
   var world = draw_keyed_world(edit rng)
 
   // A no-break space is a blank item that a path can still end with.
   world.items.append(draw_some(edit rng, ["\u{a0}"], one_in: 2))
-  for edit part in world.parts {
-    for edit offer in part.offers {
-      if rng.below(2) == 0 { offer.tags = draw_one(edit rng, idle_tags) }
+  for edit feature in world.features {
+    for edit snippet in feature.snippets {
+      if rng.below(2) == 0 { snippet.tags = draw_one(edit rng, empty_tags) }
       if rng.below(2) == 0 {
-        offer.lines = List.filled_by(1 + rng.below(2), _ => draw_one(edit rng, ["", " \t"]))
+        snippet.lines = List.filled_by(1 + rng.below(2), _ => draw_one(edit rng, ["", " \t"]))
       }
     }
   }
@@ -548,14 +565,14 @@ const sample_pieces: List<Text> = [
 // Most of its slots are sorted, and many of its texts are the same for a while.
 fn draw_sorted_world(edit rng: Rng) -> World {
   var world = if rng.below(2) == 0 { draw_world(edit rng) } else { draw_keyed_world(edit rng) }
-  for edit part in world.parts {
-    for edit page in part.pages {
-      for edit hole in page.holes { hole.sorting = Sorting.all[rng.below(3)] }
+  for edit feature in world.features {
+    for edit file in feature.files {
+      for edit slot in file.slots { slot.sorting = Sorting.all[rng.below(3)] }
     }
 
-    for edit offer in part.offers {
+    for edit snippet in feature.snippets {
       if rng.below(2) == 0 { continue }
-      offer.lines = List.filled_by(
+      snippet.lines = List.filled_by(
         1 + rng.below(2),
         _ => draw_one(edit rng, ["", "x", "X"]) + draw_one(edit rng, sample_pieces),
       )
@@ -565,33 +582,33 @@ fn draw_sorted_world(edit rng: Rng) -> World {
   world
 }
 
-fn label_of(offer: Offer) -> Text? { "{offer.owner}.{try offer.name}" }
+fn full_name(snippet: Snippet) -> Text? { "{snippet.owner}.{try snippet.name}" }
 
-fn draw_part(edit rng: Rng, name: Text) -> Part {
+fn draw_feature(edit rng: Rng, name: Text) -> Feature {
   paths: List<Text> = if name == "b" {
     ["main", "other", "each/@"]
   } else {
     draw_some(edit rng, ["extra", "MAIN", "Each", "other/@"], one_in: 50)
   }
 
-  Part {
+  Feature {
     name,
     is_wanted: rng.below(4) > 0,
-    requires: draw_some(edit rng, names, one_in: 5),
-    conflicts: draw_some(edit rng, names.filter(other => other != name), one_in: 100),
-    pages: paths.map(path => draw_page(edit rng, path)),
-    offers: List.filled_by(rng.below(5), at => draw_offer(edit rng, name, at)),
+    requires: draw_some(edit rng, feature_names, one_in: 5),
+    conflicts: draw_some(edit rng, feature_names.filter(other => other != name), one_in: 100),
+    files: paths.map(path => draw_file(edit rng, path)),
+    snippets: List.filled_by(rng.below(5), at => draw_snippet(edit rng, name, at)),
   }
 }
 
-fn draw_page(edit rng: Rng, path: Text) -> Page {
-  hole_names: List<Text> = match rng.below(40) {
+fn draw_file(edit rng: Rng, path: Text) -> File {
+  slot_names: List<Text> = match rng.below(40) {
     0 => ["body", "Body", "body"]
     1..=4 => ["body"]
     else => ["body", "Body"]
   }
 
-  holes = hole_names.map(name => Hole {
+  slots = slot_names.map(name => Slot {
     name,
     indent: draw_one(edit rng, ["", "  ", "\t"]),
     mark: draw_one(edit rng, ["", ","]),
@@ -600,16 +617,16 @@ fn draw_page(edit rng: Rng, path: Text) -> Page {
     ending: draw_one(edit rng, ["\n", "\r\n"]),
   })
 
-  Page { path, holes }
+  File { path, slots }
 }
 
-fn draw_offer(edit rng: Rng, owner: Text, position: Int) -> Offer {
-  Offer {
+fn draw_snippet(edit rng: Rng, owner: Text, position: Int) -> Snippet {
+  Snippet {
     owner,
     position,
     name: if rng.below(3) == 0 { "s{position}" } else { none },
     path: if rng.below(4) > 0 { "main" } else { draw_one(edit rng, ["other", "each/@"]) },
-    hole: if rng.below(5) > 0 { "body" } else { "Body" },
+    slot: if rng.below(5) > 0 { "body" } else { "Body" },
     lines: sample_texts[rng.below(sample_texts.size)],
     ending: draw_one(edit rng, ["", "\n", "\r\n"]),
     is_picky: rng.below(3) == 0,
@@ -649,10 +666,12 @@ test "expansions agree with the model, whatever the seed" (seed: u64) {
   expect actual(world) == model(world)
 }
 
-fn sets_label_aside(world: World) -> Bool {
-  offers = world.parts.flat_map(part => repeated(part, world.items).offers)
-  offers.any(
-    offer => (offer.before + offer.after).any(label => not has_effect(label, offer, offers))
+fn sets_reference_aside(world: World) -> Bool {
+  snippets = world.features.flat_map(feature => with_copies(feature, world.items).snippets)
+  snippets.any(
+    snippet => (snippet.before + snippet.after).any(
+      reference => not has_effect(reference, snippet, snippets)
+    )
   )
 }
 
@@ -664,16 +683,17 @@ test "expansions agree with the model, in worlds where most texts are shared" {
     world = draw_crowded_world(edit rng)
     expected = model(world)
     expect actual(world) == expected
-    if sets_label_aside(world) { outcomes.push(expected) }
+    if sets_reference_aside(world) { outcomes.push(expected) }
   }
 
   expect outcomes.count(outcome => outcome is :project(_)) > 100
   expect outcomes.count(outcome => outcome is :no_order) > 100
 }
 
-fn overrides_an_offer(world: World) -> Bool {
-  offers = chosen_parts(world.parts).flat_map(part => repeated(part, world.items).offers)
-  settled(offers) is some(outcome) and outcome.any(offer => offer.has_lost)
+fn overrides_a_snippet(world: World) -> Bool {
+  snippets =
+    chosen_features(world.features).flat_map(feature => with_copies(feature, world.items).snippets)
+  settled(snippets) is some(outcome) and outcome.any(snippet => snippet.has_lost)
 }
 
 test "expansions agree with the model, in worlds with keys, overrides and optional headings" {
@@ -685,7 +705,7 @@ test "expansions agree with the model, in worlds with keys, overrides and option
     expected = model(world)
     expect actual(world) == expected
     outcomes.push(expected)
-    if overrides_an_offer(world) { overriding.push(expected) }
+    if overrides_a_snippet(world) { overriding.push(expected) }
   }
 
   expect outcomes.count(outcome => outcome is :no_winner) > 500
@@ -707,9 +727,9 @@ test "expansions agree with the model, in worlds that may have one idle override
   expect 200 < refused < 1800
 }
 
-fn without_idle_tags(take world: World) -> World {
-  for edit part in world.parts {
-    for edit offer in part.offers { offer.tags = "" }
+fn without_empty_tags(take world: World) -> World {
+  for edit feature in world.features {
+    for edit snippet in feature.snippets { snippet.tags = "" }
   }
 
   world
@@ -723,7 +743,7 @@ test "expansions agree with the model, in worlds where tags leave many snippets 
     world = draw_blank_world(edit rng)
     expected = model(world)
     expect actual(world) == expected
-    untagged = model(without_idle_tags(world))
+    untagged = model(without_empty_tags(world))
     if expected is not :project(_) or untagged == expected { continue }
     if untagged is :project(_) { changed += 1 } else { rescued += 1 }
   }
@@ -732,9 +752,9 @@ test "expansions agree with the model, in worlds where tags leave many snippets 
 }
 
 fn with_sorting(take world: World, sorting: Sorting) -> World {
-  for edit part in world.parts {
-    for edit page in part.pages {
-      for edit hole in page.holes { hole.sorting = sorting }
+  for edit feature in world.features {
+    for edit file in feature.files {
+      for edit slot in file.slots { slot.sorting = sorting }
     }
   }
 
@@ -742,10 +762,10 @@ fn with_sorting(take world: World, sorting: Sorting) -> World {
 }
 
 fn without_constraints(take world: World) -> World {
-  for edit part in world.parts {
-    for edit offer in part.offers {
-      offer.before = []
-      offer.after = []
+  for edit feature in world.features {
+    for edit snippet in feature.snippets {
+      snippet.before = []
+      snippet.after = []
     }
   }
 
@@ -783,7 +803,7 @@ test "what a sorted slot says doesn't depend on the order of the features" {
   for _ in 0..2000 {
     world = with_sorting(draw_sorted_world(edit rng), :before_separator)
     var shuffled = copy world
-    rng.shuffle(edit shuffled.parts)
+    rng.shuffle(edit shuffled.features)
     expect wording(shuffled) == wording(world)
     if wording(with_sorting(shuffled, :unsorted)) != wording(with_sorting(world, :unsorted)) {
       would_differ += 1
