@@ -4,6 +4,19 @@ import random { Rng }
 import ./model { is_idle }
 import ./world { Feature, File, IfFilled, Lines, Slot, Snippet, Sorting, World, full_name }
 
+// A change to a plain world, which makes some rules more likely to matter.
+pub type Twist =
+  // All of its snippets go to one slot and give one of a few texts, so most texts are shared.
+  | crowded
+  // Many snippets have keys and overrides, and many headings depend on their slots.
+  | keyed
+  // One of the snippets with a key is likely to get an idle override.
+  | idle_override
+  // Many snippets are blank, and many have tags.
+  | blank
+  // Most slots are sorted, and many texts are the same for a while.
+  | sorted
+
 const feature_names: List<Text> = ["a", "b", "c", "d"]
 
 // Many of these differ only in their whitespace or their case, or equal a repeated one.
@@ -24,85 +37,6 @@ const sample_texts: List<Lines> = [
   ["", "x", "\t"],
 ]
 
-pub fn draw_world(edit rng: Rng) -> World {
-  var features = feature_names.map(name => draw_feature(edit rng, name))
-  references = feature_names
-    + features.flat_map(feature => feature.snippets.filter_map(snippet => full_name(snippet)))
-  for edit feature in features {
-    for edit snippet in feature.snippets {
-      others = references.filter(reference => reference != full_name(snippet))
-      snippet.before = draw_some(edit rng, others, one_in: 14)
-      snippet.after = draw_some(edit rng, others, one_in: 14)
-    }
-  }
-
-  World {
-    features,
-    items: draw_some(edit rng, ["1", "x", "0"], one_in: 2) + draw_some(edit rng, ["X"], one_in: 25),
-  }
-}
-
-// All of its snippets go to one slot and give one of a few texts, so most texts are shared.
-pub fn draw_crowded_world(edit rng: Rng) -> World {
-  var world = draw_world(edit rng)
-  for edit feature in world.features {
-    feature.is_wanted = true
-    for edit snippet in feature.snippets {
-      snippet.path = "main"
-      snippet.slot = "body"
-      snippet.lines = [draw_one(edit rng, ["0", "1", "x", "y", "@"])]
-    }
-  }
-
-  world
-}
-
-pub fn draw_keyed_world(edit rng: Rng) -> World {
-  without_idle_overrides(draw_careless_world(edit rng))
-}
-
-// Removes all but the first few of the entries that would have the definition refused.
-pub fn without_idle_overrides(take world: World, kept: Int = 0) -> World {
-  written = world.features.flat_map(feature => feature.snippets)
-  var seen = 0
-  for edit feature in world.features {
-    for edit snippet in feature.snippets {
-      snippet.overrides = snippet.overrides.filter(reference => {
-        if not is_idle(reference, snippet, written) { return true }
-        seen += 1
-        seen <= kept
-      })
-    }
-  }
-
-  world
-}
-
-// Many of its snippets have keys and overrides, which may name anything. Many of its headings
-// depend on their slots.
-pub fn draw_careless_world(edit rng: Rng) -> World {
-  var world = if rng.below(2) == 0 { draw_world(edit rng) } else { draw_crowded_world(edit rng) }
-  references = feature_names
-    + world.features.flat_map(feature => feature.snippets.filter_map(snippet => full_name(snippet)))
-  for edit feature in world.features {
-    for edit file in feature.files {
-      for edit slot in file.slots { slot.if_filled = IfFilled.all[rng.below(3)] }
-    }
-
-    for edit snippet in feature.snippets {
-      if rng.below(4) == 0 { continue }
-      snippet.key = draw_one(edit rng, ["k", "k", "k", "K", "@", "x", ""])
-      snippet.overrides = draw_some(
-        edit rng,
-        references.filter(reference => reference != full_name(snippet)),
-        one_in: 2,
-      )
-    }
-  }
-
-  world
-}
-
 const empty_tags: List<Text> = [
   `{{ "" }}`,
   `{% if false %}x{% endif %}`,
@@ -110,24 +44,6 @@ const empty_tags: List<Text> = [
   `{% raw %}{% endraw %}`,
   "\{% if false %}\nx\n\{% endif %}\n",
 ]
-
-// Many of its snippets are blank, and many have tags.
-pub fn draw_blank_world(edit rng: Rng) -> World {
-  var world = draw_keyed_world(edit rng)
-
-  // A no-break space is a blank item that a path can still end with.
-  world.items.append(draw_some(edit rng, ["\u{a0}"], one_in: 2))
-  for edit feature in world.features {
-    for edit snippet in feature.snippets {
-      if rng.below(2) == 0 { snippet.tags = draw_one(edit rng, empty_tags) }
-      if rng.below(2) == 0 {
-        snippet.lines = List.filled_by(1 + rng.below(2), _ => draw_one(edit rng, ["", " \t"]))
-      }
-    }
-  }
-
-  world
-}
 
 // Characters on both sides of the letters and of a line break, and of each length in UTF-8.
 const sample_pieces: List<Text> = [
@@ -148,9 +64,111 @@ const sample_pieces: List<Text> = [
   "\u{10000}",
 ]
 
-// Most of its slots are sorted, and many of its texts are the same for a while.
-pub fn draw_sorted_world(edit rng: Rng) -> World {
-  var world = if rng.below(2) == 0 { draw_world(edit rng) } else { draw_keyed_world(edit rng) }
+// The twists are applied in order.
+pub fn draw_world(edit rng: Rng, twists: [Twist] = []) -> World {
+  var world = World {
+    features: feature_names.map(name => draw_feature(edit rng, name)),
+    items: draw_some(edit rng, ["1", "x", "0"], one_in: 2) + draw_some(edit rng, ["X"], one_in: 25),
+  }
+
+  add_constraints(edit world, edit rng)
+  for twist in twists {
+    match twist {
+      :crowded => crowd(edit world, edit rng)
+      :keyed => {
+        add_keys(edit world, edit rng)
+        add_overrides(edit world, edit rng)
+        add_optional_headings(edit world, edit rng)
+      }
+      :idle_override => add_idle_override(edit world, edit rng)
+      :blank => add_blanks(edit world, edit rng)
+      :sorted => add_sorting(edit world, edit rng)
+    }
+  }
+
+  world
+}
+
+fn add_constraints(edit world: World, edit rng: Rng) {
+  written = world.features.flat_map(feature => feature.snippets)
+  for edit feature in world.features {
+    for edit snippet in feature.snippets {
+      references = possible_references(snippet, written)
+      snippet.before = draw_some(edit rng, references, one_in: 14)
+      snippet.after = draw_some(edit rng, references, one_in: 14)
+    }
+  }
+}
+
+fn crowd(edit world: World, edit rng: Rng) {
+  for edit feature in world.features {
+    feature.is_wanted = true
+    for edit snippet in feature.snippets {
+      snippet.path = "main"
+      snippet.slot = "body"
+      snippet.lines = [draw_one(edit rng, ["0", "1", "x", "y", "@"])]
+    }
+  }
+}
+
+fn add_keys(edit world: World, edit rng: Rng) {
+  for edit feature in world.features {
+    for edit snippet in feature.snippets {
+      if rng.below(4) > 0 {
+        snippet.key = draw_one(edit rng, ["k", "k", "k", "K", "@", "x", ""])
+      }
+    }
+  }
+}
+
+fn add_overrides(edit world: World, edit rng: Rng) {
+  written = world.features.flat_map(feature => feature.snippets)
+  for edit feature in world.features {
+    for edit snippet in feature.snippets {
+      if snippet.key is none { continue }
+      allowed = possible_references(snippet, written)
+        .filter(reference => not is_idle(reference, snippet, written))
+      snippet.overrides = draw_some(edit rng, allowed, one_in: 2)
+    }
+  }
+}
+
+fn add_optional_headings(edit world: World, edit rng: Rng) {
+  for edit feature in world.features {
+    for edit file in feature.files {
+      for edit slot in file.slots { slot.if_filled = IfFilled.all[rng.below(3)] }
+    }
+  }
+}
+
+fn add_idle_override(edit world: World, edit rng: Rng) {
+  written = world.features.flat_map(feature => feature.snippets)
+  for edit feature in world.features {
+    for edit snippet in feature.snippets {
+      idle = possible_references(snippet, written)
+        .filter(reference => is_idle(reference, snippet, written))
+      if snippet.key is not none and draw_some(edit rng, idle, one_in: 2) is [reference, ..] {
+        snippet.overrides.insert(rng.below(snippet.overrides.size + 1), reference)
+        return
+      }
+    }
+  }
+}
+
+fn add_blanks(edit world: World, edit rng: Rng) {
+  // A no-break space is a blank item that a path can still end with.
+  world.items.append(draw_some(edit rng, ["\u{a0}"], one_in: 2))
+  for edit feature in world.features {
+    for edit snippet in feature.snippets {
+      if rng.below(2) == 0 { snippet.tags = draw_one(edit rng, empty_tags) }
+      if rng.below(2) == 0 {
+        snippet.lines = List.filled_by(1 + rng.below(2), _ => draw_one(edit rng, ["", " \t"]))
+      }
+    }
+  }
+}
+
+fn add_sorting(edit world: World, edit rng: Rng) {
   for edit feature in world.features {
     for edit file in feature.files {
       for edit slot in file.slots { slot.sorting = Sorting.all[rng.below(3)] }
@@ -164,8 +182,12 @@ pub fn draw_sorted_world(edit rng: Rng) -> World {
       )
     }
   }
+}
 
-  world
+// Returns every name in the definition but the snippet's own.
+fn possible_references(snippet: Snippet, written: [Snippet]) -> List<Text> {
+  names = feature_names + written.filter_map(other => full_name(other))
+  names.filter(name => name != full_name(snippet))
 }
 
 fn draw_feature(edit rng: Rng, name: Text) -> Feature {
