@@ -1,22 +1,15 @@
 // Checks an author's definition, and parses its templates.
 
-import json
-import scan { Scanner }
-import ./answers { Kind, Question, conform, have_distinct_names }
-import ./compiled {
-  CompiledFeature, CompiledFile, CompiledSnippet, Repetition, are_named_apart, refer_to_each_other,
-}
-import ./definition { Definition, DefinitionError, Feature, FileTemplate, Snippet }
-import ./expression { Expression, Variable }
-import ./expression_parser {
-  Declared, Scope, is_free_name, is_name, max_nesting, parse_condition, parse_loop,
-}
+import ./answers { Question, have_distinct_names }
+import ./compiled { CompiledFeature, CompiledSnippet, are_named_apart, refer_to_each_other }
+import ./definition { Definition, DefinitionError, Feature, Snippet }
+import ./expression_parser { Declared, Scope }
+import ./names { check_names }
 import ./ordering { Constraints, Label, Mark, must_follow }
 import ./precedence { Precedence }
-import ./template { Template }
-import ./template_parser { has_tags, parse_contents, parse_template }
-
-const too_deep: Text = "the nesting has reached the limit of {max_nesting}"
+import ./questions { check_questions, declare }
+import ./template_compiler { compile_condition, compile_file, compile_repetition, compile_template }
+import ./template_parser { has_tags }
 
 pub fn compile(definition: Definition) -> List<CompiledFeature> {
   claim if succeeds { refer_to_each_other(result) }
@@ -50,64 +43,6 @@ data Names { answers: Scope, scope: Scope, features: Set<Text>, snippets: Set<Te
 // A feature's position in the definition, and a snippet's position in that feature.
 data SnippetId { feature_at: Int, at: Int }
 
-fn declare(question: Question) -> Declared {
-  if not is_free_name(question.name) {
-    fail DefinitionError { place: "questions", reason: "{question.name} is a reserved word" }
-  }
-
-  Declared { name: question.name, kind: question.kind }
-}
-
-fn check_questions(questions: [Question], place: Str) {
-  claim if succeeds { have_distinct_names(questions) }
-
-  check_names(questions.map(question => question.name), place)
-  for question in questions {
-    own_place = "{place}.{question.name}"
-    check_kind(question.kind, own_place)
-    if question.default is some(value) {
-      _ = conform(value, question.kind, "default") catch problem {
-        fail DefinitionError { place: own_place, reason: "{problem}" }
-      }
-    }
-  }
-}
-
-fn check_kind(kind: Kind, place: Str) {
-  match kind {
-    :text | :flag | :number => {}
-    :choice(options) => if options.is_empty() {
-      fail DefinitionError { place, reason: "a choice needs an option" }
-    }
-    :list(item_kind) => check_kind(item_kind, place)
-    :record(questions) => check_questions(questions, place)
-  }
-}
-
-fn check_names(names: [Text], place: Str) {
-  // So a FEATURE can't be mistaken for a FEATURE.NAME.
-  claim if succeeds {
-    every name in names { not name.has('.') }
-  }
-
-  claim if succeeds {
-    every i in 0..names.size {
-      every j in 0..i { names[i] != names[j] }
-    }
-  }
-
-  var seen = Set<Text>()
-  for name in names {
-    if not is_name(name) {
-      fail DefinitionError { place, reason: "{json.quote(name)} isn't a name like web_api2" }
-    }
-
-    if not seen.add(name) {
-      fail DefinitionError { place, reason: "{name} is defined twice" }
-    }
-  }
-}
-
 fn compile_feature(feature: Feature, names: Names) -> CompiledFeature {
   claim if succeeds { is_compiled(result, feature, names.features.keys()) }
 
@@ -135,15 +70,6 @@ fn find_features(wanted: [Text], names: Names, place: Str) -> List<Int> {
 
   wanted.map(name => names.features.position(name)
     else fail DefinitionError { place, reason: "unknown feature {name}" })
-}
-
-fn compile_file(file: FileTemplate, take scope: Scope, place: Str) -> CompiledFile {
-  repetition = compile_repetition(file.each, file.when, edit scope, place)
-  CompiledFile {
-    repetition,
-    path: compile_template(file.path, scope, "{place}.path"),
-    contents: locate_failure("{place}.contents", () => parse_contents(file.contents, scope)),
-  }
 }
 
 fn compile_snippet(
@@ -319,55 +245,6 @@ fn snippet_labels(feature: Feature) -> List<Text> {
 }
 
 fn snippet_label(snippet: Snippet, feature: Str) -> Text? { "{feature}.{try snippet.name}" }
-
-// Adds the loops' names to the scope.
-fn compile_repetition(sources: [Text], when: Str, edit scope: Scope, place: Str) -> Repetition {
-  if sources.size >= max_nesting {
-    fail DefinitionError { place: "{place}.each", reason: too_deep }
-  }
-
-  var loops = List<Variable>()
-  for at, source in sources {
-    loops.push(
-      parse_whole(source, "{place}.each[{at}]", (edit input) => parse_loop(edit input, edit scope))
-    )
-  }
-
-  Repetition { loops, condition: compile_condition(when, scope, "{place}.when") }
-}
-
-fn compile_condition(source: Str, scope: Scope, place: Str) -> Expression {
-  parse_whole(source, place, (edit input) => parse_condition(edit input, scope))
-}
-
-fn compile_template(source: Str, scope: Scope, place: Str) -> Template {
-  locate_failure(place, () => parse_template(source, scope))
-}
-
-fn parse_whole<T: Owned>(
-  source: Str,
-  place: Str,
-  parse: fn(edit Scanner) -> T fails scan.ParseError | TooDeep,
-) -> T {
-  locate_failure(place, () => {
-    var input = scan.new(source)
-    parsed = parse(edit input)
-    input.expect_end()
-    parsed
-  })
-}
-
-// Runs a parser, and adds the place of its source to any failure.
-fn locate_failure<T: Owned>(place: Str, parse: fn() -> T fails scan.ParseError | TooDeep) -> T {
-  parse() catch failure {
-    reason = match failure {
-      scan.ParseError(error) => "line {error.line}, column {error.column}: {error.message}"
-      TooDeep(_) => too_deep
-    }
-
-    fail DefinitionError { place, reason }
-  }
-}
 
 spec fn are_positions(positions: [Int], wanted: [Text], names: [Text]) -> Bool {
   positions.size == wanted.size

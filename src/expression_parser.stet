@@ -6,6 +6,7 @@ import json
 import scan { Scanner }
 import ./answers { Kind }
 import ./expression { Expression, Filter, SlotTest, Variable, loop_kind }
+import ./names { is_free_name, name_chars }
 import ./spellings { Spelling }
 
 // A name that an expression can use. A loop's name stands for an item of the loop's list.
@@ -20,8 +21,6 @@ pub const slot_flags_name = "filled()"
 // A fallback is an `and` or an `or` with a text, a list or another fallback on some side. It comes
 // to a flag, though an author who knows Jinja would expect one of its sides.
 data Typed { expression: Expression, kind: Kind, offset: Size, is_fallback: Bool = false }
-
-pub const name_chars = ascii_set_where(c => c is 'a'..='z' | 'A'..='Z' | '0'..='9' | '_')
 
 // Parsing recurses, so unlimited nesting would overflow the stack.
 pub const max_nesting = 200
@@ -56,17 +55,6 @@ pub fn parse_loop(edit input: Scanner, edit scope: Scope) -> Variable {
   scope.push(Declared { name, kind, item_of: list })
   scope.push(Declared { name: "loop", kind: loop_kind })
   list
-}
-
-pub fn is_name(name: Str) -> Bool {
-  name.get(0) is some(first)
-    and not first.is_digit()
-    and name.bytes.all(byte => name_chars.has(byte))
-}
-
-// Whether a variable can have this name. A field comes after a dot, so it can have any.
-pub fn is_free_name(name: Str) -> Bool {
-  is_name(name) and name is not "and" | "or" | "not" | "in" | "true" | "false" | "loop" | "selected"
 }
 
 // Skips whitespace, and returns where the next token starts.

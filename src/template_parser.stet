@@ -3,9 +3,10 @@
 import scan { Scanner }
 import ./expression { SlotTest }
 import ./expression_parser {
-  Declared, Scope, max_nesting, name_chars, parse_condition, parse_loop, parse_printable,
-  parse_slot_name, parse_string, slot_flags_name,
+  Declared, Scope, max_nesting, parse_condition, parse_loop, parse_printable, parse_slot_name,
+  parse_string, slot_flags_name,
 }
+import ./names { name_chars }
 import ./template { Branch, Contents, Node, Separator, Slot, Template }
 
 // A tag whose keyword has been read.
