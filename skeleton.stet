@@ -9,12 +9,13 @@ pub module
 import ./src/answers
 import ./src/assembly { assemble }
 import ./src/compiled { CompiledFeature, are_named_apart, refer_to_each_other }
-import ./src/compiler { are_compiled, compile, have_no_idle_override }
+import ./src/compiler { are_compiled, compile }
 import ./src/definition
 import ./src/expansion { render_features }
 import ./src/keys { has_one_text_per_key, overrides_only_as_told }
 import ./src/layout { can_be_saved, caseless, keeps_out_of_git, stays_inside, visible_part }
 import ./src/output
+import ./src/overrides { have_no_idle_override }
 import ./src/problem
 
 // What an author writes.

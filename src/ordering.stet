@@ -1,44 +1,46 @@
 // Orders items by their before and after constraints.
 //
-// A constraint refers to a label, which any number of items may have. The pairs that it covers are
+// A constraint is on a reference, which may cover any number of items. The pairs that it orders are
 // never listed, since two snippets that are repeated over long lists would make too many.
+
+import ./references { Reference }
 
 // An item follows every other item that has one of the marks that it awaits.
 pub data Constraints { marks: List<Mark> = [], awaited: List<Mark> = [] }
 
-pub type Mark = labeled(Label) | ahead_of(Label)
-
-pub type Label =
-  // A FEATURE, or a FEATURE.NAME.
-  | named(Text)
-  // A feature's snippets, apart from the copies of the one at this position.
-  | rest_of(feature: Text, position: Int)
+pub type Mark = covered_by(Reference) | ahead_of(Reference)
 
 // Each of these items has to follow the next, and the last has to follow the first.
 pub data Cycle { items: List<Int> }
 
-// For an item that has `labels`, and goes before and after the items that have those others.
-pub fn Constraints.new(labels: [Label], before: [Label], after: [Label]) -> Constraints {
-  claim every label: Label {
-    result.marks.has(:labeled(label)) == labels.has(label)
-      and result.marks.has(:ahead_of(label)) == before.has(label)
-      and result.awaited.has(:labeled(label)) == after.has(label)
-      and result.awaited.has(:ahead_of(label)) == labels.has(label)
+// For an item that the first references cover, and that goes before and after what the others do.
+pub fn Constraints.new(
+  covering: [Reference],
+  before: [Reference],
+  after: [Reference],
+) -> Constraints {
+  claim every reference: Reference {
+    result.marks.has(:covered_by(reference)) == covering.has(reference)
+      and result.marks.has(:ahead_of(reference)) == before.has(reference)
+      and result.awaited.has(:covered_by(reference)) == after.has(reference)
+      and result.awaited.has(:ahead_of(reference)) == covering.has(reference)
   }
 
   Constraints {
-    marks: labels.map(label => Mark.labeled(label)) + before.map(label => Mark.ahead_of(label)),
-    awaited: after.map(label => Mark.labeled(label)) + labels.map(label => Mark.ahead_of(label)),
+    marks: covering.map(reference => Mark.covered_by(reference))
+      + before.map(reference => Mark.ahead_of(reference)),
+    awaited: after.map(reference => Mark.covered_by(reference))
+      + covering.map(reference => Mark.ahead_of(reference)),
   }
 }
 
-// Sets aside each before and after that refers to one of the item's own labels. It keeps the
-// labels, so other items' constraints still reach it.
+// Sets aside each before and after that covers the item itself. Other items' constraints still
+// reach it.
 pub fn Constraints.without_self_references(self) -> Constraints {
   claim are_in_effect(result, self)
 
   Constraints {
-    marks: @marks.filter(mark => mark is :labeled(_) or not @awaited.has(mark)),
+    marks: @marks.filter(mark => mark is :covered_by(_) or not @awaited.has(mark)),
     awaited: @awaited.filter(mark => mark is :ahead_of(_) or not @marks.has(mark)),
   }
 }
@@ -200,13 +202,13 @@ pub spec fn must_follow(later: Constraints, earlier: Constraints) -> Bool {
   any mark in later.awaited { earlier.marks.has(mark) }
 }
 
-// They're all that were written, apart from each before and after on one of the item's own labels.
+// They're all that were written, apart from each before and after that covers the item itself.
 pub spec fn are_in_effect(kept: Constraints, written: Constraints) -> Bool {
   every mark: Mark {
     is_own = written.marks.has(mark) and written.awaited.has(mark)
     kept.marks.has(mark) == (written.marks.has(mark) and not (is_own and mark is :ahead_of(_)))
       and kept.awaited.has(mark)
-        == (written.awaited.has(mark) and not (is_own and mark is :labeled(_)))
+        == (written.awaited.has(mark) and not (is_own and mark is :covered_by(_)))
   }
 }
 

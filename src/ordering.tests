@@ -1,9 +1,11 @@
-// Each letter is a label.
-fn item(labels: Str, before: Str = "", after: Str = "") -> Constraints {
-  Constraints.new(letters(labels), letters(before), letters(after))
+// Each letter is a reference.
+fn item(covering: Str, before: Str = "", after: Str = "") -> Constraints {
+  Constraints.new(letters(covering), letters(before), letters(after))
 }
 
-fn letters(text: Str) -> List<Label> { text.char_list().map(char => Label.named("{char}")) }
+fn letters(text: Str) -> List<Reference> {
+  text.char_list().map(char => Reference { name: "{char}" })
+}
 
 test "items keep their order unless a constraint moves them" {
   expect order([]) == []
@@ -12,7 +14,7 @@ test "items keep their order unless a constraint moves them" {
   expect order([item("a", after: "dc"), item("b"), item("c"), item("d")]) == [2, 3, 0, 1]
 }
 
-test "a constraint covers every item with its label, apart from its own" {
+test "a constraint orders every item that its reference covers, apart from its own" {
   expect order([item("a", after: "a"), item("a"), item("b"), item("a")]) == [1, 3, 0, 2]
 }
 
@@ -29,6 +31,9 @@ test "a contradiction is reported without the items that only lead to it" {
 
 test "a long chain is followed to its end" {
   count = 5000
-  items = List.filled_by(count, at => Constraints.new([:named("{at}")], [], [:named("{at + 1}")]))
+  items = List.filled_by(
+    count,
+    at => Constraints.new([Reference { name: "{at}" }], [], [Reference { name: "{at + 1}" }]),
+  )
   expect order(items) == List.filled_by(count, at => count - 1 - at)
 }

@@ -88,8 +88,8 @@ pub fn arrange(slot: SlotAddress, contributions: [Contribution], is_sorted: Bool
 
   entries = starting_order(contributions, is_sorted)
 
-  // An entry has the labels of all the snippets that gave it, so a before or after that refers to
-  // one of those names a snippet that gives the same text.
+  // An entry has the marks of all the snippets that gave it, so a before or after that covers it
+  // names a snippet that gives the same text.
   constraints = entries.map(entry => entry.constraints.without_self_references())
   proof merging_keeps_order(contributions, entries, constraints)
   positions = order(constraints) catch cycle {
@@ -276,7 +276,7 @@ spec fn is_set_aside(
 ) -> Bool {
   any named in contributions {
     match mark {
-      :labeled(_) => named.constraints.marks.has(mark) and named.lines == later
+      :covered_by(_) => named.constraints.marks.has(mark) and named.lines == later
       :ahead_of(_) => named.constraints.awaited.has(mark) and named.lines == earlier
     }
   }

@@ -1,4 +1,4 @@
-import ./ordering { Label }
+import ./references { Reference }
 
 const imports = SlotAddress { path: "main.py", name: "imports" }
 const setup = SlotAddress { path: "main.py", name: "setup" }
@@ -9,7 +9,8 @@ fn offer(
   after: [Text] = [],
   slot: SlotAddress = imports,
 ) -> Contribution {
-  constraints = Constraints.new([:named(feature)], [], after.map(name => Label.named(name)))
+  constraints =
+    Constraints.new([Reference { name: feature }], [], after.map(name => Reference { name }))
   Contribution { slot, feature, lines: [line], constraints }
 }
 
@@ -29,7 +30,7 @@ test "identical contributions merge, and credit each feature once" {
   expect summary([offer("a", "x"), offer("a", "y"), offer("b", "x"), offer("b", "x")]) == "x:ab y:a"
 }
 
-test "a merged contribution keeps the labels and constraints of all its copies" {
+test "a merged contribution keeps the names and constraints of all its copies" {
   expect summary([offer("a", "x"), offer("b", "x", after: ["c"]), offer("c", "y")]) == "y:c x:ab"
   expect summary([offer("a", "y", after: ["c"]), offer("b", "x"), offer("c", "x")]) == "x:bc y:a"
 }
