@@ -42,13 +42,13 @@ pub Kind is Shown {
   }
 }
 
-// Returns an answer of the right kind for each question, with the defaults filled in. The prefix
+// Returns an answer of the right kind for each question, with the defaults added. The prefix
 // says where in a larger answer these are, for the sake of a failure.
 pub fn complete(questions: [Question], given: Answers, prefix: Str = "") -> Answers fails Problem {
   claim succeeds == is_acceptable(:record(questions), :record(given))
   claim if succeeds { has_kind(:record(questions), :record(result)) }
   claim if succeeds {
-    is_filled_in(:record(questions), :record(given), :record(result))
+    is_completed(:record(questions), :record(given), :record(result))
   }
 
   // A template finds an answer by its question's position.
@@ -75,11 +75,11 @@ pub fn complete(questions: [Question], given: Answers, prefix: Str = "") -> Answ
   answers
 }
 
-// Returns the value with its records' defaults filled in, or fails if it isn't of this kind.
+// Returns the value with its records' defaults added, or fails if it isn't of this kind.
 pub fn conform(value: Value, kind: Kind, place: Str) -> Value fails Problem {
   claim succeeds == is_acceptable(kind, value)
   claim if succeeds { has_kind(kind, result) }
-  claim if succeeds { is_filled_in(kind, value, result) }
+  claim if succeeds { is_completed(kind, value, result) }
 
   match (kind, value) {
     (:text, :text(_)) | (:flag, :flag(_)) | (:number, :number(_)) => value
@@ -128,15 +128,15 @@ pub spec fn has_kind(kind: Kind, value: Value) -> Bool {
 }
 
 // The answer is just what was given, apart from a default for each field that was left out.
-pub spec fn is_filled_in(kind: Kind, given: Value, answer: Value) -> Bool {
+pub spec fn is_completed(kind: Kind, given: Value, answer: Value) -> Bool {
   match (kind, given, answer) {
     (:list(item_kind), :list(given_items), :list(items)) => items.size == given_items.size
-      and every at in 0..items.size { is_filled_in(item_kind, given_items[at], items[at]) }
+      and every at in 0..items.size { is_completed(item_kind, given_items[at], items[at]) }
     (:record(questions), :record(given_fields), :record(fields)) => every name, field in fields {
       any question in questions {
         question.name == name
           and (given_fields.get(name) else question.default) is some(value)
-          and is_filled_in(question.kind, value, field)
+          and is_completed(question.kind, value, field)
       }
     }
     else => identical(answer, given)

@@ -14,7 +14,7 @@ fn completed(given: Str) -> Text {
   json.encode_deep(complete(questions, json.decode<Answers>(given)))
 }
 
-test "defaults fill the gaps, at any depth" {
+test "defaults stand in for missing answers, at any depth" {
   expect completed(`{"services":[{"name":"api"}],"title":"","license":"ISC"}`)
     == `{"title":"","docker":false,"license":"ISC","services":[{"name":"api","port":80}]}`
 }

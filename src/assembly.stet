@@ -1,6 +1,8 @@
 // Puts a project's rendered files and snippets together, or finds why they don't fit.
 
-import ./draft { Draft, Fillings, credited, entries_reach_file, lines_have_sources, shows_any }
+import ./draft {
+  Draft, Arrangements, credited, passages_reach_file, lines_have_sources, any_is_nonblank,
+}
 import ./layout { can_be_saved, check_paths }
 import ./output { File }
 import ./problem { Problem, SlotAddress }
@@ -22,12 +24,12 @@ pub fn assemble(take rendering: Rendering) -> List<File> {
   spec whole = rendering
   Rendering { drafts, contributions } = take rendering
   check_paths(drafts.map(draft => draft.origin))
-  fillings = fill_slots(all_slots(drafts), sorted_slots(drafts), contributions)
-  files = drafts.map(draft => draft.fill(fillings))
-  prove whole.is_filled_from(fillings, files)
-  proof filled_is_true_to_slots(whole, fillings, files)
-  proof no_line_is_lost(whole, fillings, files)
-  proof no_stranger_is_credited(whole, fillings, files)
+  arrangements = arrange_slots(all_slots(drafts), sorted_slots(drafts), contributions)
+  files = drafts.map(draft => draft.finish(arrangements))
+  prove whole.is_assembled_from(arrangements, files)
+  proof filled_is_true_to_slots(whole, arrangements, files)
+  proof no_line_is_lost(whole, arrangements, files)
+  proof no_stranger_is_credited(whole, arrangements, files)
   files
 }
 
@@ -98,32 +100,32 @@ fn sorted_slots(drafts: [Draft]) -> Set<SlotAddress> {
   sorted
 }
 
-fn fill_slots(
+fn arrange_slots(
   slots: Set<SlotAddress>,
   sorted: Set<SlotAddress>,
   take contributions: List<Contribution>,
-) -> Fillings {
+) -> Arrangements {
   proved require have_givers(contributions)
   claim succeeds
     == ((every contribution in old contributions { slots.has(contribution.slot) })
       and every slot in slots { can_be_ordered(offered_to(slot, old contributions)) })
   claim if succeeds {
     every slot in slots {
-      result.get(slot) is some(entries)
-        and is_arrangement(entries, offered_to(slot, old contributions))
+      result.get(slot) is some(passages)
+        and is_arrangement(passages, offered_to(slot, old contributions))
         and if sorted.has(slot) {
-          is_alphabetical(entries, offered_to(slot, old contributions))
+          is_alphabetical(passages, offered_to(slot, old contributions))
         }
     }
   }
 
   gathered = gather(slots, contributions)
-  var fillings = Fillings()
+  var arrangements = Arrangements()
   for slot in slots {
-    fillings[slot] = arrange(slot, gathered[slot], sorted.has(slot))
+    arrangements[slot] = arrange(slot, gathered[slot], sorted.has(slot))
   }
 
-  fillings
+  arrangements
 }
 
 // The paths can be saved, no file has a slot twice, each snippet has its slot, and each slot's
@@ -140,8 +142,10 @@ pub spec fn Rendering.fits_together(self) -> Bool {
 // has a line that isn't blank just if the slot counts as filled, and is in alphabetical order if
 // the slot is sorted.
 pub spec fn Rendering.is_assembled_as(self, files: [File]) -> Bool {
-  any fillings: Fillings {
-    @is_filled_from(fillings, files) and @agrees_on_filled(fillings) and @sorts_as_asked(fillings)
+  any arrangements: Arrangements {
+    @is_assembled_from(arrangements, files)
+      and @agrees_on_filled(arrangements)
+      and @sorts_as_asked(arrangements)
   }
 }
 
@@ -176,27 +180,27 @@ pub spec fn Rendering.credits_no_stranger(self, files: [File]) -> Bool {
   }
 }
 
-spec fn Rendering.is_filled_from(self, fillings: Fillings, files: [File]) -> Bool {
+spec fn Rendering.is_assembled_from(self, arrangements: Arrangements, files: [File]) -> Bool {
   files.size == @drafts.size
-    and (every at, draft in @drafts { draft.is_filled_as(files[at], fillings) })
+    and (every at, draft in @drafts { draft.is_finished_as(files[at], arrangements) })
     and every slot: SlotAddress {
       if @has_slot(slot) {
-        fillings.get(slot) is some(entries)
-          and is_arrangement(entries, offered_to(slot, @contributions))
+        arrangements.get(slot) is some(passages)
+          and is_arrangement(passages, offered_to(slot, @contributions))
       }
     }
 }
 
-spec fn Rendering.agrees_on_filled(self, fillings: Fillings) -> Bool {
-  every slot, entries in fillings {
-    if @has_slot(slot) { shows_any(entries) == is_filled(slot, @contributions) }
+spec fn Rendering.agrees_on_filled(self, arrangements: Arrangements) -> Bool {
+  every slot, passages in arrangements {
+    if @has_slot(slot) { any_is_nonblank(passages) == is_filled(slot, @contributions) }
   }
 }
 
-spec fn Rendering.sorts_as_asked(self, fillings: Fillings) -> Bool {
-  every slot, entries in fillings {
+spec fn Rendering.sorts_as_asked(self, arrangements: Arrangements) -> Bool {
+  every slot, passages in arrangements {
     if any draft in @drafts { draft.sorts_slot(slot) } {
-      is_alphabetical(entries, offered_to(slot, @contributions))
+      is_alphabetical(passages, offered_to(slot, @contributions))
     }
   }
 }
@@ -209,39 +213,39 @@ spec fn offered_to(slot: SlotAddress, contributions: [Contribution]) -> List<Con
   contributions.filter(contribution => contribution.slot == slot)
 }
 
-proof fn filled_is_true_to_slots(parts: Rendering, fillings: Fillings, files: [File]) {
-  require parts.is_filled_from(fillings, files)
-  claim parts.agrees_on_filled(fillings)
+proof fn filled_is_true_to_slots(parts: Rendering, arrangements: Arrangements, files: [File]) {
+  require parts.is_assembled_from(arrangements, files)
+  claim parts.agrees_on_filled(arrangements)
 }
 
-proof fn no_line_is_lost(parts: Rendering, fillings: Fillings, files: [File]) {
-  require parts.is_filled_from(fillings, files)
+proof fn no_line_is_lost(parts: Rendering, arrangements: Arrangements, files: [File]) {
+  require parts.is_assembled_from(arrangements, files)
   require every contribution in parts.contributions { parts.has_slot(contribution.slot) }
   claim parts.loses_no_line(files)
 
-  prove every at, draft in parts.drafts { draft.shows_entries(files[at], fillings) } by {
-    entries_reach_file(draft, files[at], fillings)
+  prove every at, draft in parts.drafts { draft.has_passages(files[at], arrangements) } by {
+    passages_reach_file(draft, files[at], arrangements)
   }
 }
 
-proof fn no_stranger_is_credited(parts: Rendering, fillings: Fillings, files: [File]) {
-  require parts.is_filled_from(fillings, files)
+proof fn no_stranger_is_credited(parts: Rendering, arrangements: Arrangements, files: [File]) {
+  require parts.is_assembled_from(arrangements, files)
   claim parts.credits_no_stranger(files)
 
-  prove every at, draft in parts.drafts { draft.explains_lines(files[at], fillings) } by {
-    // Each line is its file's own, or comes from one of a slot's entries.
-    lines_have_sources(draft, files[at], fillings)
+  prove every at, draft in parts.drafts { draft.explains_lines(files[at], arrangements) } by {
+    // Each line is its file's own, or comes from one of a slot's passages.
+    lines_have_sources(draft, files[at], arrangements)
   }
 
-  // An entry only names features that gave it, in copies that weren't overridden.
-  prove every slot, entries in fillings {
+  // A passage only names features that gave it, in copies that weren't overridden.
+  prove every slot, passages in arrangements {
     if parts.has_slot(slot) {
-      every entry in entries {
-        every feature in entry.features {
+      every passage in passages {
+        every feature in passage.features {
           any giver in parts.contributions {
             giver.slot == slot
               and giver.feature == feature
-              and giver.lines == entry.lines
+              and giver.lines == passage.lines
               and not giver.is_overridden
           }
         }

@@ -1,28 +1,28 @@
-// A file that has been rendered, and how its slots are filled.
+// A file that has been rendered, and how its slots' passages are put into it.
 
 import ./output { File, Line }
 import ./problem { FileOrigin, SlotAddress }
-import ./slots { Entry }
+import ./slots { Passage }
 import ./template { Piece, Slot }
 
 pub data Draft { origin: FileOrigin, pieces: List<Piece> }
 
 // What each of a project's slots holds, in order.
-pub type Fillings = Map<SlotAddress, List<Entry>>
+pub type Arrangements = Map<SlotAddress, List<Passage>>
 
-// The map has to have an entry for each of this file's slots.
-pub fn Draft.fill(self, fillings: Fillings) -> File {
-  claim @is_filled_as(result, fillings)
+// There has to be an arrangement for each of this file's slots.
+pub fn Draft.finish(self, arrangements: Arrangements) -> File {
+  claim @is_finished_as(result, arrangements)
 
   FileOrigin { path, feature } = @origin
   var lines = List<Line>()
   for at, piece in @pieces {
     invariant lines.map(line => credited(line))
-      == @pieces[..at].flat_map(done => @expected_lines(done, fillings))
+      == @pieces[..at].flat_map(done => @expected_lines(done, arrangements))
 
     lines.append(match piece {
       :text(text) => own_lines(text, feature)
-      :slot(slot) => slot_lines(slot, fillings[@address_of(slot)], feature)
+      :slot(slot) => slot_lines(slot, arrangements[@address_of(slot)], feature)
     })
   }
 
@@ -40,39 +40,40 @@ fn own_lines(text: Str, feature: Str) -> List<Line> {
 }
 
 // A separator only goes between lines that aren't blank, so a list never gets a stray comma.
-fn slot_lines(slot: Slot, entries: [Entry], owner: Str) -> List<Line> {
-  claim result.map(line => credited(line)) == filled_slot(slot, entries, owner)
+fn slot_lines(slot: Slot, passages: [Passage], owner: Str) -> List<Line> {
+  claim result.map(line => credited(line)) == placed_passages(slot, passages, owner)
   claim every line in result { line.text.ends_with(slot.line_ending) }
 
-  last_entry = entries.find_last_where(entry => last_visible_line(entry) is not none)
+  last_passage = passages.find_last_where(passage => last_nonblank_line(passage) is not none)
   var lines = List<Line>()
-  for at, entry in entries {
-    invariant lines.map(line => credited(line)) == range_list(0, at)
-      .flat_map(done => placed_entry(slot, entries[done], shows_any(entries[done + 1..]), owner))
+  for at, passage in passages {
+    invariant lines.map(line => credited(line)) == range_list(0, at).flat_map(
+      done => placed_passage(slot, passages[done], any_is_nonblank(passages[done + 1..]), owner)
+    )
 
-    is_followed = last_entry is some(last) and at < last
-    prove is_followed == shows_any(entries[at + 1..])
-    lines.append(entry_lines(slot, entry, is_followed, owner))
+    is_followed = last_passage is some(last) and at < last
+    prove is_followed == any_is_nonblank(passages[at + 1..])
+    lines.append(passage_lines(slot, passage, is_followed, owner))
   }
 
   lines
 }
 
-fn entry_lines(slot: Slot, entry: Entry, is_followed: Bool, owner: Str) -> List<Line> {
-  claim result.map(line => credited(line)) == placed_entry(slot, entry, is_followed, owner)
+fn passage_lines(slot: Slot, passage: Passage, is_followed: Bool, owner: Str) -> List<Line> {
+  claim result.map(line => credited(line)) == placed_passage(slot, passage, is_followed, owner)
   claim every line in result { line.text.ends_with(slot.line_ending) }
 
-  separated_line = if is_followed { last_visible_line(entry) } else { none }
+  separated_line = if is_followed { last_nonblank_line(passage) } else { none }
   var lines = List<Line>()
-  for at, line in entry.lines {
+  for at, line in passage.lines {
     invariant lines.map(done => credited(done))
-      == range_list(0, at).flat_map(done => placed_line(slot, entry, done, is_followed, owner))
+      == range_list(0, at).flat_map(done => placed_line(slot, passage, done, is_followed, owner))
 
     if at == separated_line {
-      lines.push(entry_line(entry, line, slot.indent, slot.separator.mark + slot.line_ending))
+      lines.push(passage_line(passage, line, slot.indent, slot.separator.mark + slot.line_ending))
       lines.append(further_lines(slot, owner))
     } else {
-      lines.push(entry_line(entry, line, slot.indent, slot.line_ending))
+      lines.push(passage_line(passage, line, slot.indent, slot.line_ending))
     }
   }
 
@@ -84,16 +85,16 @@ fn further_lines(slot: Slot, owner: Str) -> List<Line> {
   slot.separator.further_lines.map(line => Line { text: line + slot.line_ending, feature: owner })
 }
 
-fn entry_line(entry: Entry, line: Str, indent: Str, ending: Str) -> Line {
+fn passage_line(passage: Passage, line: Str, indent: Str, ending: Str) -> Line {
   Line {
     text: if line.is_empty() { ending } else { "{indent}{line}{ending}" },
-    feature: entry.features[0],
-    also_from: entry.features[1..],
+    feature: passage.features[0],
+    also_from: passage.features[1..],
   }
 }
 
-fn last_visible_line(entry: Entry) -> Int? {
-  entry.lines.find_last_where(line => not line.is_blank())
+fn last_nonblank_line(passage: Passage) -> Int? {
+  passage.lines.find_last_where(line => not line.is_blank())
 }
 
 pub spec fn Draft.has_slot(self, address: SlotAddress) -> Bool {
@@ -122,20 +123,21 @@ pub spec fn credited(line: Line) -> Credited {
   Credited { text: line.text, features: [line.feature] + line.also_from }
 }
 
-// The file has the draft's own lines and its slots' entries, in order, and nothing else.
-pub spec fn Draft.is_filled_as(self, file: File, fillings: Fillings) -> Bool {
+// The file has the draft's own lines and its slots' passages, in order, and nothing else.
+pub spec fn Draft.is_finished_as(self, file: File, arrangements: Arrangements) -> Bool {
   file.path == @origin.path
     and file.feature == @origin.feature
     and file.lines.map(line => credited(line))
-      == @pieces.flat_map(piece => @expected_lines(piece, fillings))
+      == @pieces.flat_map(piece => @expected_lines(piece, arrangements))
 }
 
-spec fn Draft.expected_lines(self, piece: Piece, fillings: Fillings) -> List<Credited> {
+spec fn Draft.expected_lines(self, piece: Piece, arrangements: Arrangements) -> List<Credited> {
   match piece {
     :text(text) => written_by(@origin.feature, text)
     :slot(slot) => {
-      entries = fillings.get(SlotAddress { path: @origin.path, name: slot.name }) else return []
-      filled_slot(slot, entries, @origin.feature)
+      passages =
+        arrangements.get(SlotAddress { path: @origin.path, name: slot.name }) else return []
+      placed_passages(slot, passages, @origin.feature)
     }
   }
 }
@@ -147,75 +149,85 @@ spec fn written_by(feature: Str, text: Str) -> List<Credited> {
   text.split_inclusive('\n').map(line => Credited { text: line, features: [feature] })
 }
 
-spec fn filled_slot(slot: Slot, entries: [Entry], owner: Str) -> List<Credited> {
-  claim every entry in entries {
-    every text in entry.lines {
-      any line in result { line.text.contains(text) and line.features == entry.features }
+spec fn placed_passages(slot: Slot, passages: [Passage], owner: Str) -> List<Credited> {
+  claim every passage in passages {
+    every text in passage.lines {
+      any line in result {
+        line.text.contains(text) and line.features == passage.features
+      }
     }
   }
 
   claim every line in result {
-    line.features == [owner] or any entry in entries { line.is_from(entry) }
+    line.features == [owner] or any passage in passages { line.is_from(passage) }
   }
 
-  range_list(0, entries.size)
-    .flat_map(at => placed_entry(slot, entries[at], shows_any(entries[at + 1..]), owner))
+  range_list(0, passages.size)
+    .flat_map(at => placed_passage(slot, passages[at], any_is_nonblank(passages[at + 1..]), owner))
 }
 
-spec fn placed_entry(slot: Slot, entry: Entry, is_followed: Bool, owner: Str) -> List<Credited> {
-  claim every text in entry.lines {
-    any line in result { line.text.contains(text) and line.features == entry.features }
+spec fn placed_passage(
+  slot: Slot,
+  passage: Passage,
+  is_followed: Bool,
+  owner: Str,
+) -> List<Credited> {
+  claim every text in passage.lines {
+    any line in result {
+      line.text.contains(text) and line.features == passage.features
+    }
   }
 
-  claim every line in result { line.features == [owner] or line.is_from(entry) }
+  claim every line in result { line.features == [owner] or line.is_from(passage) }
 
-  range_list(0, entry.lines.size).flat_map(at => placed_line(slot, entry, at, is_followed, owner))
+  range_list(0, passage.lines.size)
+    .flat_map(at => placed_line(slot, passage, at, is_followed, owner))
 }
 
 // A snippet's line gets the slot's indent unless it's empty, and the slot's ending. The separator
-// follows the snippet's last visible line, if a later snippet shows something too.
+// follows the snippet's last line that isn't blank, if a later snippet has such a line too.
 spec fn placed_line(
   slot: Slot,
-  entry: Entry,
+  passage: Passage,
   at: Int,
   is_followed: Bool,
   owner: Str,
 ) -> List<Credited> {
-  claim if entry.lines.get(at) is some(text) {
-    result.size > 0 and result[0].text.contains(text) and result[0].features == entry.features
+  claim if passage.lines.get(at) is some(text) {
+    result.size > 0 and result[0].text.contains(text) and result[0].features == passage.features
   }
 
-  claim every placed in result { placed.features == [owner] or placed.is_from(entry) }
+  claim every placed in result { placed.features == [owner] or placed.is_from(passage) }
 
-  line = entry.lines.get(at) else return []
+  line = passage.lines.get(at) else return []
   start = if line.is_empty() { line } else { slot.indent + line }
-  if not is_followed or line.is_blank() or shows(entry.lines[at + 1..]) {
-    return [Credited { text: start + slot.line_ending, features: entry.features }]
+  if not is_followed or line.is_blank() or has_nonblank_line(passage.lines[at + 1..]) {
+    return [Credited { text: start + slot.line_ending, features: passage.features }]
   }
 
-  [Credited { text: start + slot.separator.mark + slot.line_ending, features: entry.features }]
+  [Credited { text: start + slot.separator.mark + slot.line_ending, features: passage.features }]
     + slot.separator.further_lines.map(further => Credited {
       text: further + slot.line_ending,
       features: [owner],
     })
 }
 
-pub spec fn shows_any(entries: [Entry]) -> Bool {
-  any entry in entries { shows(entry.lines) }
+pub spec fn any_is_nonblank(passages: [Passage]) -> Bool {
+  any passage in passages { has_nonblank_line(passage.lines) }
 }
 
-spec fn shows(lines: [Text]) -> Bool {
+spec fn has_nonblank_line(lines: [Text]) -> Bool {
   any line in lines { not line.is_blank() }
 }
 
-// Each line of its slots' entries is in the file, and names that entry's features.
-pub spec fn Draft.shows_entries(self, file: File, fillings: Fillings) -> Bool {
-  every slot, entries in fillings {
+// Each line of its slots' passages is in the file, and names that passage's features.
+pub spec fn Draft.has_passages(self, file: File, arrangements: Arrangements) -> Bool {
+  every slot, passages in arrangements {
     if @has_slot(slot) {
-      every entry in entries {
-        every text in entry.lines {
+      every passage in passages {
+        every text in passage.lines {
           any line in file.lines {
-            line.text.contains(text) and credited(line).features == entry.features
+            line.text.contains(text) and credited(line).features == passage.features
           }
         }
       }
@@ -223,26 +235,26 @@ pub spec fn Draft.shows_entries(self, file: File, fillings: Fillings) -> Bool {
   }
 }
 
-// Each line of the file names the file's own feature, or comes from an entry and names its
+// Each line of the file names the file's own feature, or comes from a passage and names its
 // features.
-pub spec fn Draft.explains_lines(self, file: File, fillings: Fillings) -> Bool {
+pub spec fn Draft.explains_lines(self, file: File, arrangements: Arrangements) -> Bool {
   every line in file.lines {
-    credited(line).features == [file.feature] or any slot, entries in fillings {
-      @has_slot(slot) and any entry in entries { credited(line).is_from(entry) }
+    credited(line).features == [file.feature] or any slot, passages in arrangements {
+      @has_slot(slot) and any passage in passages { credited(line).is_from(passage) }
     }
   }
 }
 
-spec fn Credited.is_from(self, entry: Entry) -> Bool {
-  @features == entry.features and any text in entry.lines { @text.contains(text) }
+spec fn Credited.is_from(self, passage: Passage) -> Bool {
+  @features == passage.features and any text in passage.lines { @text.contains(text) }
 }
 
-pub proof fn entries_reach_file(draft: Draft, file: File, fillings: Fillings) {
-  require draft.is_filled_as(file, fillings)
-  claim draft.shows_entries(file, fillings)
+pub proof fn passages_reach_file(draft: Draft, file: File, arrangements: Arrangements) {
+  require draft.is_finished_as(file, arrangements)
+  claim draft.has_passages(file, arrangements)
 }
 
-pub proof fn lines_have_sources(draft: Draft, file: File, fillings: Fillings) {
-  require draft.is_filled_as(file, fillings)
-  claim draft.explains_lines(file, fillings)
+pub proof fn lines_have_sources(draft: Draft, file: File, arrangements: Arrangements) {
+  require draft.is_finished_as(file, arrangements)
+  claim draft.explains_lines(file, arrangements)
 }

@@ -101,7 +101,7 @@ fn check_folders(files: [FileOrigin], positions: Map<Text, Int>) {
     }
   }
 
-  spec folders = sorted.map(entry => entry.0)
+  spec folders = sorted.map(pair => pair.0)
   proof only_neighbors_nest(folders)
   prove every file in files { folders.has(caseless(file.path) + "/") }
   prove every outer in files {

@@ -19,8 +19,8 @@ pub data Contribution {
   is_overridden: Bool = false,
 }
 
-// All of a slot's contributions that have the same lines.
-pub data Entry {
+// One text in a slot, merged from all of the contributions that have its lines.
+pub data Passage {
   lines: List<Text>,
   features: List<Text> = [],
   constraints: Constraints = Constraints {},
@@ -62,7 +62,7 @@ pub fn filled_slots(contributions: [Contribution]) -> Set<SlotAddress> {
 }
 
 // Returns what one slot holds, in order. A before or an after counts even if the slot is sorted.
-pub fn arrange(slot: SlotAddress, contributions: [Contribution], is_sorted: Bool) -> List<Entry> {
+pub fn arrange(slot: SlotAddress, contributions: [Contribution], is_sorted: Bool) -> List<Passage> {
   proved require have_givers(contributions)
   claim if succeeds { is_arrangement(result, contributions) }
   claim succeeds == can_be_ordered(contributions)
@@ -86,74 +86,74 @@ pub fn arrange(slot: SlotAddress, contributions: [Contribution], is_sorted: Bool
     }
   }
 
-  entries = starting_order(contributions, is_sorted)
+  passages = starting_order(contributions, is_sorted)
 
-  // An entry has the marks of all the snippets that gave it, so a before or after that covers it
+  // A passage has the marks of all the snippets that gave it, so a before or after that covers it
   // names a snippet that gives the same text.
-  constraints = entries.map(entry => entry.constraints.without_self_references())
-  proof merging_keeps_order(contributions, entries, constraints)
+  constraints = passages.map(passage => passage.constraints.without_self_references())
+  proof merging_keeps_order(contributions, passages, constraints)
   positions = order(constraints) catch cycle {
     prove every texts: List<List<Text>> { not is_order(texts, contributions) } by {
-      cycle_rules_out(texts, contributions, entries, constraints, cycle.items)
+      cycle_rules_out(texts, contributions, passages, constraints, cycle.items)
     }
 
-    fail Problem.contradictory_order(slot, cycle.items.map(at => entries[at].origin()))
+    fail Problem.contradictory_order(slot, cycle.items.map(at => passages[at].origin()))
   }
 
-  arranged = positions.map(at => entries[at])
+  arranged = positions.map(at => passages[at])
   prove has_each_once(arranged, contributions)
-  prove every entry in arranged { arranged.map(other => other.lines).has(entry.lines) }
+  prove every passage in arranged { arranged.map(other => other.lines).has(passage.lines) }
 
   // This is the order that can_be_ordered asks for.
-  prove is_order(arranged.map(entry => entry.lines), contributions)
+  prove is_order(arranged.map(passage => passage.lines), contributions)
   prove if is_sorted { is_alphabetical(arranged, contributions) } by {
-    ordering_keeps_sorting(contributions, entries, constraints, positions)
+    ordering_keeps_sorting(contributions, passages, constraints, positions)
   }
 
   arranged
 }
 
-// Returns a slot's entries as they'd be with no before or after.
-fn starting_order(contributions: [Contribution], is_sorted: Bool) -> List<Entry> {
+// Returns a slot's passages as they'd be with no before or after.
+fn starting_order(contributions: [Contribution], is_sorted: Bool) -> List<Passage> {
   proved require have_givers(contributions)
   claim has_each_once(result, contributions)
-  claim every entry in result { is_credited(entry, contributions) }
-  claim every entry in result { adds_no_constraint(entry, contributions) }
+  claim every passage in result { is_credited(passage, contributions) }
+  claim every passage in result { adds_no_constraint(passage, contributions) }
   claim if is_sorted { is_ascending(result) }
 
-  entries = merge(contributions)
-  if is_sorted { alphabetized(entries) } else { entries }
+  passages = merge(contributions)
+  if is_sorted { alphabetized(passages) } else { passages }
 }
 
-fn merge(contributions: [Contribution]) -> List<Entry> {
+fn merge(contributions: [Contribution]) -> List<Passage> {
   proved require have_givers(contributions)
   claim has_each_once(result, contributions)
-  claim every entry in result { is_credited(entry, contributions) }
-  claim every entry in result { adds_no_constraint(entry, contributions) }
+  claim every passage in result { is_credited(passage, contributions) }
+  claim every passage in result { adds_no_constraint(passage, contributions) }
 
-  var entries = Map<List<Text>, Entry>()
+  var passages = Map<List<Text>, Passage>()
   for at, contribution in contributions {
-    invariant every lines, entry in entries {
-      entry.lines == lines
-        and credits_only_givers(entry, contributions)
-        and adds_no_constraint(entry, contributions)
+    invariant every lines, passage in passages {
+      passage.lines == lines
+        and credits_only_givers(passage, contributions)
+        and adds_no_constraint(passage, contributions)
     }
 
     invariant every earlier in contributions[..at] {
       earlier.lines.is_empty()
-        or (entries.get(earlier.lines) is some(entry) and entry.includes(earlier))
+        or (passages.get(earlier.lines) is some(passage) and passage.includes(earlier))
     }
 
     // Merging the empty ones would pool unrelated constraints, which could then contradict.
     if contribution.lines.is_empty() { continue }
-    entries.get_or_insert(contribution.lines, Entry { lines: contribution.lines })
+    passages.get_or_insert(contribution.lines, Passage { lines: contribution.lines })
       .absorb(contribution)
   }
 
-  entries.values()
+  passages.values()
 }
 
-fn Entry.absorb(edit self, contribution: Contribution) {
+fn Passage.absorb(edit self, contribution: Contribution) {
   claim @lines == old @lines
   claim if contribution.is_overridden {
     @features == old @features
@@ -171,13 +171,13 @@ fn Entry.absorb(edit self, contribution: Contribution) {
 
 // Different texts never tie, so the order that they were given in can't show through. Comparing
 // UTF-8 by its bytes is the same as comparing its code points.
-fn alphabetized(entries: [Entry]) -> List<Entry> {
-  claim is_permutation(result, entries)
+fn alphabetized(passages: [Passage]) -> List<Passage> {
+  claim is_permutation(result, passages)
   claim every i in 0..result.size {
     every j in 0..i { not sorts_first(result[i].lines, result[j].lines) }
   }
 
-  var keyed = entries.map(entry => (in_lowercase(entry.lines), copy entry))
+  var keyed = passages.map(passage => (in_lowercase(passage.lines), copy passage))
   keyed.sort_with(((lower_a, a), (lower_b, b)) => {
     if lower_a == lower_b { a.lines < b.lines } else { lower_a < lower_b }
   })
@@ -192,7 +192,7 @@ fn in_lowercase(lines: [Text]) -> List<Text> {
   lines.map(line => line.lower_ascii())
 }
 
-fn Entry.origin(self) -> SnippetOrigin {
+fn Passage.origin(self) -> SnippetOrigin {
   SnippetOrigin { text: @lines.join("\n"), features: @features }
 }
 
@@ -211,44 +211,44 @@ pub spec fn is_filled(slot: SlotAddress, contributions: [Contribution]) -> Bool 
   }
 }
 
-pub spec fn is_arrangement(entries: [Entry], contributions: [Contribution]) -> Bool {
-  has_each_once(entries, contributions)
-    and (every entry in entries { is_credited(entry, contributions) })
-    and meets_constraints(entries, contributions)
+pub spec fn is_arrangement(passages: [Passage], contributions: [Contribution]) -> Bool {
+  has_each_once(passages, contributions)
+    and (every passage in passages { is_credited(passage, contributions) })
+    and meets_constraints(passages, contributions)
 }
 
-spec fn has_each_once(entries: [Entry], contributions: [Contribution]) -> Bool {
+spec fn has_each_once(passages: [Passage], contributions: [Contribution]) -> Bool {
   (every contribution in contributions {
-    contribution.lines.is_empty() or any entry in entries { entry.includes(contribution) }
+    contribution.lines.is_empty() or any passage in passages { passage.includes(contribution) }
   })
-    and every i in 0..entries.size {
-      every j in 0..i { entries[i].lines != entries[j].lines }
+    and every i in 0..passages.size {
+      every j in 0..i { passages[i].lines != passages[j].lines }
     }
 }
 
-// The entry has lines and names some features, each of which did contribute those lines.
-spec fn is_credited(entry: Entry, contributions: [Contribution]) -> Bool {
-  entry.features.size > 0 and credits_only_givers(entry, contributions)
+// The passage has lines and names some features, each of which did contribute those lines.
+spec fn is_credited(passage: Passage, contributions: [Contribution]) -> Bool {
+  passage.features.size > 0 and credits_only_givers(passage, contributions)
 }
 
-spec fn credits_only_givers(entry: Entry, contributions: [Contribution]) -> Bool {
-  entry.lines.size > 0
-    and (any contribution in contributions { contribution.lines == entry.lines })
-    and every feature in entry.features {
+spec fn credits_only_givers(passage: Passage, contributions: [Contribution]) -> Bool {
+  passage.lines.size > 0
+    and (any contribution in contributions { contribution.lines == passage.lines })
+    and every feature in passage.features {
       any contribution in contributions {
         contribution.feature == feature
-          and contribution.lines == entry.lines
+          and contribution.lines == passage.lines
           and not contribution.is_overridden
       }
     }
 }
 
 // No contribution's lines come ahead of those of one that it has to follow.
-spec fn meets_constraints(entries: [Entry], contributions: [Contribution]) -> Bool {
+spec fn meets_constraints(passages: [Passage], contributions: [Contribution]) -> Bool {
   every first in contributions {
     every second in contributions {
       if goes_after(first, second, contributions) {
-        not comes_ahead(entries, first.lines, second.lines)
+        not comes_ahead(passages, first.lines, second.lines)
       }
     }
   }
@@ -284,18 +284,18 @@ spec fn is_set_aside(
 
 // A text only comes ahead of one that's alphabetically earlier if another has to follow it, and
 // alphabetical order would break a before or an after.
-pub spec fn is_alphabetical(entries: [Entry], contributions: [Contribution]) -> Bool {
-  every i in 0..entries.size {
+pub spec fn is_alphabetical(passages: [Passage], contributions: [Contribution]) -> Bool {
+  every i in 0..passages.size {
     every j in 0..i {
-      sorts_first(entries[j].lines, entries[i].lines)
-        or (is_awaited(entries[j].lines, contributions) and clashes_with_sorting(contributions))
+      sorts_first(passages[j].lines, passages[i].lines)
+        or (is_awaited(passages[j].lines, contributions) and clashes_with_sorting(contributions))
     }
   }
 }
 
-spec fn is_ascending(entries: [Entry]) -> Bool {
-  every i in 0..entries.size {
-    every j in 0..i { sorts_first(entries[j].lines, entries[i].lines) }
+spec fn is_ascending(passages: [Passage]) -> Bool {
+  every i in 0..passages.size {
+    every j in 0..i { sorts_first(passages[j].lines, passages[i].lines) }
   }
 }
 
@@ -344,9 +344,9 @@ spec fn is_unshared(contribution: Contribution, contributions: [Contribution]) -
     }
 }
 
-spec fn comes_ahead(entries: [Entry], first: [Text], second: [Text]) -> Bool {
-  any i in 0..entries.size {
-    any j in 0..i { entries[j].lines == first and entries[i].lines == second }
+spec fn comes_ahead(passages: [Passage], first: [Text], second: [Text]) -> Bool {
+  any i in 0..passages.size {
+    any j in 0..i { passages[j].lines == first and passages[i].lines == second }
   }
 }
 
@@ -372,20 +372,20 @@ spec fn has_to_follow(later: [Text], earlier: [Text], contributions: [Contributi
   }
 }
 
-spec fn adds_no_constraint(entry: Entry, contributions: [Contribution]) -> Bool {
-  (every mark in entry.constraints.marks {
+spec fn adds_no_constraint(passage: Passage, contributions: [Contribution]) -> Bool {
+  (every mark in passage.constraints.marks {
     any source in contributions {
-      source.lines == entry.lines and source.constraints.marks.has(mark)
+      source.lines == passage.lines and source.constraints.marks.has(mark)
     }
   })
-    and every mark in entry.constraints.awaited {
+    and every mark in passage.constraints.awaited {
       any source in contributions {
-        source.lines == entry.lines and source.constraints.awaited.has(mark)
+        source.lines == passage.lines and source.constraints.awaited.has(mark)
       }
     }
 }
 
-spec fn Entry.includes(self, contribution: Contribution) -> Bool {
+spec fn Passage.includes(self, contribution: Contribution) -> Bool {
   @lines == contribution.lines
     and (contribution.is_overridden or @features.has(contribution.feature))
     and (every mark in contribution.constraints.marks { @constraints.marks.has(mark) })
@@ -398,51 +398,52 @@ spec fn is_union<T: Exact + Equal>(whole: [T], first: [T], second: [T]) -> Bool 
     and every item in second { whole.has(item) }
 }
 
-// These constraints order the entries just as the contributions order their texts.
+// These constraints order the passages just as the contributions order their texts.
 spec fn agree_on_order(
   contributions: [Contribution],
-  entries: [Entry],
+  passages: [Passage],
   constraints: [Constraints],
 ) -> Bool {
-  constraints.size == entries.size and every i in 0..entries.size {
-    every j in 0..entries.size {
+  constraints.size == passages.size and every i in 0..passages.size {
+    every j in 0..passages.size {
       i == j
         or must_follow(constraints[i], constraints[j])
-          == has_to_follow(entries[i].lines, entries[j].lines, contributions)
+          == has_to_follow(passages[i].lines, passages[j].lines, contributions)
     }
   }
 }
 
 proof fn merging_keeps_order(
   contributions: [Contribution],
-  entries: [Entry],
+  passages: [Passage],
   constraints: [Constraints],
 ) {
-  require has_each_once(entries, contributions) and constraints.size == entries.size
-  require every entry in entries {
-    is_credited(entry, contributions) and adds_no_constraint(entry, contributions)
+  require has_each_once(passages, contributions) and constraints.size == passages.size
+  require every passage in passages {
+    is_credited(passage, contributions) and adds_no_constraint(passage, contributions)
   }
 
-  require every at, entry in entries { are_in_effect(constraints[at], entry.constraints) }
-  claim agree_on_order(contributions, entries, constraints)
+  require every at, passage in passages { are_in_effect(constraints[at], passage.constraints) }
+  claim agree_on_order(contributions, passages, constraints)
 }
 
 proof fn ordering_keeps_sorting(
   contributions: [Contribution],
-  entries: [Entry],
+  passages: [Passage],
   constraints: [Constraints],
   positions: [Int],
 ) {
-  require is_ascending(entries) and every entry in entries { is_credited(entry, contributions) }
-  require agree_on_order(contributions, entries, constraints)
-  require every at in positions { 0 <= at < entries.size }
+  require is_ascending(passages)
+    and every passage in passages { is_credited(passage, contributions) }
+  require agree_on_order(contributions, passages, constraints)
+  require every at in positions { 0 <= at < passages.size }
   require moves_only_blockers(constraints, positions)
-  claim is_alphabetical(positions.map(at => entries[at]), contributions)
+  claim is_alphabetical(positions.map(at => passages[at]), contributions)
 
   // A text that's moved up is one that another awaits, and is only moved if there's a clash.
-  prove every at, entry in entries {
+  prove every at, passage in passages {
     if may_move_up(constraints, at) {
-      is_awaited(entry.lines, contributions) and clashes_with_sorting(contributions)
+      is_awaited(passage.lines, contributions) and clashes_with_sorting(contributions)
     }
   }
 }
@@ -451,19 +452,19 @@ proof fn ordering_keeps_sorting(
 proof fn cycle_rules_out(
   texts: [List<Text>],
   contributions: [Contribution],
-  entries: [Entry],
+  passages: [Passage],
   constraints: [Constraints],
   cycle: [Int],
 ) {
-  require every entry in entries { is_credited(entry, contributions) }
-  require agree_on_order(contributions, entries, constraints)
+  require every passage in passages { is_credited(passage, contributions) }
+  require agree_on_order(contributions, passages, constraints)
   require is_cycle(constraints, cycle)
   claim not is_order(texts, contributions)
 
   if is_order(texts, contributions) {
-    places = entries.map(entry => texts.find(entry.lines) else 0)
-    prove every i in 0..entries.size {
-      every j in 0..entries.size {
+    places = passages.map(passage => texts.find(passage.lines) else 0)
+    prove every i in 0..passages.size {
+      every j in 0..passages.size {
         if i != j and must_follow(constraints[i], constraints[j]) { places[j] < places[i] }
       }
     }

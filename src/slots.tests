@@ -16,7 +16,7 @@ fn offer(
 
 fn summary(contributions: [Contribution]) -> Text {
   arrange(imports, contributions, is_sorted: false)
-    .map(entry => "{entry.lines[0]}:{entry.features.join("")}")
+    .map(passage => "{passage.lines[0]}:{passage.features.join("")}")
     .join(" ")
 }
 

@@ -24,7 +24,7 @@ type Parser {
   slot_tests: List<SlotTest> = [],
 }
 
-const blank = ascii_set(" \t")
+const space_or_tab = ascii_set(" \t")
 const byte_order_mark = "\u{feff}"
 
 // Parses any template but a file's contents.
@@ -139,7 +139,7 @@ fn Parser.parse_slot(edit self, tag: Tag) -> Node {
   }
 
   // The mark would be left on a line of its own, which would look like a blank one.
-  if @input.text[..tag.offset].trim_end_chars(blank) == byte_order_mark {
+  if @input.text[..tag.offset].trim_end_chars(space_or_tab) == byte_order_mark {
     fail @input.error_at(tag.offset, "a slot can't share its line with a byte order mark")
   }
 
@@ -221,9 +221,9 @@ data TagLine { indent: Text, ending: Text }
 // Describes the line of the tag at this offset, or returns none if the line has anything else on
 // it.
 fn tag_line(source: Str, offset: Size) -> TagLine? {
-  before = source[..offset].trim_end_chars(blank)
+  before = source[..offset].trim_end_chars(space_or_tab)
   if before != "" and before != byte_order_mark and not before.ends_with("\n") { return none }
-  after = (try after_tag(source[offset..])).trim_start_chars(blank)
+  after = (try after_tag(source[offset..])).trim_start_chars(space_or_tab)
   if after.bytes is not [] | ['\n', ..] | ['\r', '\n', ..] { return none }
 
   // A last line that has no ending goes by the line above.

@@ -72,7 +72,7 @@ test "a line's first feature is the first that really gave its text" {
   expect outcome([keyed("A")], [snippet("B")], [keyed("B", overrides: ["base"])]) == "B (web db)"
 }
 
-test "the winner takes an overridden copy's place, and the entries that name it" {
+test "the winner takes an overridden copy's place, and the references that name it" {
   base = [
     snippet("URL = f(PORT)", after: ["base.port"]),
     Snippet { ..keyed("PORT = 80", key: "PORT"), name: "port" },
@@ -119,16 +119,16 @@ fn mistake_between(base: List<Snippet>, web: List<Snippet>, when: Text = "true")
   ])
 }
 
-test "an entry in overrides is refused if nothing that it names has a key" {
+test "a reference in overrides is refused if nothing that it names has a key" {
   base = [Snippet { ..snippet("react 18"), name: "react" }]
-  entry = each("base.react", "base", "web")
-  expect mistake_between(base, [keyed("react 19", overrides: [entry])], each("true", "false"))
-    == "web.snippets[0].overrides: {entry} names no other snippet that has a key"
+  reference = each("base.react", "base", "web")
+  expect mistake_between(base, [keyed("react 19", overrides: [reference])], each("true", "false"))
+    == "web.snippets[0].overrides: {reference} names no other snippet that has a key"
   expect mistake_between([], [keyed("react 19", overrides: ["base"])])
     == "web.snippets[0].overrides: base names no other snippet that has a key"
 }
 
-test "any key that's written will do, but only for the entries that name its snippet" {
+test "any key that's written will do, but only for the references that name its snippet" {
   other = Snippet { file: "other", slot: "end", text: "x", key: each("x", ""), when: "false" }
   base = [Snippet { ..snippet("react 18"), name: "react" }, other]
   expect mistake_between(base, [keyed("react 19", overrides: ["base", "web"]), other]) is none

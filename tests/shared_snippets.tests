@@ -18,7 +18,7 @@ test "a shared import stays above its use" {
     == "import os (base web), os.umask(0) (base)"
 }
 
-test "only the entry that names a giver of the text is set aside" {
+test "only the reference that names a giver of the text is set aside" {
   base = [snippet("X"), Snippet { ..snippet("Y"), name: "y" }]
   expect summary(base, [snippet("X", after: ["base.y"])]) == "Y (base), X (base web)"
   expect summary(base, [snippet("X", after: ["base", "base.y"])]) == "Y (base), X (base web)"
@@ -58,7 +58,7 @@ test "the same text in another slot or another file sets nothing aside" {
     .starts_with("X (web), Y (base)")
 }
 
-test "an entry on a snippet's own feature is set aside only by that feature's other snippets" {
+test "a reference on a snippet's own feature is set aside only by that feature's other snippets" {
   late = for_each_extra(snippet(`{{ extra }}`, after: ["web"]))
   answers = `{"extras":["X","X","Z"]}`
   expect summary([snippet("X")], [late, snippet("Y")], answers: answers)
@@ -67,7 +67,7 @@ test "an entry on a snippet's own feature is set aside only by that feature's ot
     == "X (web), Y (web), Z (web)"
 }
 
-test "once an entry is set aside, its text is placed by where it's first defined" {
+test "once a reference is set aside, its text is placed by where it's first defined" {
   web = [snippet("Y", after: ["db"])]
   expect summary([], web, [snippet("X"), snippet("Y")]) == "Y (web db), X (db)"
 }
