@@ -13,9 +13,11 @@ import ./src/compiler { are_compiled, compile }
 import ./src/definition
 import ./src/expansion { render_features }
 import ./src/keys { has_one_text_per_key, overrides_only_as_told }
-import ./src/layout { can_be_saved, caseless, keeps_out_of_git, stays_inside, visible_part }
+import ./src/layout { can_be_saved }
 import ./src/output
 import ./src/overrides { have_no_idle_override }
+import ./src/path_keys { caseless, visible_part }
+import ./src/path_safety { keeps_out_of_git, stays_inside }
 import ./src/problem
 
 // What an author writes.
