@@ -63,6 +63,9 @@ pub fn Skeleton.new(source: Definition) -> Skeleton fails DefinitionError {
 pub fn Skeleton.expand(self, given: Answers) -> List<File> fails Problem {
   claim if succeeds { answers.is_acceptable(:record(@questions), :record(given)) }
   claim if succeeds { can_be_saved(result.map(file => file.path)) }
+
+  // The next three follow from that one. But can_be_saved is the rule that the code is held to, and
+  // changes with it. These are the harms, which have to be ruled out even if that rule is relaxed.
   claim if succeeds {
     every file in result { stays_inside(file.path) and keeps_out_of_git(file.path) }
   }

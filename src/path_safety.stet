@@ -16,23 +16,44 @@ pub fn path_fault(path: Str) -> PathFault? {
   if visible == path { none } else { literal_fault(visible) }
 }
 
+// Returns the path's most urgent fault, or the earliest of those that tie.
 fn literal_fault(path: Str) -> PathFault? {
   claim (result is none) == is_safe(path)
 
+  var worst = character_fault(path)
+  for name in path.split('/') {
+    fault = name_fault(name) else continue
+    if worst is some(earlier) and rank(earlier) <= rank(fault) { continue }
+    worst = fault
+  }
+
+  worst
+}
+
+// The lowest is the most urgent. Callers match on the fault, so a new rule should be ranked last.
+table rank(fault: PathFault) -> Int {
+  // The path as a whole could lead somewhere else.
+  :absolute           => 0
+  :bad_character      => 1
+  // One name could be taken for something else. A disk would meet the earliest first.
+  :empty_name or :dot_name or :bad_ending or :short_name or :device_name => 2
+  // A disk would only refuse the file.
+  :reserved_character => 3
+  :long_name          => 4
+  // Any disk would save the file just where the path says.
+  :git_name           => 5
+}
+
+// This and name_fault each try their rules in the order of their ranks.
+fn character_fault(path: Str) -> PathFault? {
   if path.starts_with("/") { return :absolute }
 
   // On Windows, a backslash separates names, and a colon names a drive or a stream of another file.
   if path.bytes.any(byte => byte is '\\' | ':' | 0..=31 | 127) { return :bad_character }
-  for name in path.split('/') {
-    if name_fault(name) is some(fault) { return fault }
-  }
-
   if path.bytes.any(byte => byte is '<' | '>' | '"' | '|' | '?' | '*') {
     return :reserved_character
   }
 
-  if path.split('/').any(name => name.size > max_name_bytes) { return :long_name }
-  if enters_git(path) { return :git_name }
   none
 }
 
@@ -43,7 +64,9 @@ fn name_fault(name: Str) -> PathFault? {
   // Windows drops these endings, so "a." would overwrite "a".
   if name.ends_with(".") or name.ends_with(" ") { return :bad_ending }
   if is_short_name(name) { return :short_name }
-  if is_device(name) { :device_name } else { none }
+  if is_device(name) { return :device_name }
+  if name.size > max_name_bytes { return :long_name }
+  if is_git(name) { :git_name } else { none }
 }
 
 // Windows gives a long name a second one, such as PACKAG~1.JSO, which opens the same file. Which
@@ -70,16 +93,6 @@ fn is_device(name: Str) -> Bool {
 }
 
 // Git runs commands that it finds in .git, and a file of that name can point it to another folder.
-fn enters_git(path: Str) -> Bool {
-  claim result != keeps_out_of_git(path)
-
-  for name in path.split('/') {
-    if is_git(name) { return true }
-  }
-
-  false
-}
-
 fn is_git(name: Str) -> Bool {
   claim result == names_git(name)
 
