@@ -81,33 +81,41 @@ pub fn parse_slot_name(edit input: Scanner) -> Text {
 }
 
 fn parse_or(edit input: Scanner, scope: Scope) -> Typed {
-  first = parse_and(edit input, scope)
-  if not input.eat_keyword("or", name_chars) { return first }
-
-  var terms: List<Expression> = [as_condition(first, input)]
-  var is_fallback = makes_fallback(first)
-  loop {
-    side = parse_and(edit input, scope)
-    if makes_fallback(side) { is_fallback = true }
-    terms.push(as_condition(side, input))
-    if not input.eat_keyword("or", name_chars) {
-      return Typed { expression: :any_of(terms), kind: :flag, offset: first.offset, is_fallback }
-    }
-  }
+  parse_joined(
+    edit input,
+    "or",
+    (edit rest) => parse_and(edit rest, scope),
+    (take terms) => :any_of(terms),
+  )
 }
 
 fn parse_and(edit input: Scanner, scope: Scope) -> Typed {
-  first = parse_not(edit input, scope)
-  if not input.eat_keyword("and", name_chars) { return first }
+  parse_joined(
+    edit input,
+    "and",
+    (edit rest) => parse_not(edit rest, scope),
+    (take terms) => :all_of(terms),
+  )
+}
+
+// Parses one side, or several with the keyword between them.
+fn parse_joined(
+  edit input: Scanner,
+  keyword: Str,
+  parse_side: fn(edit Scanner) -> Typed fails scan.ParseError | TooDeep,
+  join: fn(take List<Expression>) -> Expression,
+) -> Typed {
+  first = parse_side(edit input)
+  if not input.eat_keyword(keyword, name_chars) { return first }
 
   var terms: List<Expression> = [as_condition(first, input)]
   var is_fallback = makes_fallback(first)
   loop {
-    side = parse_not(edit input, scope)
+    side = parse_side(edit input)
     if makes_fallback(side) { is_fallback = true }
     terms.push(as_condition(side, input))
-    if not input.eat_keyword("and", name_chars) {
-      return Typed { expression: :all_of(terms), kind: :flag, offset: first.offset, is_fallback }
+    if not input.eat_keyword(keyword, name_chars) {
+      return Typed { expression: join(terms), kind: :flag, offset: first.offset, is_fallback }
     }
   }
 }
