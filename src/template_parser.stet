@@ -15,6 +15,8 @@ data Tag { keyword: Text, offset: Size }
 // The tag is the one that ended the block, such as an else. It's none at the end of the source.
 data Block { body: Template, end: Tag? }
 
+data SlotOptions { is_sorted: Bool, separator: Separator }
+
 type Parser {
   input: Scanner,
   scope: Scope,
@@ -134,6 +136,16 @@ fn Parser.parse_raw(edit self, opening: Tag) -> Node {
 }
 
 fn Parser.parse_slot(edit self, tag: Tag) -> Node {
+  line = @slot_line(tag)
+  name = parse_slot_name(edit @input)
+  @slots.add(name)
+  SlotOptions { is_sorted, separator } = @parse_slot_options(tag)
+  @close_tag(tag)
+  :slot(Slot { name, is_sorted, separator, indent: line.indent, line_ending: line.ending })
+}
+
+// Returns this tag's line, or fails if a slot can't be there.
+fn Parser.slot_line(self, tag: Tag) -> TagLine {
   if not @allows_slots {
     fail @input.error_at(tag.offset, "only a file's contents can have a slot")
   }
@@ -143,27 +155,26 @@ fn Parser.parse_slot(edit self, tag: Tag) -> Node {
     fail @input.error_at(tag.offset, "a slot can't share its line with a byte order mark")
   }
 
-  line = tag_line(@input.text, tag.offset)
+  tag_line(@input.text, tag.offset)
     else fail @input.error_at(tag.offset, "a slot needs a line to itself")
-  name = parse_slot_name(edit @input)
-  @slots.add(name)
-  var is_sorted = @input.eat_keyword("sorted", name_chars)
-  separator = if @input.eat_keyword("separator", name_chars) {
-    split_separator(parse_string(edit @input))
-  } else {
-    Separator {}
-  }
+}
 
-  while @input.eat_keyword("sorted", name_chars) {
-    if is_sorted {
-      fail @input.error_at(tag.offset, "this slot says sorted twice")
+// Each option may be given once, in either order.
+fn Parser.parse_slot_options(edit self, tag: Tag) -> SlotOptions {
+  var is_sorted = false, separator: Separator? = none
+  loop {
+    if @input.eat_keyword("sorted", name_chars) {
+      if is_sorted {
+        fail @input.error_at(tag.offset, "this slot says sorted twice")
+      }
+
+      is_sorted = true
+    } else if separator is none and @input.eat_keyword("separator", name_chars) {
+      separator = split_separator(parse_string(edit @input))
+    } else {
+      return SlotOptions { is_sorted, separator: separator else Separator {} }
     }
-
-    is_sorted = true
   }
-
-  @close_tag(tag)
-  :slot(Slot { name, is_sorted, separator, indent: line.indent, line_ending: line.ending })
 }
 
 fn split_separator(text: Str) -> Separator {
