@@ -31,14 +31,22 @@ pub fn compile(definition: Definition) -> List<CompiledFeature> {
 
   answers = definition.questions.map(question => declare(question))
   flags = definition.features.map(feature => Question { name: feature.name, kind: :flag })
+  var scope = answers + [Declared { name: "selected", kind: :record(flags) }]
   names = Names {
     answers,
-    scope: answers + [Declared { name: "selected", kind: :record(flags) }],
     features: Set.of(definition.features.map(feature => feature.name)),
     referable: defined_names(definition.features),
   }
 
-  compiled = definition.features.map(feature => compile_feature(feature, names))
+  var compiled = List<CompiledFeature>()
+  for at, feature in definition.features {
+    invariant compiled.size == at and every done in 0..at {
+      is_compiled(compiled[done], definition.features[done], names.features.keys())
+    }
+
+    compiled.push(compile_feature(feature, names, edit scope))
+  }
+
   refuse_idle_overrides(compiled)
   proof idle_overrides_agree(compiled, definition.features)
   compiled
@@ -48,13 +56,12 @@ pub fn compile(definition: Definition) -> List<CompiledFeature> {
 // selection, and its templates see the whole scope.
 data Names {
   answers: Scope,
-  scope: Scope,
   features: Set<Text>,
   // Each FEATURE and FEATURE.NAME.
   referable: Set<Text>,
 }
 
-fn compile_feature(feature: Feature, names: Names) -> CompiledFeature {
+fn compile_feature(feature: Feature, names: Names, edit scope: Scope) -> CompiledFeature {
   claim if succeeds { is_compiled(result, feature, names.features.keys()) }
 
   name = feature.name
@@ -67,11 +74,11 @@ fn compile_feature(feature: Feature, names: Names) -> CompiledFeature {
     conflicts: find_features(feature.conflicts, names, "{name}.conflicts"),
     files: List.filled_by(
       feature.files.size,
-      at => compile_file(feature.files[at], names.scope, "{name}.files[{at}]"),
+      at => compile_file(feature.files[at], scope, "{name}.files[{at}]"),
     ),
     snippets: List.filled_by(
       feature.snippets.size,
-      at => compile_snippet(feature, at, inward, names),
+      at => compile_snippet(feature, at, inward, names, edit scope),
     ),
   }
 }
@@ -83,11 +90,13 @@ fn find_features(wanted: [Text], names: Names, place: Str) -> List<Int> {
     else fail DefinitionError { place, reason: "unknown feature {name}" })
 }
 
+// The scope has a flag for every feature, so it's put back as it was rather than copied.
 fn compile_snippet(
   feature: Feature,
   at: Int,
   inward: [Reference],
   names: Names,
+  edit scope: Scope,
 ) -> CompiledSnippet {
   proved require are_inward_references(inward, feature)
   claim if succeeds { is_compiled_snippet(result, feature, at) }
@@ -95,9 +104,9 @@ fn compile_snippet(
   snippet = feature.snippets[at]
   id = SnippetId.new(feature, at)
   place = "{feature.name}.snippets[{at}]"
-  var scope = copy names.scope
+  outer_size = scope.size
   repetition = compile_repetition(snippet.each, snippet.when, edit scope, place)
-  CompiledSnippet {
+  compiled = CompiledSnippet {
     repetition,
     file: compile_template(snippet.file, scope, "{place}.file"),
     slot: snippet.slot,
@@ -107,6 +116,9 @@ fn compile_snippet(
     constraints: compile_constraints(feature, id, inward, names.referable, place),
     precedence: Frozen.of(compile_overrides(feature, id, names.referable, "{place}.overrides")),
   }
+
+  scope.truncate(outer_size)
+  compiled
 }
 
 spec fn are_positions(positions: [Int], wanted: [Text], names: [Text]) -> Bool {

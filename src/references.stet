@@ -55,11 +55,13 @@ pub fn resolve(
 ) -> List<Reference> {
   claim if succeeds { result == written.map(name => meaning_of(name, feature, at)) }
 
-  if written.first_where(name => not defined.has(name)) is some(unknown) {
-    fail DefinitionError { place, reason: "unknown feature or snippet {unknown}" }
-  }
+  written.map(name => {
+    if not defined.has(name) {
+      fail DefinitionError { place, reason: "unknown feature or snippet {name}" }
+    }
 
-  written.map(name => Reference.new(name, feature, at))
+    Reference.new(name, feature, at)
+  })
 }
 
 pub fn Reference.covers(self, snippet: SnippetId) -> Bool {

@@ -174,3 +174,13 @@ test "a mistake in a snippet is found before there are any answers" {
   expect mistake_in([with_snippets("a", List.filled(2, Snippet { ..snippet("x"), name: "x" }))])
     == "a.snippets: x is defined twice"
 }
+
+test "a snippet's loop names aren't in scope for what's defined after it" {
+  first = for_each_extra(snippet(`{{ extra }}`))
+  name = each("extra", "loop")
+  value = "\{\{ {name} }}"
+  expect mistake_in([with_snippets("a", [first, snippet(value)])])
+    == "a.snippets[1].text: line 1, column 4: unknown name {name}"
+  expect mistake_in([with_snippets("a", [first]), with_file("b", value)])
+    == "b.files[0].path: line 1, column 4: unknown name {name}"
+}
