@@ -49,6 +49,8 @@
 - Snippets are identical if their rendered lines are, whatever their line endings. All of their
   other whitespace counts. The line's `feature` is the first of their features to be defined, and
   `also_from` has the others.
+- A snippet's empty lines aren't indented. A byte order mark at its start is dropped, since it would
+  land inside a file.
 - A line is blank if it has only Unicode's whitespace, U+200B to U+200D, U+2060 and U+FEFF.
 - A separator goes after a snippet's last line that isn't blank, if a later snippet has such a line
   too. If it has a line break, the lines after that are credited to the slot's feature, and aren't
@@ -56,8 +58,7 @@
 
 ### Order and keys
 - Whatever has to precede a snippet is moved up ahead of it, even in a slot that isn't sorted.
-- A `before` or `after` on a feature or a snippet that has nothing in the slot has no effect, and
-  orders nothing through it.
+- A `before` or `after` on a feature or a snippet that has nothing in the slot has no effect.
 - A reference in `before`, `after` or `overrides` is refused if it's a name that isn't defined, or
   the snippet's own name. One to its own feature means that feature's other snippets, and never its
   own copies.

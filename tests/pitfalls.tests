@@ -1,4 +1,4 @@
-// Results that follow from the rules, but could surprise an author.
+// Results that follow from the rules, but could surprise an author. README.md warns of each.
 
 import skeleton { Feature, Snippet }
 import ./helpers {
@@ -40,6 +40,11 @@ test "an exception in a sorted ignore file needs an after" {
     == "!keep.log\n*.log\n"
   expect main_file(base, [snippet("!keep.log", after: ["base"])], template: sorted_slot).contents()
     == "*.log\n!keep.log\n"
+}
+
+test "one after can put other snippets out of alphabetical order" {
+  web = [snippet("a", after: ["base"]), snippet("m")]
+  expect main_file([snippet("z")], web, template: sorted_slot).contents() == "z\na\nm\n"
 }
 
 test "a separator lands after a trailing comment" {
