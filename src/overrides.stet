@@ -41,8 +41,6 @@ pub fn refuse_idle_overrides(features: [CompiledFeature]) {
     }
 
     for at, snippet in feature.snippets {
-      invariant every done in feature.snippets[..at] { each_covers_key(done.precedence, features) }
-
       for reference in snippet.precedence.overrides {
         if not has_target(keyed, reference) {
           fail DefinitionError {

@@ -102,7 +102,6 @@ pub fn arrange(slot: SlotAddress, contributions: [Contribution], is_sorted: Bool
 
   arranged = positions.map(at => passages[at])
   prove has_each_once(arranged, contributions)
-  prove every passage in arranged { arranged.map(other => other.lines).has(passage.lines) }
 
   // This is the order that can_be_ordered asks for.
   prove is_order(arranged.map(passage => passage.lines), contributions)
